@@ -1,0 +1,28 @@
+import unpick { History, Inapplicable }
+import ./letters { history_of, ids }
+
+test "each recorded operation is applied, and gets the next id" {
+  var history = history_of("at")
+  expect history.record(:insert(0, 'c')) == 1
+  expect history.record(:delete(2)) == 2
+  expect history.state == "ca" and history.start == "at" and ids(history) == [1, 2]
+}
+
+test "an operation is found by its id" {
+  history = history_of("at", [:insert(0, 'c'), :delete(2)])
+  expect history.get(1) == :insert(0, 'c') and history.get(2) == :delete(2)
+  expect history.get(each(-1, 0, 3)) is none
+}
+
+fn spend(edit balance: Int, amount: Int) fails Inapplicable {
+  balance -= amount
+  if balance < 0 { fail Inapplicable { reason: "overdrawn" } }
+}
+
+test "an operation that fails halfway leaves no trace" {
+  var history = History<Int, Int>.new(10, spend)
+  history.record(3)
+  expect history.record(8) fails Inapplicable { reason: "overdrawn" }
+  expect history.state == 7 and history.actions.size == 1
+  expect history.record(7) == 2
+}
