@@ -3,6 +3,8 @@
 
 pub module
 
+part swaps
+
 // Names an action for as long as it's in its history, however its operation is adjusted. Each
 // history counts from 1, so use an id only with the history that it came from.
 pub type ActionId = distinct Int
@@ -16,20 +18,39 @@ Inapplicable is Shown {
   fn text(self) -> Text { @reason }
 }
 
+// Two neighboring operations, adjusted so that `later` runs first and `earlier` runs second. The
+// fields are named for where each operation came from, so `Swapped { earlier, later }` says that
+// neither needs adjusting.
+pub data Swapped<Op: Owned + Copy> { earlier: Op, later: Op }
+
+// Why a history refused a request about one of its actions.
+pub type Refusal = unknown(ActionId)
+
+Refusal is Shown {
+  fn text(self) -> Text {
+    match self {
+      :unknown(id) => "action {id} isn't in the history"
+    }
+  }
+}
+
 pub type History<State: Owned + Copy, Op: Owned + Copy> {
   pub readonly start: State,
   pub readonly actions: List<Action<Op>>,  // The oldest is first.
   pub readonly state: State,
   next_id: ActionId,
   apply: fn(edit State, Op) fails Inapplicable,
+  commute: fn(Op, Op) -> Swapped<Op>?,
 }
 
-// Returns an empty history. `apply` carries out one operation.
+// Returns an empty history. `apply` carries out one operation. `commute` is given an operation and
+// the one after it, and either swaps them or returns none to say that the later needs the earlier.
 pub fn History.new(
   take start: State,
   take apply: fn(edit State, Op) fails Inapplicable,
+  take commute: fn(Op, Op) -> Swapped<Op>?,
 ) -> History<State, Op> {
-  History { start, actions: [], state: start, next_id: 1, apply }
+  History { start, actions: [], state: start, next_id: 1, apply, commute }
 }
 
 // Applies an operation to the state, and adds it to the history under a new id.
@@ -51,6 +72,12 @@ pub fn History.record(edit self, take operation: Op) -> ignorable ActionId fails
 
 // Returns an action's operation, or none if the action isn't in the history.
 pub fn History.get(self, id: ActionId) -> read Op? { @actions[try @position(id)].operation }
+
+// Returns the later actions that block this one, directly or through one another, oldest first.
+pub fn History.dependents(self, id: ActionId) -> List<ActionId> fails Refusal {
+  at = @position(id) else fail :unknown(id)
+  move_first_to_end(@actions[at..], @commute).dependents()
+}
 
 fn History.position(self, id: ActionId) -> Int? {
   at = @actions.partition_point(action => action.id < id)

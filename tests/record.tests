@@ -1,4 +1,4 @@
-import unpick { History, Inapplicable }
+import unpick { History, Inapplicable, Swapped }
 import ./letters { history_of, ids }
 
 test "each recorded operation is applied, and gets the next id" {
@@ -19,8 +19,10 @@ fn spend(edit balance: Int, amount: Int) fails Inapplicable {
   if balance < 0 { fail Inapplicable { reason: "overdrawn" } }
 }
 
+fn never_swap(_earlier: Int, _later: Int) -> Swapped<Int>? { none }
+
 test "an operation that fails halfway leaves no trace" {
-  var history = History<Int, Int>.new(10, spend)
+  var history = History<Int, Int>.new(10, spend, never_swap)
   history.record(3)
   expect history.record(8) fails Inapplicable { reason: "overdrawn" }
   expect history.state == 7 and history.actions.size == 1
