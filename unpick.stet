@@ -24,12 +24,20 @@ Inapplicable is Shown {
 pub data Swapped<Op: Owned + Copy> { earlier: Op, later: Op }
 
 // Why a history refused a request about one of its actions.
-pub type Refusal = unknown(ActionId)
+pub type Refusal =
+  | unknown(ActionId)
+  // These later actions depend on it. The oldest is first.
+  | blocked(List<ActionId>)
+  // The rule allowed every swap, but then this action didn't apply. That's a fault in the rule.
+  | replay_failed(ActionId, Inapplicable)
 
 Refusal is Shown {
   fn text(self) -> Text {
     match self {
       :unknown(id) => "action {id} isn't in the history"
+      :blocked(dependents) =>
+        "later actions depend on it: {dependents.map(id => "{id}").join(", ")}"
+      :replay_failed(id, problem) => "action {id} would no longer apply: {problem}"
     }
   }
 }
@@ -79,6 +87,28 @@ pub fn History.dependents(self, id: ActionId) -> List<ActionId> fails Refusal {
   move_first_to_end(@actions[at..], @commute).dependents()
 }
 
+// Withdraws an action that nothing depends on, and adjusts the later ones. Returns its operation as
+// it was when it reached the end, so recording that straight away redoes it.
+pub fn History.withdraw(edit self, id: ActionId) -> ignorable Op fails Refusal {
+  at = @position(id) else fail :unknown(id)
+  reordered = move_first_to_end(@actions[at..], @commute)
+  if reordered.moved.size > 1 { fail :blocked(reordered.dependents()) }
+
+  @replace_from(at, reordered.kept)
+  reordered.moved[0].operation
+}
+
+// Replaces the actions from a position on. The replay comes first, so a failure changes nothing.
+fn History.replace_from(edit self, at: Int, take later: List<Action<Op>>) fails Refusal {
+  var state = copy @start
+  replay(edit state, @actions[..at], @apply)
+  replay(edit state, later, @apply)
+
+  @actions.truncate(at)
+  @actions.append(later)
+  @state = state
+}
+
 fn History.position(self, id: ActionId) -> Int? {
   at = @actions.partition_point(action => action.id < id)
   if at < @actions.size and @actions[at].id == id { at } else { none }
@@ -88,6 +118,8 @@ fn replay<State: Owned + Copy, Op: Owned + Copy>(
   edit state: State,
   actions: [Action<Op>],
   apply: fn(edit State, Op) fails Inapplicable,
-) fails Inapplicable {
-  for action in actions { apply(edit state, action.operation) }
+) fails Refusal {
+  for action in actions {
+    apply(edit state, action.operation) catch problem { fail :replay_failed(action.id, problem) }
+  }
 }
