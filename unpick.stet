@@ -98,6 +98,16 @@ pub fn History.withdraw(edit self, id: ActionId) -> ignorable Op fails Refusal {
   reordered.moved[0].operation
 }
 
+// Withdraws an action along with the ones that `dependents` names. Returns them oldest first, as
+// they were when they reached the end, so recording their operations straight away redoes them.
+pub fn History.withdraw_with_dependents(edit self, id: ActionId) -> ignorable List<Action<Op>>
+    fails Refusal {
+  at = @position(id) else fail :unknown(id)
+  Reordered { kept, moved } = move_first_to_end(@actions[at..], @commute)
+  @replace_from(at, kept)
+  moved
+}
+
 // Replaces the actions from a position on. The replay comes first, so a failure changes nothing.
 fn History.replace_from(edit self, at: Int, take later: List<Action<Op>>) fails Refusal {
   var state = copy @start

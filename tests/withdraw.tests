@@ -1,4 +1,4 @@
-import unpick { History, Inapplicable, Refusal, Swapped }
+import unpick { Action, History, Inapplicable, Refusal, Swapped }
 import ./letters { Edit, history_of, ids }
 
 test "later actions stay, with their ids, and are adjusted" {
@@ -39,6 +39,18 @@ test "an action is free once its dependent has been withdrawn" {
   expect history.state == "ts"
 }
 
+test "an action can be withdrawn together with its dependents" {
+  var history = history_of("t", [:insert(0, 'a'), :insert(0, 'b'), :delete(1), :insert(0, 'c')])
+  withdrawn = history.withdraw_with_dependents(1)
+  expect history.state == "cbt" and ids(history) == [2, 4]
+  expect withdrawn == [
+    Action { id: 1, operation: Edit.insert(2, 'a') },
+    Action { id: 3, operation: Edit.delete(2) },
+  ]
+
+  expect history.withdraw_with_dependents(3) fails :unknown(3)
+}
+
 fn swap_blindly(earlier: Edit, later: Edit) -> Swapped<Edit>? { Swapped { earlier, later } }
 
 test "a withdrawal is refused if a wrong rule leaves an action that doesn't apply" {
@@ -49,6 +61,7 @@ test "a withdrawal is refused if a wrong rule leaves an action that doesn't appl
     reason: "there's no position 2",
   })
 
+  expect history.withdraw_with_dependents(2) fails :replay_failed(3, _)
   expect history.state == "bac" and history.actions == actions
 }
 
