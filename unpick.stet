@@ -3,7 +3,7 @@
 
 pub module
 
-part swaps
+part swaps, rule_check
 
 // Names an action for as long as it's in its history, however its operation is adjusted. Each
 // history counts from 1, so use an id only with the history that it came from.

@@ -24,6 +24,9 @@ pub fn commute(earlier: Edit, later: Edit) -> Swapped<Edit>? {
   }
 }
 
+// A wrong rule, which neither adjusts nor declines.
+pub fn swap_blindly(earlier: Edit, later: Edit) -> Swapped<Edit>? { Swapped { earlier, later } }
+
 fn shifted(change: Edit, distance: Int) -> Edit {
   match change {
     :insert(at, letter) => :insert(at + distance, letter)

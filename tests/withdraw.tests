@@ -1,4 +1,4 @@
-import unpick { Action, History, Inapplicable, Refusal, Swapped }
+import unpick { Action, History, Inapplicable, Refusal }
 import ./letters { Edit, history_of, ids }
 
 test "later actions stay, with their ids, and are adjusted" {
@@ -51,10 +51,8 @@ test "an action can be withdrawn together with its dependents" {
   expect history.withdraw_with_dependents(3) fails :unknown(3)
 }
 
-fn swap_blindly(earlier: Edit, later: Edit) -> Swapped<Edit>? { Swapped { earlier, later } }
-
 test "a withdrawal is refused if a wrong rule leaves an action that doesn't apply" {
-  var history = History<List<u8>, Edit>.new([], letters.apply, swap_blindly)
+  var history = History<List<u8>, Edit>.new([], letters.apply, letters.swap_blindly)
   for change in [Edit.insert(0, 'a'), :insert(0, 'b'), :insert(2, 'c')] { history.record(change) }
   actions = copy history.actions
   expect history.withdraw(1) fails :replay_failed(3, Inapplicable {

@@ -1,0 +1,53 @@
+// Checks a commutation rule on examples.
+
+part of unpick
+
+// A swap that changed what a pair of operations does.
+pub data BadSwap<State: Owned + Copy, Op: Owned + Copy> {
+  state: State,  // Where the pair started from.
+  earlier: Op,
+  later: Op,
+  swapped: Swapped<Op>,
+  expected: State,  // Where the pair ended.
+  actual: State?,   // Where the swapped pair ended, or none if it didn't apply.
+}
+
+// Tries every ordered pair of the operations from every state, and fails with the first whose swap
+// changes its effect. A pair that doesn't apply can't be in a history, so the rule isn't asked
+// about it. Returns how many swaps were checked, which is 0 if the examples showed nothing.
+pub fn check_swaps<State: Owned + Copy + Equal, Op: Owned + Copy>(
+  states: [State],
+  operations: [Op],
+  apply: fn(edit State, Op) fails Inapplicable,
+  commute: fn(Op, Op) -> Swapped<Op>?,
+) -> Int fails BadSwap<State, Op> {
+  var checked = 0
+  for state in states {
+    for earlier in operations {
+      for later in operations {
+        expected = after_pair(state, earlier, later, apply) else continue
+        swapped = commute(earlier, later) else continue
+        actual = after_pair(state, swapped.later, swapped.earlier, apply)
+        if actual != some(expected) {
+          fail BadSwap { state, earlier, later, swapped, expected, actual }
+        }
+
+        checked += 1
+      }
+    }
+  }
+
+  checked
+}
+
+fn after_pair<State: Owned + Copy, Op: Owned + Copy>(
+  start: State,
+  first: Op,
+  second: Op,
+  apply: fn(edit State, Op) fails Inapplicable,
+) -> State? {
+  var state = copy start
+  apply(edit state, first) catch _ { return none }
+  apply(edit state, second) catch _ { return none }
+  some(state)
+}
