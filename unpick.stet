@@ -66,9 +66,8 @@ pub fn History.record(edit self, take operation: Op) -> ignorable ActionId fails
   @apply(edit @state, operation) catch problem {
     // `apply` may have changed the state before it failed. A replay mends that, and spares the
     // calls that succeed from copying the state.
-    var restored = copy @start
-    replay(edit restored, @actions, @apply) catch _ { panic("these actions have applied before") }
-    @state = restored
+    @state = @start
+    replay_again(edit @state, @actions, @apply)
     fail problem
   }
 
@@ -108,6 +107,14 @@ pub fn History.withdraw_with_dependents(edit self, id: ActionId) -> ignorable Li
   moved
 }
 
+// Makes all but the newest `keep` actions part of the start. Their effects stay, but they can't be
+// withdrawn any more, and no longer cost memory or time in a replay.
+pub fn History.trim(edit self, keep: Size) {
+  count = max(@actions.size - keep, 0)
+  replay_again(edit @start, @actions[..count], @apply)
+  @actions.remove_range(0, count)
+}
+
 // Replaces the actions from a position on. The replay comes first, so a failure changes nothing.
 fn History.replace_from(edit self, at: Int, take later: List<Action<Op>>) fails Refusal {
   var state = copy @start
@@ -132,4 +139,14 @@ fn replay<State: Owned + Copy, Op: Owned + Copy>(
   for action in actions {
     apply(edit state, action.operation) catch problem { fail :replay_failed(action.id, problem) }
   }
+}
+
+// Replays actions that have applied to this same state before. A stored function depends on nothing
+// but its arguments, so they can't fail now.
+fn replay_again<State: Owned + Copy, Op: Owned + Copy>(
+  edit state: State,
+  actions: [Action<Op>],
+  apply: fn(edit State, Op) fails Inapplicable,
+) {
+  replay(edit state, actions, apply) catch _ { panic("these actions have applied before") }
 }
