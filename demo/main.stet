@@ -1,0 +1,66 @@
+// A drawing editor that withdraws old edits. Edits name strokes by position, so withdrawing one
+// renumbers the edits after it.
+import unpick { ActionId, History, Inapplicable, Swapped }
+
+data Stroke { shape: Text, color: Text = "black" }
+type Drawing = List<Stroke>  // From the back to the front.
+
+type Change = draw(Text) | paint(Text) | erase
+data Edit { at: Int, change: Change }
+
+fn apply(edit drawing: Drawing, step: Edit) fails Inapplicable {
+  match step.change {
+    :draw(shape) if 0 <= step.at <= drawing.size => drawing.insert(step.at, Stroke { shape })
+    :paint(color) if 0 <= step.at < drawing.size => drawing[step.at].color = color
+    :erase if 0 <= step.at < drawing.size => drawing.remove(step.at)
+    else => fail Inapplicable { reason: "there's no position {step.at}" }
+  }
+}
+
+// How far a change shifts the strokes in front of it.
+table shift(change: Change) -> Int {
+  :draw(_)  => 1
+  :paint(_) => 0
+  :erase    => -1
+}
+
+// Two edits of one stroke can't be swapped. Otherwise the edit that's further back shifts the
+// other.
+fn commute(earlier: Edit, later: Edit) -> Swapped<Edit>? {
+  if later.at < earlier.at or (later.at == earlier.at and later.change is :draw(_)) {
+    Swapped { earlier: Edit { ..earlier, at: earlier.at + shift(later.change) }, later }
+  } else if later.at > earlier.at or earlier.change is :erase {
+    Swapped { earlier, later: Edit { ..later, at: later.at - shift(earlier.change) } }
+  } else {
+    none
+  }
+}
+
+fn show(title: Str, drawing: Drawing) {
+  Console.print("{title}: {drawing.map(stroke => "{stroke.color} {stroke.shape}").join(", ")}")
+}
+
+// An editor would ask its user before it took the dependents too.
+fn undo(edit history: History<Drawing, Edit>, id: ActionId) {
+  _ = history.withdraw(id) catch :blocked(dependents) {
+    Console.print("Action {id} is needed by {dependents}, so those go too")
+    history.withdraw_with_dependents(id)
+    return
+  }
+}
+
+fn main() {
+  var history = History<Drawing, Edit>.new([], apply, commute)
+  cloud = history.record(Edit { at: 0, change: :draw("cloud") })
+  house = history.record(Edit { at: 1, change: :draw("house") })
+  history.record(Edit { at: 2, change: :draw("tree") })
+  history.record(Edit { at: 1, change: :paint("red") })
+  history.record(Edit { at: 2, change: :paint("green") })
+  show("Drawn", history.state)
+
+  undo(edit history, cloud)
+  show("Without the cloud", history.state)
+
+  undo(edit history, house)
+  show("Without the house", history.state)
+}
