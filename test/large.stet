@@ -1,0 +1,49 @@
+// Withdraws the oldest action from large histories, checks the outcome and prints how long it took.
+import unpick { History, Inapplicable, Swapped }
+
+// The state is a row of counters. A reset and a bump of the same counter block each other.
+type Change = reset(Int) | bump(Int)
+
+fn apply(edit counters: List<Int>, change: Change) fails Inapplicable {
+  match change {
+    :reset(at) => counters[at] = 0
+    :bump(at) => counters[at] += 1
+  }
+}
+
+fn commute(earlier: Change, later: Change) -> Swapped<Change>? {
+  match (earlier, later) {
+    (:reset(a), :bump(b)) | (:bump(a), :reset(b)) if a == b => none
+    else => Swapped { earlier, later }
+  }
+}
+
+fn history_of(size: Int, change_at: fn(Int) -> Change) -> History<List<Int>, Change> {
+  var history = History<List<Int>, Change>.new([100, 100], apply, commute)
+  for at in 0..size { history.record(change_at(at)) }
+  history
+}
+
+fn timed<E>(title: Str, is_right: fn() -> Bool fails E) fails E {
+  began = Clock.monotonic()
+  if not is_right() { panic("a large history came out wrong") }
+  Console.print("{title}: {(Clock.monotonic() - began).ms()} ms")
+}
+
+fn main() {
+  var free = history_of(1_000_000, at => if at == 0 { :reset(0) } else { :bump(1) })
+  timed("1,000,000 actions, with no dependents", () => {
+    free.withdraw(1)
+    free.state == [100, 100 + 999_999]
+  })
+
+  var chain = history_of(1_000_000, at => if at % 2 == 0 { :reset(0) } else { :bump(0) })
+  timed("1,000,000 actions, each blocking the one before", () => {
+    chain.withdraw_with_dependents(1).size == 1_000_000 and chain.state == [100, 100]
+  })
+
+  var fan = history_of(10_000, at => if at == 0 { :reset(0) } else { :bump(at % 2) })
+  timed("10,000 actions, half of which block the first", () => {
+    fan.withdraw_with_dependents(1).size == 5_000 and fan.state == [100, 100 + 5_000]
+  })
+}
