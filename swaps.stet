@@ -13,10 +13,21 @@ fn move_first_to_end<Op: Owned + Copy>(
   actions: [Action<Op>],
   commute: fn(Op, Op) -> Swapped<Op>?,
 ) -> Reordered<Op> {
-  require actions.size > 0
+  proved require actions.size > 0 and in_order(actions)
+  claim result.moved.size > 0 and result.moved[0].id == actions[0].id
+  claim in_order(result.kept) and in_order(result.moved)
+  claim is_divided(actions, result.kept, result.moved)
+  claim every action in result.kept { actions[0].id < action.id <= actions[actions.size - 1].id }
 
   var kept = List<Action<Op>>(), moved: List<Action<Op>> = [actions[0]]
-  for action in actions[1..] {
+  for at in 1..actions.size {
+    invariant moved.size > 0 and moved[0].id == actions[0].id
+    invariant every action in kept { actions[0].id < action.id <= actions[at - 1].id }
+    invariant every action in moved { action.id <= actions[at - 1].id }
+    invariant in_order(kept) and in_order(moved)
+    invariant is_divided(actions[..at], kept, moved)
+
+    action = actions[at]
     if swap_past(edit moved, action.operation, commute) is some(operation) {
       kept.push(Action { id: action.id, operation })
     } else {
@@ -35,8 +46,14 @@ fn swap_past<Op: Owned + Copy>(
   operation: Op,
   commute: fn(Op, Op) -> Swapped<Op>?,
 ) -> Op? {
+  claim group.size == old group.size
+    and every i in 0..group.size { group[i].id == (old group)[i].id }
+
   var passing = copy operation, passed = List<Action<Op>>()
-  for member in reverse group {
+  for at, member in reverse group {
+    invariant passed.size == group.size - at
+    invariant every i in 0..passed.size { passed[i].id == group[group.size - 1 - i].id }
+
     Swapped { earlier, later } = try commute(member.operation, passing)
     passed.push(Action { id: member.id, operation: earlier })
     passing = later

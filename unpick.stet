@@ -3,7 +3,7 @@
 
 pub module
 
-part swaps, rule_check
+part swaps, rule_check, terms
 
 // Names an action for as long as it's in its history, however its operation is adjusted. Each
 // history counts from 1, so use an id only with the history that it came from.
@@ -50,6 +50,11 @@ pub type History<State: Owned + Copy, Op: Owned + Copy> {
   apply: fn(edit State, Op) fails Inapplicable,
   commute: fn(Op, Op) -> Swapped<Op>?,
 }
+  claim in_order(@actions)
+  claim every action in @actions { action.id < @next_id }
+
+  // With the claim on `record`, this says that no id is given out twice.
+  claim every method { @next_id >= old @next_id }
 
 // Returns an empty history. `apply` carries out one operation. `commute` is given an operation and
 // the one after it, and either swaps them or returns none to say that the later needs the earlier.
@@ -63,6 +68,12 @@ pub fn History.new(
 
 // Applies an operation to the state, and adds it to the history under a new id.
 pub fn History.record(edit self, take operation: Op) -> ignorable ActionId fails Inapplicable {
+  claim if succeeds {
+    result == old @next_id
+      and @next_id > result
+      and identical(@actions, old @actions + [Action { id: result, operation: old operation }])
+  }
+
   @apply(edit @state, operation) catch problem {
     // `apply` may have changed the state before it failed. A replay mends that, and spares the
     // calls that succeed from copying the state.
@@ -78,19 +89,30 @@ pub fn History.record(edit self, take operation: Op) -> ignorable ActionId fails
 }
 
 // Returns an action's operation, or none if the action isn't in the history.
-pub fn History.get(self, id: ActionId) -> read Op? { @actions[try @position(id)].operation }
+pub fn History.get(self, id: ActionId) -> read Op? {
+  claim (result is not none) == has_id(@actions, id)
+
+  @actions[try @position(id)].operation
+}
 
 // Returns the later actions that block this one, directly or through one another, oldest first.
 pub fn History.dependents(self, id: ActionId) -> List<ActionId> fails Refusal {
   at = @position(id) else fail :unknown(id)
-  move_first_to_end(@actions[at..], @commute).dependents()
+  @reordered_from(at).dependents()
 }
 
 // Withdraws an action that nothing depends on, and adjusts the later ones. Returns its operation as
 // it was when it reached the end, so recording that straight away redoes it.
 pub fn History.withdraw(edit self, id: ActionId) -> ignorable Op fails Refusal {
+  claim if fails { identical(self, old self) }
+  claim if succeeds {
+    every other: ActionId {
+      has_id(@actions, other) == (has_id(old @actions, other) and other != id)
+    }
+  }
+
   at = @position(id) else fail :unknown(id)
-  reordered = move_first_to_end(@actions[at..], @commute)
+  reordered = @reordered_from(at)
   if reordered.moved.size > 1 { fail :blocked(reordered.dependents()) }
 
   @replace_from(at, reordered.kept)
@@ -101,8 +123,17 @@ pub fn History.withdraw(edit self, id: ActionId) -> ignorable Op fails Refusal {
 // they were when they reached the end, so recording their operations straight away redoes them.
 pub fn History.withdraw_with_dependents(edit self, id: ActionId) -> ignorable List<Action<Op>>
     fails Refusal {
+  claim if fails { identical(self, old self) }
+  claim if succeeds {
+    is_divided(old @actions, @actions, result) and in_order(result)
+  }
+
+  claim if succeeds {
+    result[0].id == id and (old self).dependents(id) == result[1..].map(action => action.id)
+  }
+
   at = @position(id) else fail :unknown(id)
-  Reordered { kept, moved } = move_first_to_end(@actions[at..], @commute)
+  Reordered { kept, moved } = @reordered_from(at)
   @replace_from(at, kept)
   moved
 }
@@ -115,8 +146,24 @@ pub fn History.trim(edit self, keep: Size) {
   @actions.remove_range(0, count)
 }
 
+// Works out the order that would bring the action at a position to the end.
+fn History.reordered_from(self, at: Int) -> Reordered<Op> {
+  proved require 0 <= at < @actions.size
+
+  move_first_to_end(@actions[at..], @commute)
+}
+
 // Replaces the actions from a position on. The replay comes first, so a failure changes nothing.
 fn History.replace_from(edit self, at: Int, take later: List<Action<Op>>) fails Refusal {
+  proved require 0 <= at < @actions.size
+  proved require in_order(later)
+  proved require every action in later { @actions[at].id < action.id < @next_id }
+  claim if fails {
+    identical(self, old self)
+  } else {
+    identical(@actions, (old @actions)[..at] + old later)
+  }
+
   var state = copy @start
   replay(edit state, @actions[..at], @apply)
   replay(edit state, later, @apply)
@@ -127,6 +174,9 @@ fn History.replace_from(edit self, at: Int, take later: List<Action<Op>>) fails 
 }
 
 fn History.position(self, id: ActionId) -> Int? {
+  claim (result is not none) == has_id(@actions, id)
+  claim if result is some(at) { 0 <= at < @actions.size and @actions[at].id == id }
+
   at = @actions.partition_point(action => action.id < id)
   if at < @actions.size and @actions[at].id == id { at } else { none }
 }

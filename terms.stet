@@ -1,0 +1,27 @@
+// The terms that the claims are written in. None of this is compiled.
+
+part of unpick
+
+pub spec fn has_id<Op: Owned + Copy>(actions: [Action<Op>], id: ActionId) -> Bool {
+  any action in actions { action.id == id }
+}
+
+// Ids are given out in increasing order, so this says that the actions are in the order in which
+// they were recorded, and that none is there twice.
+pub spec fn in_order<Op: Owned + Copy>(actions: [Action<Op>]) -> Bool {
+  every j in 0..actions.size {
+    every i in 0..j { actions[i].id < actions[j].id }
+  }
+}
+
+// Whether each action of `whole` is in exactly one of the two parts, and they have no others.
+pub spec fn is_divided<Op: Owned + Copy>(
+  whole: [Action<Op>],
+  kept: [Action<Op>],
+  moved: [Action<Op>],
+) -> Bool {
+  every id: ActionId {
+    has_id(whole, id) == (has_id(kept, id) or has_id(moved, id))
+      and not (has_id(kept, id) and has_id(moved, id))
+  }
+}
