@@ -3,7 +3,7 @@
 
 pub module
 
-part swaps, rule_check, terms
+part rules, rule_check, terms
 
 // Names an action for as long as it's in its history, however its operation is adjusted. Each
 // history counts from 1, so use an id only with the history that it came from.
@@ -47,8 +47,7 @@ pub type History<State: Owned + Copy, Op: Owned + Copy> {
   pub readonly actions: List<Action<Op>>,  // The oldest is first.
   pub readonly state: State,
   next_id: ActionId,
-  apply: fn(edit State, Op) fails Inapplicable,
-  commute: fn(Op, Op) -> Swapped<Op>?,
+  rules: Rules<State, Op>,
 }
   claim in_order(@actions)
   claim every action in @actions { action.id < @next_id }
@@ -63,7 +62,7 @@ pub fn History.new(
   take apply: fn(edit State, Op) fails Inapplicable,
   take commute: fn(Op, Op) -> Swapped<Op>?,
 ) -> History<State, Op> {
-  History { start, actions: [], state: start, next_id: 1, apply, commute }
+  History { start, actions: [], state: start, next_id: 1, rules: Rules { apply, commute } }
 }
 
 // Applies an operation to the state, and adds it to the history under a new id.
@@ -74,11 +73,11 @@ pub fn History.record(edit self, take operation: Op) -> ignorable ActionId fails
       and identical(@actions, old @actions + [Action { id: result, operation: old operation }])
   }
 
-  @apply(edit @state, operation) catch problem {
+  @rules.apply(edit @state, operation) catch problem {
     // `apply` may have changed the state before it failed. A replay mends that, and spares the
     // calls that succeed from copying the state.
     @state = @start
-    replay_again(edit @state, @actions, @apply)
+    @rules.replay_again(edit @state, @actions)
     fail problem
   }
 
@@ -142,7 +141,7 @@ pub fn History.withdraw_with_dependents(edit self, id: ActionId) -> ignorable Li
 // withdrawn any more, and no longer cost memory or time in a replay.
 pub fn History.trim(edit self, keep: Size) {
   count = max(@actions.size - keep, 0)
-  replay_again(edit @start, @actions[..count], @apply)
+  @rules.replay_again(edit @start, @actions[..count])
   @actions.remove_range(0, count)
 }
 
@@ -150,7 +149,7 @@ pub fn History.trim(edit self, keep: Size) {
 fn History.reordered_from(self, at: Int) -> Reordered<Op> {
   proved require 0 <= at < @actions.size
 
-  move_first_to_end(@actions[at..], @commute)
+  @rules.move_first_to_end(@actions[at..])
 }
 
 // Replaces the actions from a position on. The replay comes first, so a failure changes nothing.
@@ -165,8 +164,8 @@ fn History.replace_from(edit self, at: Int, take later: List<Action<Op>>) fails 
   }
 
   var state = copy @start
-  replay(edit state, @actions[..at], @apply)
-  replay(edit state, later, @apply)
+  @rules.replay(edit state, @actions[..at])
+  @rules.replay(edit state, later)
 
   @actions.truncate(at)
   @actions.append(later)
@@ -179,24 +178,4 @@ fn History.position(self, id: ActionId) -> Int? {
 
   at = @actions.partition_point(action => action.id < id)
   if at < @actions.size and @actions[at].id == id { at } else { none }
-}
-
-fn replay<State: Owned + Copy, Op: Owned + Copy>(
-  edit state: State,
-  actions: [Action<Op>],
-  apply: fn(edit State, Op) fails Inapplicable,
-) fails Refusal {
-  for action in actions {
-    apply(edit state, action.operation) catch problem { fail :replay_failed(action.id, problem) }
-  }
-}
-
-// Replays actions that have applied to this same state before. A stored function depends on nothing
-// but its arguments, so they can't fail now.
-fn replay_again<State: Owned + Copy, Op: Owned + Copy>(
-  edit state: State,
-  actions: [Action<Op>],
-  apply: fn(edit State, Op) fails Inapplicable,
-) {
-  replay(edit state, actions, apply) catch _ { panic("these actions have applied before") }
 }

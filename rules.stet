@@ -1,6 +1,26 @@
-// Moves an action to the end of a history, by swapping it with its neighbors.
+// What's done with the user's two functions: replaying actions, and swapping one to the end.
 
 part of unpick
+
+type Rules<State: Owned + Copy, Op: Owned + Copy> {
+  apply: fn(edit State, Op) fails Inapplicable,
+  commute: fn(Op, Op) -> Swapped<Op>?,
+}
+
+fn Rules.replay(self, edit state: State, actions: [Action<Op>]) fails Refusal {
+  for action in actions {
+    @apply(edit state, action.operation) catch problem { fail :replay_failed(action.id, problem) }
+  }
+}
+
+// Replays actions that have applied to this same state before. A stored function depends on nothing
+// but its arguments, so they can't fail now.
+fn Rules.replay_again(self, edit state: State, actions: [Action<Op>]) {
+  @replay(edit state, actions) catch _ { panic("these actions have applied before") }
+}
+
+// The rule is only ever called from here, so that claims can count its calls.
+fn Rules.swap(self, earlier: Op, later: Op) -> Swapped<Op>? { @commute(earlier, later) }
 
 // Some actions in a new order, in which all of `kept` run before all of `moved`. The first of
 // `moved` is the action that was chosen, and the rest are its dependents.
@@ -9,15 +29,16 @@ data Reordered<Op: Owned + Copy> { kept: List<Action<Op>>, moved: List<Action<Op
 fn Reordered.dependents(self) -> List<ActionId> { @moved[1..].map(action => action.id) }
 
 // An action that can't get past all of those being moved joins them, so it can block others too.
-fn move_first_to_end<Op: Owned + Copy>(
-  actions: [Action<Op>],
-  commute: fn(Op, Op) -> Swapped<Op>?,
-) -> Reordered<Op> {
+fn Rules.move_first_to_end(self, actions: [Action<Op>]) -> Reordered<Op> {
   proved require actions.size > 0 and in_order(actions)
   claim result.moved.size > 0 and result.moved[0].id == actions[0].id
   claim in_order(result.kept) and in_order(result.moved)
   claim is_divided(actions, result.kept, result.moved)
   claim every action in result.kept { actions[0].id < action.id <= actions[actions.size - 1].id }
+
+  // An action without dependents costs one swap for each later action. At worst, it's quadratic.
+  claim if result.moved.size == 1 { Rules.swap.calls.size == actions.size - 1 }
+  claim Rules.swap.calls.size <= (actions.size - 1) * result.moved.size
 
   var kept = List<Action<Op>>(), moved: List<Action<Op>> = [actions[0]]
   for at in 1..actions.size {
@@ -26,9 +47,11 @@ fn move_first_to_end<Op: Owned + Copy>(
     invariant every action in moved { action.id <= actions[at - 1].id }
     invariant in_order(kept) and in_order(moved)
     invariant is_divided(actions[..at], kept, moved)
+    invariant if moved.size == 1 { Rules.swap.calls.size == at - 1 }
+    invariant Rules.swap.calls.size <= (at - 1) * moved.size
 
     action = actions[at]
-    if swap_past(edit moved, action.operation, commute) is some(operation) {
+    if @swap_past(edit moved, action.operation) is some(operation) {
       kept.push(Action { id: action.id, operation })
     } else {
       moved.push(action)
@@ -41,20 +64,18 @@ fn move_first_to_end<Op: Owned + Copy>(
 // Swaps the operation that follows a group with each of its members, from the last to the first.
 // Adjusts the group, and returns the operation as it has to be to run before them. If any swap is
 // declined, it returns none and leaves the group as it was.
-fn swap_past<Op: Owned + Copy>(
-  edit group: List<Action<Op>>,
-  operation: Op,
-  commute: fn(Op, Op) -> Swapped<Op>?,
-) -> Op? {
+fn Rules.swap_past(self, edit group: List<Action<Op>>, operation: Op) -> Op? {
   claim group.size == old group.size
     and every i in 0..group.size { group[i].id == (old group)[i].id }
+  claim Rules.swap.calls.size <= group.size
+  claim if result is not none { Rules.swap.calls.size == group.size }
 
   var passing = copy operation, passed = List<Action<Op>>()
   for at, member in reverse group {
-    invariant passed.size == group.size - at
+    invariant passed.size == group.size - at and Rules.swap.calls.size == passed.size
     invariant every i in 0..passed.size { passed[i].id == group[group.size - 1 - i].id }
 
-    Swapped { earlier, later } = try commute(member.operation, passing)
+    Swapped { earlier, later } = try @swap(member.operation, passing)
     passed.push(Action { id: member.id, operation: earlier })
     passing = later
   }
