@@ -8,7 +8,12 @@ type Rules<State: Owned + Copy, Op: Owned + Copy> {
 }
 
 fn Rules.replay(self, edit state: State, actions: [Action<Op>]) fails Refusal {
-  for action in actions {
+  claim identical(@replayed(some(old state), actions), if succeeds { some(state) } else { none })
+
+  for at, action in actions {
+    invariant identical(@replayed(some(old state), actions[..at]), some(state))
+
+    proof @failure_is_final(some(old state), actions, at + 1)
     @apply(edit state, action.operation) catch problem { fail :replay_failed(action.id, problem) }
   }
 }
@@ -16,6 +21,9 @@ fn Rules.replay(self, edit state: State, actions: [Action<Op>]) fails Refusal {
 // Replays actions that have applied to this same state before. A stored function depends on nothing
 // but its arguments, so they can't fail now.
 fn Rules.replay_again(self, edit state: State, actions: [Action<Op>]) {
+  proved require @replayed(some(state), actions) is not none
+  claim identical(@replayed(some(old state), actions), some(state))
+
   @replay(edit state, actions) catch _ { panic("these actions have applied before") }
 }
 

@@ -25,3 +25,21 @@ pub spec fn is_divided<Op: Owned + Copy>(
       and not (has_id(kept, id) and has_id(moved, id))
   }
 }
+
+// The state after some actions, or none if one of them doesn't apply or there's no start.
+spec fn Rules.replayed(self, start: State?, actions: [Action<Op>]) -> State? {
+  last = actions.last() else return start
+  @applied(@replayed(start, actions[..actions.size - 1]), last.operation)
+}
+
+// The state after one operation. It's also none if the user's `apply` panics or never ends.
+spec fn Rules.applied(self, start: State?, operation: Op) -> State? {
+  state = try start
+  if @apply_to_copy(state, operation) returns _ { @apply_to_copy(state, operation) } else { none }
+}
+
+fn Rules.apply_to_copy(self, start: State, operation: Op) -> State? {
+  var state = copy start
+  @apply(edit state, operation) catch _ { return none }
+  some(state)
+}

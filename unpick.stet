@@ -3,7 +3,7 @@
 
 pub module
 
-part rules, rule_check, terms
+part rules, rule_check, terms, proofs/lemmas
 
 // Names an action for as long as it's in its history, however its operation is adjusted. Each
 // history counts from 1, so use an id only with the history that it came from.
@@ -49,6 +49,7 @@ pub type History<State: Owned + Copy, Op: Owned + Copy> {
   next_id: ActionId,
   rules: Rules<State, Op>,
 }
+  claim identical(@rules.replayed(some(@start), @actions), some(@state))
   claim in_order(@actions)
   claim every action in @actions { action.id < @next_id }
 
@@ -67,6 +68,8 @@ pub fn History.new(
 
 // Applies an operation to the state, and adds it to the history under a new id.
 pub fn History.record(edit self, take operation: Op) -> ignorable ActionId fails Inapplicable {
+  claim fails == (@rules.applied(some(old @state), old operation) is none)
+  claim if fails { identical(self, old self) }
   claim if succeeds {
     result == old @next_id
       and @next_id > result
@@ -140,7 +143,11 @@ pub fn History.withdraw_with_dependents(edit self, id: ActionId) -> ignorable Li
 // Makes all but the newest `keep` actions part of the start. Their effects stay, but they can't be
 // withdrawn any more, and no longer cost memory or time in a replay.
 pub fn History.trim(edit self, keep: Size) {
+  claim identical(@state, old @state) and identical(@actions, (old @actions).last_items(keep))
+
   count = max(@actions.size - keep, 0)
+  proof @rules.failure_is_final(some(@start), @actions, count)
+  proof @rules.replay_in_two(some(@start), @actions[..count], @actions[count..])
   @rules.replay_again(edit @start, @actions[..count])
   @actions.remove_range(0, count)
 }
@@ -163,6 +170,7 @@ fn History.replace_from(edit self, at: Int, take later: List<Action<Op>>) fails 
     identical(@actions, (old @actions)[..at] + old later)
   }
 
+  proof @rules.replay_in_two(some(@start), @actions[..at], later)
   var state = copy @start
   @rules.replay(edit state, @actions[..at])
   @rules.replay(edit state, later)
