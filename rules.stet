@@ -9,6 +9,7 @@ type Rules<State: Owned + Copy, Op: Owned + Copy> {
 
 fn Rules.replay(self, edit state: State, actions: [Action<Op>]) fails Refusal {
   claim identical(@replayed(some(old state), actions), if succeeds { some(state) } else { none })
+  claim if fails { fails :replay_failed(_, _) }
 
   for at, action in actions {
     invariant identical(@replayed(some(old state), actions[..at]), some(state))
@@ -43,12 +44,15 @@ fn Rules.move_first_to_end(self, actions: [Action<Op>]) -> Reordered<Op> {
   claim in_order(result.kept) and in_order(result.moved)
   claim is_divided(actions, result.kept, result.moved)
   claim every action in result.kept { actions[0].id < action.id <= actions[actions.size - 1].id }
+  claim if @is_sound() { @has_same_effect(actions, result.kept + result.moved) }
 
   // An action without dependents costs one swap for each later action. At worst, it's quadratic.
   claim if result.moved.size == 1 { Rules.swap.calls.size == actions.size - 1 }
   claim Rules.swap.calls.size <= (actions.size - 1) * result.moved.size
 
   var kept = List<Action<Op>>(), moved: List<Action<Op>> = [actions[0]]
+  proof @same_effect_as_itself(actions)
+  prove identical(kept + moved + actions[1..], actions)
   for at in 1..actions.size {
     invariant moved.size > 0 and moved[0].id == actions[0].id
     invariant every action in kept { actions[0].id < action.id <= actions[at - 1].id }
@@ -57,35 +61,79 @@ fn Rules.move_first_to_end(self, actions: [Action<Op>]) -> Reordered<Op> {
     invariant is_divided(actions[..at], kept, moved)
     invariant if moved.size == 1 { Rules.swap.calls.size == at - 1 }
     invariant Rules.swap.calls.size <= (at - 1) * moved.size
+    invariant if @is_sound() { @has_same_effect(actions, kept + moved + actions[at..]) }
 
-    action = actions[at]
-    if @swap_past(edit moved, action.operation) is some(operation) {
-      kept.push(Action { id: action.id, operation })
+    spec moved_before = moved
+    if @swap_past(edit moved, actions[at]) is some(passed) {
+      proof if @is_sound() {
+        prove identical(
+          kept + moved_before + actions[at..],
+          kept + (moved_before + [actions[at]]) + actions[at + 1..],
+        )
+        @replace_part(
+          actions,
+          kept,
+          moved_before + [actions[at]],
+          [passed] + moved,
+          actions[at + 1..],
+        )
+        prove identical(
+          (kept + [passed]) + moved + actions[at + 1..],
+          kept + ([passed] + moved) + actions[at + 1..],
+        )
+      }
+
+      kept.push(passed)
     } else {
-      moved.push(action)
+      moved.push(actions[at])
+      prove identical(kept + moved + actions[at + 1..], kept + moved_before + actions[at..])
     }
   }
 
   Reordered { kept, moved }
 }
 
-// Swaps the operation that follows a group with each of its members, from the last to the first.
-// Adjusts the group, and returns the operation as it has to be to run before them. If any swap is
+// Swaps the action that follows a group with each of its members, from the last to the first.
+// Adjusts the group, and returns the action as it has to be to run before them. If any swap is
 // declined, it returns none and leaves the group as it was.
-fn Rules.swap_past(self, edit group: List<Action<Op>>, operation: Op) -> Op? {
+fn Rules.swap_past(self, edit group: List<Action<Op>>, action: Action<Op>) -> Action<Op>? {
   claim group.size == old group.size
     and every i in 0..group.size { group[i].id == (old group)[i].id }
+  claim if result is some(adjusted) {
+    adjusted.id == action.id
+  } else {
+    identical(group, old group)
+  }
+
+  claim if @is_sound() and result is some(adjusted) {
+    @has_same_effect(old group + [action], [adjusted] + group)
+  }
+
   claim Rules.swap.calls.size <= group.size
   claim if result is not none { Rules.swap.calls.size == group.size }
 
-  var passing = copy operation, passed = List<Action<Op>>()
+  var passing = copy action, passed = List<Action<Op>>()
+  proof @same_effect_as_itself(group + [action])
   for at, member in reverse group {
     invariant passed.size == group.size - at and Rules.swap.calls.size == passed.size
     invariant every i in 0..passed.size { passed[i].id == group[group.size - 1 - i].id }
+    invariant passing.id == action.id
+    invariant if @is_sound() {
+      @has_same_effect(group + [action], group[..at] + [passing] + passed.reversed())
+    }
 
-    Swapped { earlier, later } = try @swap(member.operation, passing)
+    spec pair = [member, passing]
+    spec back = passed.reversed()
+    Swapped { earlier, later } = try @swap(member.operation, passing.operation)
     passed.push(Action { id: member.id, operation: earlier })
-    passing = later
+    passing.operation = later
+    proof if @is_sound() {
+      swapped = [passing, passed[passed.size - 1]]
+      @swap_has_same_effect(pair[0], pair[1], swapped[0], swapped[1])
+      prove identical(group[..at + 1] + [pair[1]] + back, group[..at] + pair + back)
+      @replace_part(group + [action], group[..at], pair, swapped, back)
+      prove identical(group[..at] + [passing] + passed.reversed(), group[..at] + swapped + back)
+    }
   }
 
   passed.reverse()

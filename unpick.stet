@@ -113,6 +113,16 @@ pub fn History.withdraw(edit self, id: ActionId) -> ignorable Op fails Refusal {
     }
   }
 
+  claim (fails :unknown(_)) == not has_id(old @actions, id)
+  claim if fails :blocked(named) { named.size > 0 and named == (old self).dependents(id) }
+  claim if succeeds { (old self).dependents(id) == [] }
+
+  // With a sound rule, the state lacks just the effect of the operation that's returned.
+  claim if @rules.is_sound() { never (fails :replay_failed(_, _)) }
+  claim if @rules.is_sound() and succeeds {
+    identical(@rules.applied(some(@state), result), some(old @state))
+  }
+
   at = @position(id) else fail :unknown(id)
   reordered = @reordered_from(at)
   if reordered.moved.size > 1 { fail :blocked(reordered.dependents()) }
@@ -132,6 +142,14 @@ pub fn History.withdraw_with_dependents(edit self, id: ActionId) -> ignorable Li
 
   claim if succeeds {
     result[0].id == id and (old self).dependents(id) == result[1..].map(action => action.id)
+  }
+
+  claim (fails :unknown(_)) == not has_id(old @actions, id)
+
+  // With a sound rule, the state lacks just the effect of the actions that are returned.
+  claim if @rules.is_sound() { succeeds == has_id(old @actions, id) }
+  claim if @rules.is_sound() and succeeds {
+    identical(@rules.replayed(some(@state), result), some(old @state))
   }
 
   at = @position(id) else fail :unknown(id)
@@ -155,8 +173,19 @@ pub fn History.trim(edit self, keep: Size) {
 // Works out the order that would bring the action at a position to the end.
 fn History.reordered_from(self, at: Int) -> Reordered<Op> {
   proved require 0 <= at < @actions.size
+  claim if @rules.is_sound() {
+    identical(
+      @rules.replayed(@rules.replayed(some(@start), @actions[..at] + result.kept), result.moved),
+      some(@state),
+    ) and @rules.replayed(some(@start), @actions[..at] + result.kept) is not none
+  }
 
-  @rules.move_first_to_end(@actions[at..])
+  reordered = @rules.move_first_to_end(@actions[at..])
+  proof if @rules.is_sound() {
+    @rules.reordering_keeps_state(@start, @actions, at, reordered)
+  }
+
+  reordered
 }
 
 // Replaces the actions from a position on. The replay comes first, so a failure changes nothing.
@@ -170,7 +199,12 @@ fn History.replace_from(edit self, at: Int, take later: List<Action<Op>>) fails 
     identical(@actions, (old @actions)[..at] + old later)
   }
 
+  claim fails == (@rules.replayed(some(@start), (old @actions)[..at] + old later) is none)
+  claim if fails { fails :replay_failed(_, _) }
+  claim identical(@start, old @start) and identical(@rules, old @rules)
+
   proof @rules.replay_in_two(some(@start), @actions[..at], later)
+  proof @rules.nothing_from_nothing(later)
   var state = copy @start
   @rules.replay(edit state, @actions[..at])
   @rules.replay(edit state, later)

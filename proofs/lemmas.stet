@@ -12,3 +12,112 @@ proof fn Rules.failure_is_final(self, start: State?, actions: [Action<Op>], coun
 
   if count < actions.size { @failure_is_final(start, actions[..actions.size - 1], count) }
 }
+
+proof fn Rules.nothing_from_nothing(self, actions: [Action<Op>]) {
+  claim @replayed(none, actions) is none
+
+  @failure_is_final(none, actions, 0)
+}
+
+proof fn Rules.same_effect_from(self, start: State?, before: [Action<Op>], after: [Action<Op>]) {
+  require @has_same_effect(before, after)
+  claim @replayed(start, before) is none
+    or identical(@replayed(start, after), @replayed(start, before))
+
+  @nothing_from_nothing(before)
+  unfold @has_same_effect(before, after)
+}
+
+proof fn Rules.same_effect_as_itself(self, actions: [Action<Op>]) {
+  claim @has_same_effect(actions, actions)
+}
+
+// A part of a list can be replaced by another that has the same effect.
+proof fn Rules.replace_part(
+  self,
+  whole: [Action<Op>],
+  front: [Action<Op>],
+  part: [Action<Op>],
+  substitute: [Action<Op>],
+  back: [Action<Op>],
+) {
+  require @has_same_effect(whole, front + part + back), @has_same_effect(part, substitute)
+  claim @has_same_effect(whole, front + substitute + back)
+
+  prove every state: State {
+    @replayed(some(state), whole) is none
+      or identical(@replayed(some(state), front + substitute + back), @replayed(some(state), whole))
+  } by {
+    @same_effect_from(some(state), whole, front + part + back)
+    @replay_in_two(some(state), front + part, back)
+    @replay_in_two(some(state), front, part)
+    @replay_in_two(some(state), front + substitute, back)
+    @replay_in_two(some(state), front, substitute)
+    @same_effect_from(@replayed(some(state), front), part, substitute)
+    @nothing_from_nothing(back)
+  }
+
+  unfold @has_same_effect(whole, front + substitute + back)
+}
+
+proof fn Rules.replay_pair(self, start: State?, first: Action<Op>, second: Action<Op>) {
+  claim identical(
+    @replayed(start, [first, second]),
+    @applied(@applied(start, first.operation), second.operation),
+  )
+
+  unfold @replayed(start, [first, second]) 3
+}
+
+proof fn Rules.swap_has_same_effect(
+  self,
+  earlier: Action<Op>,
+  later: Action<Op>,
+  first: Action<Op>,
+  second: Action<Op>,
+) {
+  require @is_sound()
+  require @swap(earlier.operation, later.operation) returns _
+  require identical(
+    @swap(earlier.operation, later.operation),
+    some(Swapped { earlier: second.operation, later: first.operation }),
+  )
+  claim @has_same_effect([earlier, later], [first, second])
+
+  unfold @is_sound()
+  prove every state: State {
+    @replayed(some(state), [earlier, later]) is none
+      or identical(
+        @replayed(some(state), [first, second]),
+        @replayed(some(state), [earlier, later]),
+      )
+  } by {
+    @replay_pair(some(state), earlier, later)
+    @replay_pair(some(state), first, second)
+  }
+
+  unfold @has_same_effect([earlier, later], [first, second])
+}
+
+proof fn Rules.reordering_keeps_state(
+  self,
+  start: State,
+  actions: [Action<Op>],
+  at: Int,
+  reordered: Reordered<Op>,
+) {
+  spec after_kept = @replayed(some(start), actions[..at] + reordered.kept)
+
+  require 0 <= at <= actions.size, @replayed(some(start), actions) is not none
+  require @has_same_effect(actions[at..], reordered.kept + reordered.moved)
+
+  claim after_kept is not none
+  claim identical(@replayed(after_kept, reordered.moved), @replayed(some(start), actions))
+
+  middle = @replayed(some(start), actions[..at])
+  @replay_in_two(some(start), actions[..at], actions[at..])
+  @same_effect_from(middle, actions[at..], reordered.kept + reordered.moved)
+  @replay_in_two(middle, reordered.kept, reordered.moved)
+  @replay_in_two(some(start), actions[..at], reordered.kept)
+  @nothing_from_nothing(reordered.moved)
+}
