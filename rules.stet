@@ -14,7 +14,6 @@ fn Rules.replay(self, edit state: State, actions: [Action<Op>]) fails Refusal {
   for at, action in actions {
     invariant identical(@replayed(some(old state), actions[..at]), some(state))
 
-    proof @failure_is_final(some(old state), actions, at + 1)
     @apply(edit state, action.operation) catch problem { fail :replay_failed(action.id, problem) }
   }
 }
@@ -51,25 +50,15 @@ fn Rules.move_first_to_end(self, actions: [Action<Op>]) -> Reordered<Op> {
   claim Rules.swap.calls.size <= (actions.size - 1) * result.moved.size
 
   var kept = List<Action<Op>>(), moved: List<Action<Op>> = [actions[0]]
-  proof @same_effect_as_itself(actions)
-  prove identical(kept + moved + actions[1..], actions)
   for at in 1..actions.size {
-    invariant moved.size > 0 and moved[0].id == actions[0].id
-    invariant every action in kept { actions[0].id < action.id <= actions[at - 1].id }
-    invariant every action in moved { action.id <= actions[at - 1].id }
-    invariant in_order(kept) and in_order(moved)
-    invariant is_divided(actions[..at], kept, moved)
-    invariant if moved.size == 1 { Rules.swap.calls.size == at - 1 }
+    // The actions that have been seen are shared out between the two lists, each in order.
+    invariant is_divided(actions[..at], kept, moved) and in_order(kept) and in_order(moved)
     invariant Rules.swap.calls.size <= (at - 1) * moved.size
     invariant if @is_sound() { @has_same_effect(actions, kept + moved + actions[at..]) }
 
     spec moved_before = moved
     if @swap_past(edit moved, actions[at]) is some(passed) {
       proof if @is_sound() {
-        prove identical(
-          kept + moved_before + actions[at..],
-          kept + (moved_before + [actions[at]]) + actions[at + 1..],
-        )
         @replace_part(
           actions,
           kept,
@@ -77,16 +66,11 @@ fn Rules.move_first_to_end(self, actions: [Action<Op>]) -> Reordered<Op> {
           [passed] + moved,
           actions[at + 1..],
         )
-        prove identical(
-          (kept + [passed]) + moved + actions[at + 1..],
-          kept + ([passed] + moved) + actions[at + 1..],
-        )
       }
 
       kept.push(passed)
     } else {
       moved.push(actions[at])
-      prove identical(kept + moved + actions[at + 1..], kept + moved_before + actions[at..])
     }
   }
 
@@ -113,11 +97,8 @@ fn Rules.swap_past(self, edit group: List<Action<Op>>, action: Action<Op>) -> Ac
   claim if result is not none { Rules.swap.calls.size == group.size }
 
   var passing = copy action, passed = List<Action<Op>>()
-  proof @same_effect_as_itself(group + [action])
   for at, member in reverse group {
-    invariant passed.size == group.size - at and Rules.swap.calls.size == passed.size
-    invariant every i in 0..passed.size { passed[i].id == group[group.size - 1 - i].id }
-    invariant passing.id == action.id
+    // The action has got as far as `at`, and the members that it passed follow it.
     invariant if @is_sound() {
       @has_same_effect(group + [action], group[..at] + [passing] + passed.reversed())
     }
@@ -130,7 +111,6 @@ fn Rules.swap_past(self, edit group: List<Action<Op>>, action: Action<Op>) -> Ac
     proof if @is_sound() {
       swapped = [passing, passed[passed.size - 1]]
       @swap_has_same_effect(pair[0], pair[1], swapped[0], swapped[1])
-      prove identical(group[..at + 1] + [pair[1]] + back, group[..at] + pair + back)
       @replace_part(group + [action], group[..at], pair, swapped, back)
       prove identical(group[..at] + [passing] + passed.reversed(), group[..at] + swapped + back)
     }

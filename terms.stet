@@ -1,4 +1,4 @@
-// The terms that the claims are written in. None of this is compiled.
+// The terms that the claims are written in. Nothing here runs in a built program.
 
 part of unpick
 

@@ -164,7 +164,6 @@ pub fn History.trim(edit self, keep: Size) {
   claim identical(@state, old @state) and identical(@actions, (old @actions).last_items(keep))
 
   count = max(@actions.size - keep, 0)
-  proof @rules.failure_is_final(some(@start), @actions, count)
   proof @rules.replay_in_two(some(@start), @actions[..count], @actions[count..])
   @rules.replay_again(edit @start, @actions[..count])
   @actions.remove_range(0, count)

@@ -1,3 +1,5 @@
+// Lemmas about replaying, and about lists of actions that have the same effect.
+
 part of unpick
 
 proof fn Rules.replay_in_two(self, start: State?, first: [Action<Op>], second: [Action<Op>]) {
@@ -6,17 +8,8 @@ proof fn Rules.replay_in_two(self, start: State?, first: [Action<Op>], second: [
   if second.size > 0 { @replay_in_two(start, first, second[..second.size - 1]) }
 }
 
-proof fn Rules.failure_is_final(self, start: State?, actions: [Action<Op>], count: Int) {
-  require 0 <= count <= actions.size
-  claim if @replayed(start, actions[..count]) is none { @replayed(start, actions) is none }
-
-  if count < actions.size { @failure_is_final(start, actions[..actions.size - 1], count) }
-}
-
 proof fn Rules.nothing_from_nothing(self, actions: [Action<Op>]) {
   claim @replayed(none, actions) is none
-
-  @failure_is_final(none, actions, 0)
 }
 
 proof fn Rules.same_effect_from(self, start: State?, before: [Action<Op>], after: [Action<Op>]) {
@@ -25,11 +18,6 @@ proof fn Rules.same_effect_from(self, start: State?, before: [Action<Op>], after
     or identical(@replayed(start, after), @replayed(start, before))
 
   @nothing_from_nothing(before)
-  unfold @has_same_effect(before, after)
-}
-
-proof fn Rules.same_effect_as_itself(self, actions: [Action<Op>]) {
-  claim @has_same_effect(actions, actions)
 }
 
 // A part of a list can be replaced by another that has the same effect.
@@ -48,25 +36,10 @@ proof fn Rules.replace_part(
     @replayed(some(state), whole) is none
       or identical(@replayed(some(state), front + substitute + back), @replayed(some(state), whole))
   } by {
-    @same_effect_from(some(state), whole, front + part + back)
     @replay_in_two(some(state), front + part, back)
-    @replay_in_two(some(state), front, part)
-    @replay_in_two(some(state), front + substitute, back)
-    @replay_in_two(some(state), front, substitute)
     @same_effect_from(@replayed(some(state), front), part, substitute)
     @nothing_from_nothing(back)
   }
-
-  unfold @has_same_effect(whole, front + substitute + back)
-}
-
-proof fn Rules.replay_pair(self, start: State?, first: Action<Op>, second: Action<Op>) {
-  claim identical(
-    @replayed(start, [first, second]),
-    @applied(@applied(start, first.operation), second.operation),
-  )
-
-  unfold @replayed(start, [first, second]) 3
 }
 
 proof fn Rules.swap_has_same_effect(
@@ -83,20 +56,6 @@ proof fn Rules.swap_has_same_effect(
     some(Swapped { earlier: second.operation, later: first.operation }),
   )
   claim @has_same_effect([earlier, later], [first, second])
-
-  unfold @is_sound()
-  prove every state: State {
-    @replayed(some(state), [earlier, later]) is none
-      or identical(
-        @replayed(some(state), [first, second]),
-        @replayed(some(state), [earlier, later]),
-      )
-  } by {
-    @replay_pair(some(state), earlier, later)
-    @replay_pair(some(state), first, second)
-  }
-
-  unfold @has_same_effect([earlier, later], [first, second])
 }
 
 proof fn Rules.reordering_keeps_state(
@@ -117,7 +76,5 @@ proof fn Rules.reordering_keeps_state(
   middle = @replayed(some(start), actions[..at])
   @replay_in_two(some(start), actions[..at], actions[at..])
   @same_effect_from(middle, actions[at..], reordered.kept + reordered.moved)
-  @replay_in_two(middle, reordered.kept, reordered.moved)
-  @replay_in_two(some(start), actions[..at], reordered.kept)
   @nothing_from_nothing(reordered.moved)
 }
