@@ -53,6 +53,12 @@ fn Rules.move_first_to_end(self, actions: [Action<Op>]) -> Reordered<Op> {
   for at in 1..actions.size {
     // The actions that have been seen are shared out between the two lists, each in order.
     invariant is_divided(actions[..at], kept, moved) and in_order(kept) and in_order(moved)
+
+    // Their ids are all below the next action's, so it can go at the end of either.
+    invariant moved.size > 0
+      and moved[0].id == actions[0].id
+      and (every action in kept { actions[0].id < action.id <= actions[at - 1].id })
+      and (every action in moved { action.id <= actions[at - 1].id })
     invariant Rules.swap.calls.size <= (at - 1) * moved.size
     invariant if @is_sound() { @has_same_effect(actions, kept + moved + actions[at..]) }
 
