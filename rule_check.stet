@@ -21,6 +21,23 @@ pub fn check_swaps<State: Owned + Copy + Equal, Op: Owned + Copy>(
   apply: fn(edit State, Op) fails Inapplicable,
   commute: fn(Op, Op) -> Swapped<Op>?,
 ) -> Int fails BadSwap<State, Op> {
+  // It only passes if none of the examples is a bad swap.
+  claim if succeeds {
+    every state in states {
+      every earlier in operations {
+        every later in operations { not is_bad_swap(state, earlier, later, apply, commute) }
+      }
+    }
+  }
+
+  // It only fails with one of the examples, which really is a bad swap.
+  claim if fails bad {
+    (any state in states { identical(state, bad.state) })
+      and (any earlier in operations { identical(earlier, bad.earlier) })
+      and (any later in operations { identical(later, bad.later) })
+      and is_bad_swap(bad.state, bad.earlier, bad.later, apply, commute)
+  }
+
   var checked = 0
   for state in states {
     for earlier in operations {

@@ -66,3 +66,28 @@ spec fn Rules.is_sound(self) -> Bool {
     }
   }
 }
+
+// Whether a pair applies from a state, and the rule swaps it into one that doesn't end up equal.
+spec fn is_bad_swap<State: Owned + Copy + Equal, Op: Owned + Copy>(
+  state: State,
+  earlier: Op,
+  later: Op,
+  apply: fn(edit State, Op) fails Inapplicable,
+  commute: fn(Op, Op) -> Swapped<Op>?,
+) -> Bool {
+  after_one(after_one(some(state), earlier, apply), later, apply) is some(expected)
+    and commute(earlier, later) is some(swapped)
+    and after_one(after_one(some(state), swapped.later, apply), swapped.earlier, apply)
+      != some(expected)
+}
+
+// Only claims call this, so that they share nothing with `check_swaps` itself.
+fn after_one<State: Owned + Copy, Op: Owned + Copy>(
+  start: State?,
+  operation: Op,
+  apply: fn(edit State, Op) fails Inapplicable,
+) -> State? {
+  var state = copy try start
+  apply(edit state, operation) catch _ { return none }
+  some(state)
+}

@@ -42,3 +42,37 @@ test "a swap that doesn't apply is caught" {
     and bad.later == :delete(0)
     and bad.actual is none
 }
+
+// A wrong rule for one pair. It deletes the second letter for the first, which "aa" doesn't show.
+fn careless_commute(earlier: Edit, later: Edit) -> Swapped<Edit>? {
+  is_slip = earlier == :insert(0, 'x') and later == :delete(1)
+  if is_slip { Swapped { earlier, later } } else { commute(earlier, later) }
+}
+
+test "a bad swap is found wherever its state and its operations are among the examples" {
+  var rows: List<List<u8>> = [row("aa"), row("bb")]
+  var changes: List<Edit> = [:delete(0), :insert(1, 'y')]
+  changes.insert(each(0..3), :insert(0, 'x'))
+  changes.insert(each(0..4), :delete(1))
+  expect check_swaps(rows, changes, apply, careless_commute) > 0
+
+  rows.insert(each(0..3), row("ab"))
+  expect check_swaps(rows, changes, apply, careless_commute) fails bad
+    and bad.state == "ab"
+    and bad.earlier == :insert(0, 'x')
+    and bad.later == :delete(1)
+}
+
+test "the count takes in every state, and every ordered pair" {
+  // Of the four pairs, two apply to "abc", none to "a", one to "ab" and all to "abcd".
+  rows = [row("abc"), row("a"), row("ab"), row("abcd")]
+  expect check_swaps(rows, [Edit.delete(0), :delete(2)], apply, commute) == 2 + 0 + 1 + 4
+}
+
+test "the first bad swap is the one that's reported" {
+  changes = [Edit.insert(0, 'x'), :insert(0, 'y'), :insert(0, 'z')]
+  expect check_swaps([row("a"), row("b")], changes, apply, letters.swap_blindly) fails bad
+    and bad.state == "a"
+    and bad.earlier == :insert(0, 'x')
+    and bad.later == :insert(0, 'y')
+}
