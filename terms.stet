@@ -26,6 +26,17 @@ pub spec fn is_divided<Op: Owned + Copy>(
   }
 }
 
+// Whether every action that's older than `id` is still in its place, with the same operation.
+pub spec fn keeps_earlier<Op: Owned + Copy>(
+  before: [Action<Op>],
+  after: [Action<Op>],
+  id: ActionId,
+) -> Bool {
+  every at, action in before {
+    if action.id < id { at < after.size and identical(after[at], action) }
+  }
+}
+
 // The state after some actions, or none if one of them doesn't apply or there's no start.
 spec fn Rules.replayed(self, start: State?, actions: [Action<Op>]) -> State? {
   last = actions.last() else return start

@@ -56,6 +56,10 @@ pub type History<State: Owned + Copy, Op: Owned + Copy> {
   // With the claim on `record`, this says that no id is given out twice.
   claim every method { @next_id >= old @next_id }
 
+  // The user's functions never change, and only trimming moves the start.
+  claim every method { identical(@rules, old @rules) }
+  claim every method except [trim] { identical(@start, old @start) }
+
 // Returns an empty history. `apply` carries out one operation. `commute` is given an operation and
 // the one after it, and either swaps them or returns none to say that the later needs the earlier.
 pub fn History.new(
@@ -63,6 +67,9 @@ pub fn History.new(
   take apply: fn(edit State, Op) fails Inapplicable,
   take commute: fn(Op, Op) -> Swapped<Op>?,
 ) -> History<State, Op> {
+  claim identical(result.start, old start) and result.actions.is_empty() and result.next_id == 1
+  claim identical(result.rules, Rules { apply: old apply, commute: old commute })
+
   History { start, actions: [], state: start, next_id: 1, rules: Rules { apply, commute } }
 }
 
@@ -72,7 +79,7 @@ pub fn History.record(edit self, take operation: Op) -> ignorable ActionId fails
   claim if fails { identical(self, old self) }
   claim if succeeds {
     result == old @next_id
-      and @next_id > result
+      and @next_id == result + 1
       and identical(@actions, old @actions + [Action { id: result, operation: old operation }])
   }
 
@@ -93,12 +100,17 @@ pub fn History.record(edit self, take operation: Op) -> ignorable ActionId fails
 // Returns an action's operation, or none if the action isn't in the history.
 pub fn History.get(self, id: ActionId) -> read Op? {
   claim (result is not none) == has_id(@actions, id)
+  claim every action in @actions {
+    if action.id == id { identical(result, some(action.operation)) }
+  }
 
   @actions[try @position(id)].operation
 }
 
 // Returns the later actions that block this one, directly or through one another, oldest first.
 pub fn History.dependents(self, id: ActionId) -> List<ActionId> fails Refusal {
+  claim if has_id(@actions, id) { succeeds } else { fails :unknown(named) and named == id }
+
   at = @position(id) else fail :unknown(id)
   @reordered_from(at).dependents()
 }
@@ -107,6 +119,7 @@ pub fn History.dependents(self, id: ActionId) -> List<ActionId> fails Refusal {
 // it was when it reached the end, so recording that straight away redoes it.
 pub fn History.withdraw(edit self, id: ActionId) -> ignorable Op fails Refusal {
   claim if fails { identical(self, old self) }
+  claim keeps_earlier(old @actions, @actions, id) and @next_id == old @next_id
   claim if succeeds {
     every other: ActionId {
       has_id(@actions, other) == (has_id(old @actions, other) and other != id)
@@ -114,6 +127,7 @@ pub fn History.withdraw(edit self, id: ActionId) -> ignorable Op fails Refusal {
   }
 
   claim (fails :unknown(_)) == not has_id(old @actions, id)
+  claim if fails :unknown(named) { named == id }
   claim if fails :blocked(named) { named.size > 0 and named == (old self).dependents(id) }
   claim if succeeds { (old self).dependents(id) == [] }
 
@@ -136,6 +150,7 @@ pub fn History.withdraw(edit self, id: ActionId) -> ignorable Op fails Refusal {
 pub fn History.withdraw_with_dependents(edit self, id: ActionId) -> ignorable List<Action<Op>>
     fails Refusal {
   claim if fails { identical(self, old self) }
+  claim keeps_earlier(old @actions, @actions, id) and @next_id == old @next_id
   claim if succeeds {
     is_divided(old @actions, @actions, result) and in_order(result)
   }
@@ -145,6 +160,7 @@ pub fn History.withdraw_with_dependents(edit self, id: ActionId) -> ignorable Li
   }
 
   claim (fails :unknown(_)) == not has_id(old @actions, id)
+  claim if fails :unknown(named) { named == id }
 
   // With a sound rule, the state lacks just the effect of the actions that are returned.
   claim if @rules.is_sound() { succeeds == has_id(old @actions, id) }
@@ -162,6 +178,12 @@ pub fn History.withdraw_with_dependents(edit self, id: ActionId) -> ignorable Li
 // withdrawn any more, and no longer cost memory or time in a replay.
 pub fn History.trim(edit self, keep: Size) {
   claim identical(@state, old @state) and identical(@actions, (old @actions).last_items(keep))
+  claim identical(
+    some(@start),
+    @rules.replayed(some(old @start), (old @actions)[..old @actions.size - @actions.size]),
+  )
+
+  claim @next_id == old @next_id
 
   count = max(@actions.size - keep, 0)
   proof @rules.replay_in_two(some(@start), @actions[..count], @actions[count..])
@@ -200,7 +222,7 @@ fn History.replace_from(edit self, at: Int, take later: List<Action<Op>>) fails 
 
   claim fails == (@rules.replayed(some(@start), (old @actions)[..at] + old later) is none)
   claim if fails { fails :replay_failed(_, _) }
-  claim identical(@start, old @start) and identical(@rules, old @rules)
+  claim @next_id == old @next_id
 
   proof @rules.replay_in_two(some(@start), @actions[..at], later)
   proof @rules.nothing_from_nothing(later)

@@ -4,7 +4,13 @@ import unpick { Action, ActionId, History, Inapplicable, Swapped }
 import ./letters { Edit }
 
 type Pick = Int where 0 <= it < 12
-type Step = insert(Pick) | delete(Pick) | withdraw(Pick) | withdraw_with_dependents(Pick)
+
+type Step =
+  | insert(Pick)
+  | delete(Pick)
+  | withdraw(Pick)
+  | withdraw_with_dependents(Pick)
+  | trim(Pick)
 
 // A rule may decline more than it has to. This one does, so that dependents block others while
 // positions are being adjusted too.
@@ -38,15 +44,15 @@ fn swapped_back(actions: [Action<Edit>], from: Int, to: Int) -> List<Action<Edit
   all
 }
 
-fn plain_replay(actions: [Action<Edit>]) -> List<u8> {
-  var row = copy "xyz".bytes
+fn plain_replay(start: [u8], actions: [Action<Edit>]) -> List<u8> {
+  var row = copy start
   for action in actions { letters.apply(edit row, action.operation) }
   row
 }
 
 fn run_both(steps: [Step]) {
   var history = History<List<u8>, Edit>.new(copy "xyz".bytes, letters.apply, cautious_commute)
-  var model = List<Action<Edit>>(), recorded = 0
+  var start = copy "xyz".bytes, model = List<Action<Edit>>(), recorded = 0
   for step in steps {
     before = copy history.state
     match step {
@@ -69,7 +75,7 @@ fn run_both(steps: [Step]) {
         expect history.dependents(id) == dependents
 
         // The rule's swaps preserve each pair's effect, so the new order has to mean the same.
-        expect plain_replay(staying + going) == before
+        expect plain_replay(start, staying + going) == before
 
         if step is :withdraw_with_dependents(_) {
           expect history.withdraw_with_dependents(id) == going
@@ -81,9 +87,18 @@ fn run_both(steps: [Step]) {
           expect history.withdraw(id) fails :blocked(named) and named == dependents
         }
       }
+      :trim(keep) => {
+        history.trim(keep)
+        while model.size > keep { start = plain_replay(start, [model.remove(0)]) }
+      }
     }
 
-    expect history.actions == model and history.state == plain_replay(model)
+    expect history.start == start and history.actions == model
+    expect history.state == plain_replay(start, model)
+    for number in 0..=recorded + 1 {
+      id = ActionId(number)
+      expect history.get(id) == model.first_where(action => action.id == id)?.operation
+    }
   }
 }
 
