@@ -3,18 +3,23 @@
 part of unpick
 
 type Rules<State: Owned + Copy, Op: Owned + Copy> {
-  apply: fn(edit State, Op) fails Inapplicable,
-  commute: fn(Op, Op) -> Swapped<Op>?,
+  applier: Applier<State, Op>,
+  swapper: Swapper<Op>,
 }
 
 fn Rules.replay(self, edit state: State, actions: [Action<Op>]) fails Refusal {
   claim identical(@replayed(some(old state), actions), if succeeds { some(state) } else { none })
   claim if fails { fails :replay_failed(_, _) }
+  claim Applier.apply.calls.size <= actions.size
+  claim if succeeds { Applier.apply.calls.size == actions.size }
 
   for at, action in actions {
     invariant identical(@replayed(some(old state), actions[..at]), some(state))
+    invariant Applier.apply.calls.size == at
 
-    @apply(edit state, action.operation) catch problem { fail :replay_failed(action.id, problem) }
+    @applier.apply(edit state, action.operation) catch problem {
+      fail :replay_failed(action.id, problem)
+    }
   }
 }
 
@@ -26,9 +31,6 @@ fn Rules.replay_again(self, edit state: State, actions: [Action<Op>]) {
 
   @replay(edit state, actions) catch _ { panic("these actions have applied before") }
 }
-
-// The rule is only ever called from here, so that claims can count its calls.
-fn Rules.swap(self, earlier: Op, later: Op) -> Swapped<Op>? { @commute(earlier, later) }
 
 // Some actions in a new order, in which all of `kept` run before all of `moved`. The first of
 // `moved` is the action that was chosen, and the rest are its dependents.
@@ -46,8 +48,8 @@ fn Rules.move_first_to_end(self, actions: [Action<Op>]) -> Reordered<Op> {
   claim if @is_sound() { @has_same_effect(actions, result.kept + result.moved) }
 
   // An action without dependents costs one swap for each later action. At worst, it's quadratic.
-  claim if result.moved.size == 1 { Rules.swap.calls.size == actions.size - 1 }
-  claim Rules.swap.calls.size <= (actions.size - 1) * result.moved.size
+  claim if result.moved.size == 1 { Swapper.swap.calls.size == actions.size - 1 }
+  claim Swapper.swap.calls.size <= (actions.size - 1) * result.moved.size
 
   var kept = List<Action<Op>>(), moved: List<Action<Op>> = [actions[0]]
   for at in 1..actions.size {
@@ -59,7 +61,7 @@ fn Rules.move_first_to_end(self, actions: [Action<Op>]) -> Reordered<Op> {
       and moved[0].id == actions[0].id
       and (every action in kept { actions[0].id < action.id <= actions[at - 1].id })
       and (every action in moved { action.id <= actions[at - 1].id })
-    invariant Rules.swap.calls.size <= (at - 1) * moved.size
+    invariant Swapper.swap.calls.size <= (at - 1) * moved.size
     invariant if @is_sound() { @has_same_effect(actions, kept + moved + actions[at..]) }
 
     spec moved_before = moved
@@ -99,8 +101,8 @@ fn Rules.swap_past(self, edit group: List<Action<Op>>, action: Action<Op>) -> Ac
     @has_same_effect(old group + [action], [adjusted] + group)
   }
 
-  claim Rules.swap.calls.size <= group.size
-  claim if result is not none { Rules.swap.calls.size == group.size }
+  claim Swapper.swap.calls.size <= group.size
+  claim if result is not none { Swapper.swap.calls.size == group.size }
 
   var passing = copy action, passed = List<Action<Op>>()
   for at, member in reverse group {
@@ -111,7 +113,7 @@ fn Rules.swap_past(self, edit group: List<Action<Op>>, action: Action<Op>) -> Ac
 
     spec pair = [member, passing]
     spec back = passed.reversed()
-    Swapped { earlier, later } = try @swap(member.operation, passing.operation)
+    Swapped { earlier, later } = try @swapper.swap(member.operation, passing.operation)
     passed.push(Action { id: member.id, operation: earlier })
     passing.operation = later
     proof if @is_sound() {

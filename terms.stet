@@ -26,6 +26,10 @@ pub spec fn is_divided<Op: Owned + Copy>(
   }
 }
 
+pub spec fn count_later<Op: Owned + Copy>(actions: [Action<Op>], id: ActionId) -> Int {
+  actions.count(action => action.id > id)
+}
+
 // Whether every action that's older than `id` is still in its place, with the same operation.
 pub spec fn keeps_earlier<Op: Owned + Copy>(
   before: [Action<Op>],
@@ -51,7 +55,7 @@ spec fn Rules.applied(self, start: State?, operation: Op) -> State? {
 
 fn Rules.apply_to_copy(self, start: State, operation: Op) -> State? {
   var state = copy start
-  @apply(edit state, operation) catch _ { return none }
+  @applier.apply(edit state, operation) catch _ { return none }
   some(state)
 }
 
@@ -68,7 +72,7 @@ spec fn Rules.has_same_effect(self, before: [Action<Op>], after: [Action<Op>]) -
 spec fn Rules.is_sound(self) -> Bool {
   opaque
   every state: State, earlier: Op, later: Op {
-    if @swap(earlier, later) returns some(swapped) {
+    if @swapper.swap(earlier, later) returns some(swapped) {
       @applied(@applied(some(state), earlier), later) is none
         or identical(
           @applied(@applied(some(state), swapped.later), swapped.earlier),

@@ -3,6 +3,8 @@
 
 pub module
 
+import ./callbacks { Applier, Swapper }
+
 part rules, rule_check, terms, proofs/lemmas
 
 // Names an action for as long as it's in its history, however its operation is adjusted. Each
@@ -68,9 +70,13 @@ pub fn History.new(
   take commute: fn(Op, Op) -> Swapped<Op>?,
 ) -> History<State, Op> {
   claim identical(result.start, old start) and result.actions.is_empty() and result.next_id == 1
-  claim identical(result.rules, Rules { apply: old apply, commute: old commute })
+  claim identical(result.rules, Rules {
+    applier: Applier(old apply),
+    swapper: Swapper(old commute),
+  })
 
-  History { start, actions: [], state: start, next_id: 1, rules: Rules { apply, commute } }
+  rules = Rules { applier: Applier(apply), swapper: Swapper(commute) }
+  History { start, actions: [], state: start, next_id: 1, rules }
 }
 
 // Applies an operation to the state, and adds it to the history under a new id.
@@ -83,7 +89,10 @@ pub fn History.record(edit self, take operation: Op) -> ignorable ActionId fails
       and identical(@actions, old @actions + [Action { id: result, operation: old operation }])
   }
 
-  @rules.apply(edit @state, operation) catch problem {
+  claim Swapper.swap.calls.size == 0
+  claim Applier.apply.calls.size == if succeeds { 1 } else { 1 + old @actions.size }
+
+  @rules.applier.apply(edit @state, operation) catch problem {
     // `apply` may have changed the state before it failed. A replay mends that, and spares the
     // calls that succeed from copying the state.
     @state = @start
@@ -111,6 +120,14 @@ pub fn History.get(self, id: ActionId) -> read Op? {
 pub fn History.dependents(self, id: ActionId) -> List<ActionId> fails Refusal {
   claim if has_id(@actions, id) { succeeds } else { fails :unknown(named) and named == id }
 
+  // Each later action is swapped at most once with this one and each dependent. Nothing is
+  // replayed.
+  claim if succeeds {
+    Swapper.swap.calls.size <= count_later(@actions, id) * (1 + result.size)
+  }
+
+  claim Applier.apply.calls.size == 0
+
   at = @position(id) else fail :unknown(id)
   @reordered_from(at).dependents()
 }
@@ -135,6 +152,16 @@ pub fn History.withdraw(edit self, id: ActionId) -> ignorable Op fails Refusal {
   claim if @rules.is_sound() { never (fails :replay_failed(_, _)) }
   claim if @rules.is_sound() and succeeds {
     identical(@rules.applied(some(@state), result), some(old @state))
+  }
+
+  // It costs one swap for each later action, and one replay of the actions that stay.
+  spec later = count_later(old @actions, id)
+  claim if succeeds {
+    Swapper.swap.calls.size == later and Applier.apply.calls.size == @actions.size
+  }
+
+  claim if fails :blocked(named) {
+    Swapper.swap.calls.size <= later * (1 + named.size) and Applier.apply.calls.size == 0
   }
 
   at = @position(id) else fail :unknown(id)
@@ -168,6 +195,14 @@ pub fn History.withdraw_with_dependents(edit self, id: ActionId) -> ignorable Li
     identical(@rules.replayed(some(@state), result), some(old @state))
   }
 
+  // Without dependents it costs what `withdraw` does, and each adds at most as many swaps again.
+  spec later = count_later(old @actions, id)
+  claim if succeeds {
+    Swapper.swap.calls.size <= later * result.size and Applier.apply.calls.size == @actions.size
+  }
+
+  claim if succeeds and result.size == 1 { Swapper.swap.calls.size == later }
+
   at = @position(id) else fail :unknown(id)
   Reordered { kept, moved } = @reordered_from(at)
   @replace_from(at, kept)
@@ -184,6 +219,8 @@ pub fn History.trim(edit self, keep: Size) {
   )
 
   claim @next_id == old @next_id
+  claim Swapper.swap.calls.size == 0
+    and Applier.apply.calls.size == old @actions.size - @actions.size
 
   count = max(@actions.size - keep, 0)
   proof @rules.replay_in_two(some(@start), @actions[..count], @actions[count..])
@@ -238,7 +275,9 @@ fn History.replace_from(edit self, at: Int, take later: List<Action<Op>>) fails 
 fn History.position(self, id: ActionId) -> Int? {
   claim (result is not none) == has_id(@actions, id)
   claim if result is some(at) { 0 <= at < @actions.size and @actions[at].id == id }
+  claim if result is some(at) { count_later(@actions, id) == @actions.size - 1 - at }
 
   at = @actions.partition_point(action => action.id < id)
+  proof if at < @actions.size { count_after_position(@actions, at) }
   if at < @actions.size and @actions[at].id == id { at } else { none }
 }

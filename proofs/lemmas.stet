@@ -50,9 +50,9 @@ proof fn Rules.swap_has_same_effect(
   second: Action<Op>,
 ) {
   require @is_sound()
-  require @swap(earlier.operation, later.operation) returns _
+  require @swapper.swap(earlier.operation, later.operation) returns _
   require identical(
-    @swap(earlier.operation, later.operation),
+    @swapper.swap(earlier.operation, later.operation),
     some(Swapped { earlier: second.operation, later: first.operation }),
   )
   claim @has_same_effect([earlier, later], [first, second])
@@ -77,4 +77,12 @@ proof fn Rules.reordering_keeps_state(
   @replay_in_two(some(start), actions[..at], actions[at..])
   @same_effect_from(middle, actions[at..], reordered.kept + reordered.moved)
   @nothing_from_nothing(reordered.moved)
+}
+
+proof fn count_after_position<Op: Owned + Copy>(actions: [Action<Op>], at: Int) {
+  require in_order(actions), 0 <= at < actions.size
+  claim count_later(actions, actions[at].id) == actions.size - 1 - at
+
+  prove count_later(actions[..at + 1], actions[at].id) == 0
+  prove count_later(actions[at + 1..], actions[at].id) == actions.size - 1 - at
 }

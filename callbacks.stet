@@ -1,0 +1,23 @@
+// Holds the user's two functions. They're private to this module, so every call of them goes
+// through `Applier.apply` or `Swapper.swap`, where the claims about cost count it.
+import ./unpick { Inapplicable, Swapped }
+
+pub type Applier<State: Owned + Copy, Op: Owned + Copy> {
+  function: fn(edit State, Op) fails Inapplicable,
+}
+
+pub fn Applier.new(take function: fn(edit State, Op) fails Inapplicable) -> Applier<State, Op> {
+  Applier { function }
+}
+
+pub fn Applier.apply(self, edit state: State, operation: Op) fails Inapplicable {
+  @function(edit state, operation)
+}
+
+pub type Swapper<Op: Owned + Copy> { function: fn(Op, Op) -> Swapped<Op>? }
+
+pub fn Swapper.new(take function: fn(Op, Op) -> Swapped<Op>?) -> Swapper<Op> {
+  Swapper { function }
+}
+
+pub fn Swapper.swap(self, earlier: Op, later: Op) -> Swapped<Op>? { @function(earlier, later) }
