@@ -20,4 +20,16 @@ pub fn Swapper.new(take function: fn(Op, Op) -> Swapped<Op>?) -> Swapper<Op> {
   Swapper { function }
 }
 
-pub fn Swapper.swap(self, earlier: Op, later: Op) -> Swapped<Op>? { @function(earlier, later) }
+pub fn Swapper.swap(self, earlier: Op, later: Op) -> Swapped<Op>? {
+  claim identical(result, @swapped(earlier, later))
+
+  @function(earlier, later)
+}
+
+// What the rule says of a pair. It's also none if the rule panics or never ends.
+pub spec fn Swapper.swapped(self, earlier: Op, later: Op) -> Swapped<Op>? {
+  if @ask(earlier, later) returns _ { @ask(earlier, later) } else { none }
+}
+
+// Only claims call this, so a slip in `swap` doesn't change what they say.
+fn Swapper.ask(self, earlier: Op, later: Op) -> Swapped<Op>? { @function(earlier, later) }

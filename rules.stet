@@ -45,6 +45,7 @@ fn Rules.move_first_to_end(self, actions: [Action<Op>]) -> Reordered<Op> {
   claim in_order(result.kept) and in_order(result.moved)
   claim is_divided(actions, result.kept, result.moved)
   claim every action in result.kept { actions[0].id < action.id <= actions[actions.size - 1].id }
+  claim identical(@split(actions, actions[0].id), Split { kept: result.kept, moved: result.moved })
   claim if @is_sound() { @has_same_effect(actions, result.kept + result.moved) }
 
   // An action without dependents costs one swap for each later action. At worst, it's quadratic.
@@ -61,6 +62,7 @@ fn Rules.move_first_to_end(self, actions: [Action<Op>]) -> Reordered<Op> {
       and moved[0].id == actions[0].id
       and (every action in kept { actions[0].id < action.id <= actions[at - 1].id })
       and (every action in moved { action.id <= actions[at - 1].id })
+    invariant identical(@split(actions[..at], actions[0].id), Split { kept, moved })
     invariant Swapper.swap.calls.size <= (at - 1) * moved.size
     invariant if @is_sound() { @has_same_effect(actions, kept + moved + actions[at..]) }
 
@@ -97,6 +99,12 @@ fn Rules.swap_past(self, edit group: List<Action<Op>>, action: Action<Op>) -> Ac
     identical(group, old group)
   }
 
+  claim if result is some(adjusted) {
+    identical(@passed(old group, action), some(Passage { action: adjusted, group }))
+  } else {
+    @passed(old group, action) is none
+  }
+
   claim if @is_sound() and result is some(adjusted) {
     @has_same_effect(old group + [action], [adjusted] + group)
   }
@@ -107,6 +115,16 @@ fn Rules.swap_past(self, edit group: List<Action<Op>>, action: Action<Op>) -> Ac
   var passing = copy action, passed = List<Action<Op>>()
   for at, member in reverse group {
     // The action has got as far as `at`, and the members that it passed follow it.
+    invariant passing.id == action.id
+    invariant if @passed(group[..at], passing) is some(rest) {
+      identical(
+        @passed(group, action),
+        some(Passage { ..rest, group: rest.group + passed.reversed() }),
+      )
+    } else {
+      @passed(group, action) is none
+    }
+
     invariant if @is_sound() {
       @has_same_effect(group + [action], group[..at] + [passing] + passed.reversed())
     }

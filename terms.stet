@@ -59,6 +59,32 @@ fn Rules.apply_to_copy(self, start: State, operation: Op) -> State? {
   some(state)
 }
 
+// A history in a new order, in which all of `kept` run before all of `moved`.
+spec data Split<Op: Owned + Copy> { kept: List<Action<Op>>, moved: List<Action<Op>> }
+
+// What it means to swap an action to the end. Each later action stays if the rule lets it past all
+// that are being moved, and otherwise is moved too.
+spec fn Rules.split(self, actions: [Action<Op>], chosen: ActionId) -> Split<Op> {
+  last = actions.last() else return Split { kept: [], moved: [] }
+  Split { kept, moved } = @split(actions[..actions.size - 1], chosen)
+  if last.id != chosen and @passed(moved, last) is some(passage) {
+    Split { kept: kept + [passage.action], moved: passage.group }
+  } else {
+    Split { kept, moved: moved + [last] }
+  }
+}
+
+// An action, and the group that it has been swapped in front of, each as the rule adjusted it.
+spec data Passage<Op: Owned + Copy> { action: Action<Op>, group: List<Action<Op>> }
+
+// Swaps an action with each of the group before it. It's none if the rule declines any of them.
+spec fn Rules.passed(self, group: [Action<Op>], action: Action<Op>) -> Passage<Op>? {
+  last = group.last() else return Passage { action, group: [] }
+  swapped = try @swapper.swapped(last.operation, action.operation)
+  rest = try @passed(group[..group.size - 1], Action { id: action.id, operation: swapped.later })
+  Passage { ..rest, group: rest.group + [Action { id: last.id, operation: swapped.earlier }] }
+}
+
 // Whether `after` can stand in for `before`: wherever `before` applies, it ends in the same state.
 spec fn Rules.has_same_effect(self, before: [Action<Op>], after: [Action<Op>]) -> Bool {
   opaque

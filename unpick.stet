@@ -119,6 +119,9 @@ pub fn History.get(self, id: ActionId) -> read Op? {
 // Returns the later actions that block this one, directly or through one another, oldest first.
 pub fn History.dependents(self, id: ActionId) -> List<ActionId> fails Refusal {
   claim if has_id(@actions, id) { succeeds } else { fails :unknown(named) and named == id }
+  claim if succeeds {
+    result == @rules.split(@actions, id).moved[1..].map(action => action.id)
+  }
 
   // Each later action is swapped at most once with this one and each dependent. Nothing is
   // replayed.
@@ -148,6 +151,16 @@ pub fn History.withdraw(edit self, id: ActionId) -> ignorable Op fails Refusal {
   claim if fails :blocked(named) { named.size > 0 and named == (old self).dependents(id) }
   claim if succeeds { (old self).dependents(id) == [] }
 
+  // The operations are adjusted just as the rule says.
+  spec split = (old @rules).split(old @actions, id)
+  claim if succeeds {
+    identical(@actions, split.kept) and identical([Action { id, operation: result }], split.moved)
+  }
+
+  claim (fails :blocked(_)) == (split.moved.size > 1)
+  claim (fails :replay_failed(_, _))
+    == (split.moved.size == 1 and @rules.replayed(some(@start), split.kept) is none)
+
   // With a sound rule, the state lacks just the effect of the operation that's returned.
   claim if @rules.is_sound() { never (fails :replay_failed(_, _)) }
   claim if @rules.is_sound() and succeeds {
@@ -164,6 +177,7 @@ pub fn History.withdraw(edit self, id: ActionId) -> ignorable Op fails Refusal {
     Swapper.swap.calls.size <= later * (1 + named.size) and Applier.apply.calls.size == 0
   }
 
+  proof if not has_id(@actions, id) { @rules.split_without(@actions, id) }
   at = @position(id) else fail :unknown(id)
   reordered = @reordered_from(at)
   if reordered.moved.size > 1 { fail :blocked(reordered.dependents()) }
@@ -188,6 +202,20 @@ pub fn History.withdraw_with_dependents(edit self, id: ActionId) -> ignorable Li
 
   claim (fails :unknown(_)) == not has_id(old @actions, id)
   claim if fails :unknown(named) { named == id }
+
+  // The operations are adjusted just as the rule says.
+  spec split = (old @rules).split(old @actions, id)
+  claim if succeeds {
+    identical(@actions, split.kept) and identical(result, split.moved)
+  }
+
+  claim if has_id(old @actions, id) {
+    if @rules.replayed(some(@start), split.kept) is none {
+      fails :replay_failed(_, _)
+    } else {
+      succeeds
+    }
+  }
 
   // With a sound rule, the state lacks just the effect of the actions that are returned.
   claim if @rules.is_sound() { succeeds == has_id(old @actions, id) }
@@ -231,6 +259,11 @@ pub fn History.trim(edit self, keep: Size) {
 // Works out the order that would bring the action at a position to the end.
 fn History.reordered_from(self, at: Int) -> Reordered<Op> {
   proved require 0 <= at < @actions.size
+  claim identical(@rules.split(@actions, @actions[at].id), Split {
+    kept: @actions[..at] + result.kept,
+    moved: result.moved,
+  })
+
   claim if @rules.is_sound() {
     identical(
       @rules.replayed(@rules.replayed(some(@start), @actions[..at] + result.kept), result.moved),
@@ -238,6 +271,7 @@ fn History.reordered_from(self, at: Int) -> Reordered<Op> {
     ) and @rules.replayed(some(@start), @actions[..at] + result.kept) is not none
   }
 
+  proof @rules.split_from(@actions, at)
   reordered = @rules.move_first_to_end(@actions[at..])
   proof if @rules.is_sound() {
     @rules.reordering_keeps_state(@start, @actions, at, reordered)

@@ -86,3 +86,28 @@ proof fn count_after_position<Op: Owned + Copy>(actions: [Action<Op>], at: Int) 
   prove count_later(actions[..at + 1], actions[at].id) == 0
   prove count_later(actions[at + 1..], actions[at].id) == actions.size - 1 - at
 }
+
+proof fn Rules.split_without(self, actions: [Action<Op>], chosen: ActionId) {
+  require not has_id(actions, chosen)
+  claim identical(@split(actions, chosen), Split { kept: actions, moved: [] })
+
+  if actions.size > 0 { @split_without(actions[..actions.size - 1], chosen) }
+}
+
+// The actions before the chosen one play no part.
+proof fn Rules.split_from(self, actions: [Action<Op>], at: Int) {
+  spec later = @split(actions[at..], actions[at].id)
+
+  require in_order(actions), 0 <= at < actions.size
+
+  claim identical(@split(actions, actions[at].id), Split {
+    ..later,
+    kept: actions[..at] + later.kept,
+  })
+
+  if at == actions.size - 1 {
+    @split_without(actions[..at], actions[at].id)
+  } else {
+    @split_from(actions[..actions.size - 1], at)
+  }
+}
