@@ -85,6 +85,20 @@ spec fn Rules.passed(self, group: [Action<Op>], action: Action<Op>) -> Passage<O
   Passage { ..rest, group: rest.group + [Action { id: last.id, operation: swapped.earlier }] }
 }
 
+// Whether the rule leaves both operations as they were whenever it swaps them.
+spec fn Rules.never_adjusts(self) -> Bool {
+  opaque
+  every earlier: Op, later: Op {
+    if @swapper.swapped(earlier, later) is some(swapped) {
+      identical(swapped, Swapped { earlier, later })
+    }
+  }
+}
+
+spec fn Rules.is_blocked_by(self, earlier: Action<Op>, later: Action<Op>) -> Bool {
+  earlier.id < later.id and @swapper.swapped(earlier.operation, later.operation) is none
+}
+
 // Whether `after` can stand in for `before`: wherever `before` applies, it ends in the same state.
 spec fn Rules.has_same_effect(self, before: [Action<Op>], after: [Action<Op>]) -> Bool {
   opaque

@@ -123,6 +123,23 @@ pub fn History.dependents(self, id: ActionId) -> List<ActionId> fails Refusal {
     result == @rules.split(@actions, id).moved[1..].map(action => action.id)
   }
 
+  // Whatever the rule, only later actions are named, each once and in order.
+  claim if succeeds {
+    every j, named in result {
+      named > id and has_id(@actions, named) and every i in 0..j { result[i] < named }
+    }
+  }
+
+  // If the rule never adjusts anything, an action is named exactly when the rule won't swap it with
+  // this one, or with one that's named before it.
+  claim if succeeds and @rules.never_adjusts() {
+    every later in @actions {
+      result.has(later.id) == any earlier in @actions {
+        (earlier.id == id or result.has(earlier.id)) and @rules.is_blocked_by(earlier, later)
+      }
+    }
+  }
+
   // Each later action is swapped at most once with this one and each dependent. Nothing is
   // replayed.
   claim if succeeds {
@@ -132,7 +149,14 @@ pub fn History.dependents(self, id: ActionId) -> List<ActionId> fails Refusal {
   claim Applier.apply.calls.size == 0
 
   at = @position(id) else fail :unknown(id)
-  @reordered_from(at).dependents()
+  proof if @rules.never_adjusts() { @rules.split_unadjusted(@actions, id) }
+  reordered = @reordered_from(at)
+  prove every other: ActionId {
+    has_id(reordered.moved, other)
+      == (other == id or reordered.moved[1..].map(action => action.id).has(other))
+  }
+
+  reordered.dependents()
 }
 
 // Withdraws an action that nothing depends on, and adjusts the later ones. Returns its operation as

@@ -111,3 +111,35 @@ proof fn Rules.split_from(self, actions: [Action<Op>], at: Int) {
     @split_from(actions[..actions.size - 1], at)
   }
 }
+
+proof fn Rules.passed_unadjusted(self, group: [Action<Op>], action: Action<Op>) {
+  require @never_adjusts()
+  claim if @passed(group, action) is some(passage) { identical(passage, Passage { action, group }) }
+  claim (@passed(group, action) is none)
+    == any member in group { @swapper.swapped(member.operation, action.operation) is none }
+
+  if group.size > 0 { @passed_unadjusted(group[..group.size - 1], action) }
+}
+
+proof fn Rules.split_unadjusted(self, actions: [Action<Op>], chosen: ActionId) {
+  spec moved = @split(actions, chosen).moved
+
+  require @never_adjusts(), in_order(actions)
+
+  claim every member in moved {
+    any action in actions { identical(action, member) }
+  }
+
+  claim every later in actions {
+    has_id(moved, later.id)
+      == (later.id == chosen or any earlier in moved { @is_blocked_by(earlier, later) })
+  }
+
+  if actions.last() is some(last) {
+    before = @split(actions[..actions.size - 1], chosen).moved
+    @split_unadjusted(actions[..actions.size - 1], chosen)
+    @passed_unadjusted(before, last)
+    prove every member in before { member.id < last.id }
+    cases last.id != chosen and @passed(before, last) is not none
+  }
+}
