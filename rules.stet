@@ -46,7 +46,6 @@ fn Rules.move_first_to_end(self, actions: [Action<Op>]) -> Reordered<Op> {
   claim is_divided(actions, result.kept, result.moved)
   claim every action in result.kept { actions[0].id < action.id <= actions[actions.size - 1].id }
   claim identical(@split(actions, actions[0].id), Split { kept: result.kept, moved: result.moved })
-  claim if @is_sound() { @has_same_effect(actions, result.kept + result.moved) }
 
   // An action without dependents costs one swap for each later action. At worst, it's quadratic.
   claim if result.moved.size == 1 { Swapper.swap.calls.size == actions.size - 1 }
@@ -64,20 +63,8 @@ fn Rules.move_first_to_end(self, actions: [Action<Op>]) -> Reordered<Op> {
       and (every action in moved { action.id <= actions[at - 1].id })
     invariant identical(@split(actions[..at], actions[0].id), Split { kept, moved })
     invariant Swapper.swap.calls.size <= (at - 1) * moved.size
-    invariant if @is_sound() { @has_same_effect(actions, kept + moved + actions[at..]) }
 
-    spec moved_before = moved
     if @swap_past(edit moved, actions[at]) is some(passed) {
-      proof if @is_sound() {
-        @replace_part(
-          actions,
-          kept,
-          moved_before + [actions[at]],
-          [passed] + moved,
-          actions[at + 1..],
-        )
-      }
-
       kept.push(passed)
     } else {
       moved.push(actions[at])
@@ -105,10 +92,6 @@ fn Rules.swap_past(self, edit group: List<Action<Op>>, action: Action<Op>) -> Ac
     @passed(old group, action) is none
   }
 
-  claim if @is_sound() and result is some(adjusted) {
-    @has_same_effect(old group + [action], [adjusted] + group)
-  }
-
   claim Swapper.swap.calls.size <= group.size
   claim if result is not none { Swapper.swap.calls.size == group.size }
 
@@ -125,21 +108,9 @@ fn Rules.swap_past(self, edit group: List<Action<Op>>, action: Action<Op>) -> Ac
       @passed(group, action) is none
     }
 
-    invariant if @is_sound() {
-      @has_same_effect(group + [action], group[..at] + [passing] + passed.reversed())
-    }
-
-    spec pair = [member, passing]
-    spec back = passed.reversed()
     Swapped { earlier, later } = try @swapper.swap(member.operation, passing.operation)
     passed.push(Action { id: member.id, operation: earlier })
     passing.operation = later
-    proof if @is_sound() {
-      swapped = [passing, passed[passed.size - 1]]
-      @swap_has_same_effect(pair[0], pair[1], swapped[0], swapped[1])
-      @replace_part(group + [action], group[..at], pair, swapped, back)
-      prove identical(group[..at] + [passing] + passed.reversed(), group[..at] + swapped + back)
-    }
   }
 
   passed.reverse()

@@ -99,20 +99,11 @@ spec fn Rules.is_blocked_by(self, earlier: Action<Op>, later: Action<Op>) -> Boo
   earlier.id < later.id and @swapper.swapped(earlier.operation, later.operation) is none
 }
 
-// Whether `after` can stand in for `before`: wherever `before` applies, it ends in the same state.
-spec fn Rules.has_same_effect(self, before: [Action<Op>], after: [Action<Op>]) -> Bool {
-  opaque
-  every state: State {
-    @replayed(some(state), before) is none
-      or identical(@replayed(some(state), after), @replayed(some(state), before))
-  }
-}
-
 // Whether every swap that the rule allows preserves its pair's effect, from every state.
 spec fn Rules.is_sound(self) -> Bool {
   opaque
   every state: State, earlier: Op, later: Op {
-    if @swapper.swap(earlier, later) returns some(swapped) {
+    if @swapper.swapped(earlier, later) is some(swapped) {
       @applied(@applied(some(state), earlier), later) is none
         or identical(
           @applied(@applied(some(state), swapped.later), swapped.earlier),

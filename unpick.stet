@@ -5,7 +5,7 @@ pub module
 
 import ./callbacks { Applier, Swapper }
 
-part rules, rule_check, terms, proofs/lemmas
+part rules, rule_check, terms, proofs/lemmas, proofs/meaning
 
 // Names an action for as long as it's in its history, however its operation is adjusted. Each
 // history counts from 1, so use an id only with the history that it came from.
@@ -202,6 +202,7 @@ pub fn History.withdraw(edit self, id: ActionId) -> ignorable Op fails Refusal {
   }
 
   proof if not has_id(@actions, id) { @rules.split_without(@actions, id) }
+  proof if @rules.is_sound() { @rules.split_keeps_state(@start, @actions, id) }
   at = @position(id) else fail :unknown(id)
   reordered = @reordered_from(at)
   if reordered.moved.size > 1 { fail :blocked(reordered.dependents()) }
@@ -255,6 +256,7 @@ pub fn History.withdraw_with_dependents(edit self, id: ActionId) -> ignorable Li
 
   claim if succeeds and result.size == 1 { Swapper.swap.calls.size == later }
 
+  proof if @rules.is_sound() { @rules.split_keeps_state(@start, @actions, id) }
   at = @position(id) else fail :unknown(id)
   Reordered { kept, moved } = @reordered_from(at)
   @replace_from(at, kept)
@@ -288,20 +290,8 @@ fn History.reordered_from(self, at: Int) -> Reordered<Op> {
     moved: result.moved,
   })
 
-  claim if @rules.is_sound() {
-    identical(
-      @rules.replayed(@rules.replayed(some(@start), @actions[..at] + result.kept), result.moved),
-      some(@state),
-    ) and @rules.replayed(some(@start), @actions[..at] + result.kept) is not none
-  }
-
   proof @rules.split_from(@actions, at)
-  reordered = @rules.move_first_to_end(@actions[at..])
-  proof if @rules.is_sound() {
-    @rules.reordering_keeps_state(@start, @actions, at, reordered)
-  }
-
-  reordered
+  @rules.move_first_to_end(@actions[at..])
 }
 
 // Replaces the actions from a position on. The replay comes first, so a failure changes nothing.

@@ -1,4 +1,4 @@
-// Lemmas about replaying, and about lists of actions that have the same effect.
+// Lemmas about replaying, and about which actions a withdrawal moves.
 
 part of unpick
 
@@ -10,73 +10,6 @@ proof fn Rules.replay_in_two(self, start: State?, first: [Action<Op>], second: [
 
 proof fn Rules.nothing_from_nothing(self, actions: [Action<Op>]) {
   claim @replayed(none, actions) is none
-}
-
-proof fn Rules.same_effect_from(self, start: State?, before: [Action<Op>], after: [Action<Op>]) {
-  require @has_same_effect(before, after)
-  claim @replayed(start, before) is none
-    or identical(@replayed(start, after), @replayed(start, before))
-
-  @nothing_from_nothing(before)
-}
-
-// A part of a list can be replaced by another that has the same effect.
-proof fn Rules.replace_part(
-  self,
-  whole: [Action<Op>],
-  front: [Action<Op>],
-  part: [Action<Op>],
-  substitute: [Action<Op>],
-  back: [Action<Op>],
-) {
-  require @has_same_effect(whole, front + part + back), @has_same_effect(part, substitute)
-  claim @has_same_effect(whole, front + substitute + back)
-
-  prove every state: State {
-    @replayed(some(state), whole) is none
-      or identical(@replayed(some(state), front + substitute + back), @replayed(some(state), whole))
-  } by {
-    @replay_in_two(some(state), front + part, back)
-    @same_effect_from(@replayed(some(state), front), part, substitute)
-    @nothing_from_nothing(back)
-  }
-}
-
-proof fn Rules.swap_has_same_effect(
-  self,
-  earlier: Action<Op>,
-  later: Action<Op>,
-  first: Action<Op>,
-  second: Action<Op>,
-) {
-  require @is_sound()
-  require @swapper.swap(earlier.operation, later.operation) returns _
-  require identical(
-    @swapper.swap(earlier.operation, later.operation),
-    some(Swapped { earlier: second.operation, later: first.operation }),
-  )
-  claim @has_same_effect([earlier, later], [first, second])
-}
-
-proof fn Rules.reordering_keeps_state(
-  self,
-  start: State,
-  actions: [Action<Op>],
-  at: Int,
-  reordered: Reordered<Op>,
-) {
-  spec after_kept = @replayed(some(start), actions[..at] + reordered.kept)
-
-  require 0 <= at <= actions.size, @replayed(some(start), actions) is not none
-  require @has_same_effect(actions[at..], reordered.kept + reordered.moved)
-
-  claim after_kept is not none
-  claim identical(@replayed(after_kept, reordered.moved), @replayed(some(start), actions))
-
-  middle = @replayed(some(start), actions[..at])
-  @replay_in_two(some(start), actions[..at], actions[at..])
-  @same_effect_from(middle, actions[at..], reordered.kept + reordered.moved)
-  @nothing_from_nothing(reordered.moved)
 }
 
 proof fn count_after_position<Op: Owned + Copy>(actions: [Action<Op>], at: Int) {
