@@ -99,18 +99,45 @@ spec fn Rules.is_blocked_by(self, earlier: Action<Op>, later: Action<Op>) -> Boo
   earlier.id < later.id and @swapper.swapped(earlier.operation, later.operation) is none
 }
 
-// Whether every swap that the rule allows preserves its pair's effect, from every state.
-spec fn Rules.is_sound(self) -> Bool {
+// How closely two states have to agree. Maps whose keys are in different orders are only equal.
+pub type Likeness = identical | equal
+
+pub spec fn are_alike<State: Owned + Copy>(likeness: Likeness, a: State?, b: State?) -> Bool {
+  identical(a, b) or (likeness is :equal and a == b)
+}
+
+// Whether every swap that the rule allows preserves its pair's effect, from every state. For equal
+// states to do in place of identical ones, nothing may depend on how they differ.
+spec fn Rules.is_sound(self, likeness: Likeness) -> Bool {
+  @swaps_keep_effect(likeness) and (likeness is :identical or @respects_equality())
+}
+
+spec fn Rules.swaps_keep_effect(self, likeness: Likeness) -> Bool {
   opaque
   every state: State, earlier: Op, later: Op {
     if @swapper.swapped(earlier, later) is some(swapped) {
       @applied(@applied(some(state), earlier), later) is none
-        or identical(
+        or are_alike(
+          likeness,
           @applied(@applied(some(state), swapped.later), swapped.earlier),
           @applied(@applied(some(state), earlier), later),
         )
     }
   }
+}
+
+// Whether an operation does the same to equal states. A type may define `==` for itself, so this
+// also asks that it's transitive.
+spec fn Rules.respects_equality(self) -> Bool {
+  opaque
+  (every a: State, b: State, operation: Op {
+    if a == b {
+      are_alike(:equal, @applied(some(a), operation), @applied(some(b), operation))
+    }
+  })
+    and every a: State, b: State, c: State {
+      if a == b and b == c { a == c }
+    }
 }
 
 // Whether a pair applies from a state, and the rule swaps it into one that doesn't end up equal.

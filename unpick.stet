@@ -186,9 +186,14 @@ pub fn History.withdraw(edit self, id: ActionId) -> ignorable Op fails Refusal {
     == (split.moved.size == 1 and @rules.replayed(some(@start), split.kept) is none)
 
   // With a sound rule, the state lacks just the effect of the operation that's returned.
-  claim if @rules.is_sound() { never (fails :replay_failed(_, _)) }
-  claim if @rules.is_sound() and succeeds {
-    identical(@rules.applied(some(@state), result), some(old @state))
+  claim every likeness: Likeness {
+    if @rules.is_sound(likeness) {
+      if succeeds {
+        are_alike(likeness, @rules.applied(some(@state), result), some(old @state))
+      } else {
+        never (fails :replay_failed(_, _))
+      }
+    }
   }
 
   // It costs one swap for each later action, and one replay of the actions that stay.
@@ -202,7 +207,7 @@ pub fn History.withdraw(edit self, id: ActionId) -> ignorable Op fails Refusal {
   }
 
   proof if not has_id(@actions, id) { @rules.split_without(@actions, id) }
-  proof if @rules.is_sound() { @rules.split_keeps_state(@start, @actions, id) }
+  proof @rules.split_keeps_meaning(@start, @actions, id)
   at = @position(id) else fail :unknown(id)
   reordered = @reordered_from(at)
   if reordered.moved.size > 1 { fail :blocked(reordered.dependents()) }
@@ -243,9 +248,10 @@ pub fn History.withdraw_with_dependents(edit self, id: ActionId) -> ignorable Li
   }
 
   // With a sound rule, the state lacks just the effect of the actions that are returned.
-  claim if @rules.is_sound() { succeeds == has_id(old @actions, id) }
-  claim if @rules.is_sound() and succeeds {
-    identical(@rules.replayed(some(@state), result), some(old @state))
+  claim every likeness: Likeness {
+    if @rules.is_sound(likeness) and has_id(old @actions, id) {
+      succeeds and are_alike(likeness, @rules.replayed(some(@state), result), some(old @state))
+    }
   }
 
   // Without dependents it costs what `withdraw` does, and each adds at most as many swaps again.
@@ -256,7 +262,7 @@ pub fn History.withdraw_with_dependents(edit self, id: ActionId) -> ignorable Li
 
   claim if succeeds and result.size == 1 { Swapper.swap.calls.size == later }
 
-  proof if @rules.is_sound() { @rules.split_keeps_state(@start, @actions, id) }
+  proof @rules.split_keeps_meaning(@start, @actions, id)
   at = @position(id) else fail :unknown(id)
   Reordered { kept, moved } = @reordered_from(at)
   @replace_from(at, kept)
