@@ -65,6 +65,8 @@ spec data Split<Op: Owned + Copy> { kept: List<Action<Op>>, moved: List<Action<O
 // What it means to swap an action to the end. Each later action stays if the rule lets it past all
 // that are being moved, and otherwise is moved too.
 spec fn Rules.split(self, actions: [Action<Op>], chosen: ActionId) -> Split<Op> {
+  claim result.kept.size + result.moved.size == actions.size
+
   last = actions.last() else return Split { kept: [], moved: [] }
   Split { kept, moved } = @split(actions[..actions.size - 1], chosen)
   if last.id != chosen and @passed(moved, last) is some(passage) {
@@ -79,6 +81,8 @@ spec data Passage<Op: Owned + Copy> { action: Action<Op>, group: List<Action<Op>
 
 // Swaps an action with each of the group before it. It's none if the rule declines any of them.
 spec fn Rules.passed(self, group: [Action<Op>], action: Action<Op>) -> Passage<Op>? {
+  claim if result is some(passage) { passage.group.size == group.size }
+
   last = group.last() else return Passage { action, group: [] }
   swapped = try @swapper.swapped(last.operation, action.operation)
   rest = try @passed(group[..group.size - 1], Action { id: action.id, operation: swapped.later })
@@ -106,33 +110,55 @@ pub spec fn are_alike<State: Owned + Copy>(likeness: Likeness, a: State?, b: Sta
   identical(a, b) or (likeness is :equal and a == b)
 }
 
-// Whether every swap that the rule allows preserves its pair's effect, from every state. For equal
-// states to do in place of identical ones, nothing may depend on how they differ.
-spec fn Rules.is_sound(self, likeness: Likeness) -> Bool {
-  @swaps_keep_effect(likeness) and (likeness is :identical or @respects_equality())
+// What the user's `apply` makes of a state. It's none if that fails or panics, or there's no start.
+pub spec fn History.applied(self, start: State?, operation: Op) -> State? {
+  @rules.applied(start, operation)
 }
 
-spec fn Rules.swaps_keep_effect(self, likeness: Likeness) -> Bool {
-  opaque
-  every state: State, earlier: Op, later: Op {
-    if @swapper.swapped(earlier, later) is some(swapped) {
-      @applied(@applied(some(state), earlier), later) is none
-        or are_alike(
-          likeness,
-          @applied(@applied(some(state), swapped.later), swapped.earlier),
-          @applied(@applied(some(state), earlier), later),
-        )
-    }
+// Whether some list of exactly this many operations leads from the history's start to a state.
+pub spec fn History.can_reach(self, steps: Int, state: State) -> Bool {
+  if steps <= 0 { return identical(state, @start) }
+  any before: State, operation: Op {
+    @can_reach(steps - 1, before) and identical(@applied(some(before), operation), some(state))
   }
 }
 
-// Whether an operation does the same to equal states. A type may define `==` for itself, so this
-// also asks that it's transitive.
-spec fn Rules.respects_equality(self) -> Bool {
+// Whether every swap that the rule allows preserves its pair's effect. That's only asked of the
+// states that a history of this length can reach, since hardly any rule holds for a List or a Map
+// that's full. For equal states to do in place of identical ones, nothing may depend on how they
+// differ, and `==` has to be transitive, which one that a type defines for itself might not be.
+pub spec fn History.is_sound(self, likeness: Likeness) -> Bool {
   opaque
-  (every a: State, b: State, operation: Op {
-    if a == b {
-      are_alike(:equal, @applied(some(a), operation), @applied(some(b), operation))
+  (every steps in 0..@actions.size - 1 {
+    every state: State, earlier: Op, later: Op {
+      if @can_reach(steps, state) { @swap_keeps_effect(likeness, state, earlier, later) }
+    }
+  }) and (likeness is :identical or @respects_equality())
+}
+
+pub spec fn History.swap_keeps_effect(
+  self,
+  likeness: Likeness,
+  state: State,
+  earlier: Op,
+  later: Op,
+) -> Bool {
+  swapped = @rules.swapper.swapped(earlier, later) else return true
+  expected = @applied(@applied(some(state), earlier), later) else return true
+  are_alike(
+    likeness,
+    @applied(@applied(some(state), swapped.later), swapped.earlier),
+    some(expected),
+  )
+}
+
+pub spec fn History.respects_equality(self) -> Bool {
+  opaque
+  (every steps in 0..@actions.size {
+    every a: State, b: State, operation: Op {
+      if @can_reach(steps, a) and @can_reach(steps, b) and a == b {
+        are_alike(:equal, @applied(some(a), operation), @applied(some(b), operation))
+      }
     }
   })
     and every a: State, b: State, c: State {

@@ -187,7 +187,7 @@ pub fn History.withdraw(edit self, id: ActionId) -> ignorable Op fails Refusal {
 
   // With a sound rule, the state lacks just the effect of the operation that's returned.
   claim every likeness: Likeness {
-    if @rules.is_sound(likeness) {
+    if (old self).is_sound(likeness) {
       if succeeds {
         are_alike(likeness, @rules.applied(some(@state), result), some(old @state))
       } else {
@@ -207,7 +207,7 @@ pub fn History.withdraw(edit self, id: ActionId) -> ignorable Op fails Refusal {
   }
 
   proof if not has_id(@actions, id) { @rules.split_without(@actions, id) }
-  proof @rules.split_keeps_meaning(@start, @actions, id)
+  proof @split_keeps_meaning(id)
   at = @position(id) else fail :unknown(id)
   reordered = @reordered_from(at)
   if reordered.moved.size > 1 { fail :blocked(reordered.dependents()) }
@@ -249,7 +249,7 @@ pub fn History.withdraw_with_dependents(edit self, id: ActionId) -> ignorable Li
 
   // With a sound rule, the state lacks just the effect of the actions that are returned.
   claim every likeness: Likeness {
-    if @rules.is_sound(likeness) and has_id(old @actions, id) {
+    if (old self).is_sound(likeness) and has_id(old @actions, id) {
       succeeds and are_alike(likeness, @rules.replayed(some(@state), result), some(old @state))
     }
   }
@@ -262,7 +262,7 @@ pub fn History.withdraw_with_dependents(edit self, id: ActionId) -> ignorable Li
 
   claim if succeeds and result.size == 1 { Swapper.swap.calls.size == later }
 
-  proof @rules.split_keeps_meaning(@start, @actions, id)
+  proof @split_keeps_meaning(id)
   at = @position(id) else fail :unknown(id)
   Reordered { kept, moved } = @reordered_from(at)
   @replace_from(at, kept)

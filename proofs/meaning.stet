@@ -2,98 +2,150 @@
 
 part of unpick
 
-// The same operation, run on two states that are alike, ends in states that are alike.
-proof fn Rules.applied_alike(self, likeness: Likeness, a: State?, b: State?, operation: Op) {
-  require @is_sound(likeness), are_alike(likeness, a, b)
-  claim are_alike(likeness, @applied(a, operation), @applied(b, operation))
+// Whether a replay of this many operations could end like this. Any replay might fail.
+spec fn History.can_end(self, steps: Int, outcome: State?) -> Bool {
+  steps >= 0 and if outcome is some(state) { @can_reach(steps, state) }
 }
 
-proof fn Rules.alike_in_turn(self, likeness: Likeness, a: State?, b: State?, c: State?) {
+proof fn History.applied_can_end(self, steps: Int, start: State?, operation: Op) {
+  require @can_end(steps, start)
+  claim @can_end(steps + 1, @applied(start, operation))
+}
+
+proof fn History.replayed_can_end(self, steps: Int, start: State?, actions: [Action<Op>]) {
+  require @can_end(steps, start)
+  claim @can_end(steps + actions.size, @rules.replayed(start, actions))
+
+  if actions.last() is some(last) {
+    front = actions[..actions.size - 1]
+    @replayed_can_end(steps, start, front)
+    @applied_can_end(steps + front.size, @rules.replayed(start, front), last.operation)
+  }
+}
+
+// If `a` is like `b`, and an operation takes `b` to something like `goal`, it takes `a` there too.
+proof fn History.applied_alike(
+  self,
+  likeness: Likeness,
+  steps: Int,
+  a: State?,
+  b: State?,
+  operation: Op,
+  goal: State?,
+) {
+  require @is_sound(likeness), steps < @actions.size, @can_end(steps, a), @can_end(steps, b)
+  require are_alike(likeness, a, b), are_alike(likeness, @applied(b, operation), goal)
+  claim are_alike(likeness, @applied(a, operation), goal)
+
+  prove are_alike(likeness, @applied(a, operation), @applied(b, operation))
+}
+
+proof fn History.alike_in_turn(self, likeness: Likeness, a: State?, b: State?, c: State?) {
   require @is_sound(likeness), are_alike(likeness, a, b), are_alike(likeness, b, c)
   claim are_alike(likeness, a, c)
 }
 
-proof fn Rules.passed_keeps_state(
+proof fn History.passed_keeps_state(
   self,
   likeness: Likeness,
+  steps: Int,
   start: State?,
   group: [Action<Op>],
   action: Action<Op>,
 ) {
-  spec before = @applied(@replayed(start, group), action.operation)
+  spec expected = @applied(@rules.replayed(start, group), action.operation)
 
-  require @is_sound(likeness), before is not none
+  require @is_sound(likeness), @can_end(steps, start), steps + group.size < @actions.size
+  require expected is not none
 
-  claim if @passed(group, action) is some(passage) {
-    are_alike(likeness, @replayed(@applied(start, passage.action.operation), passage.group), before)
+  claim if @rules.passed(group, action) is some(passage) {
+    are_alike(
+      likeness,
+      @rules.replayed(@applied(start, passage.action.operation), passage.group),
+      expected,
+    )
   }
 
-  if group.last() is some(last)
-      and @swapper.swapped(last.operation, action.operation) is some(swapped) {
-    front = group[..group.size - 1]
-    passing = Action { id: action.id, operation: swapped.later }
-    middle = @applied(@replayed(start, front), swapped.later)
-    prove are_alike(likeness, @applied(middle, swapped.earlier), before)
-    @passed_keeps_state(likeness, start, front, passing)
-    if @passed(front, passing) is some(rest) {
-      reordered = @replayed(@applied(start, rest.action.operation), rest.group)
-      @applied_alike(likeness, reordered, middle, swapped.earlier)
-      @alike_in_turn(
-        likeness,
-        @applied(reordered, swapped.earlier),
-        @applied(middle, swapped.earlier),
-        before,
-      )
-    }
-  }
+  last = group.last() else return
+  swapped = @rules.swapper.swapped(last.operation, action.operation) else return
+  front = group[..group.size - 1]
+  passing = Action { id: action.id, operation: swapped.later }
+  rest = @rules.passed(front, passing) else return
+
+  // The first swap is sound.
+  after_front = @rules.replayed(start, front)
+  @replayed_can_end(steps, start, front)
+  prove after_front is some(state)
+    and @swap_keeps_effect(likeness, state, last.operation, action.operation)
+  middle = @applied(after_front, swapped.later)
+  @applied_can_end(steps + front.size, after_front, swapped.later)
+
+  // So are the rest, and the member that was passed first runs after them.
+  @passed_keeps_state(likeness, steps, start, front, passing)
+  after_action = @applied(start, rest.action.operation)
+  @applied_can_end(steps, start, rest.action.operation)
+  @replayed_can_end(steps + 1, after_action, rest.group)
+  @applied_alike(
+    likeness,
+    steps + group.size,
+    @rules.replayed(after_action, rest.group),
+    middle,
+    swapped.earlier,
+    expected,
+  )
 }
 
-proof fn Rules.split_keeps_state(
+proof fn History.split_keeps_state(
   self,
   likeness: Likeness,
-  start: State,
   actions: [Action<Op>],
   chosen: ActionId,
 ) {
-  spec split = @split(actions, chosen)
-  spec after_split = @replayed(@replayed(some(start), split.kept), split.moved)
+  spec split = @rules.split(actions, chosen)
+  spec expected = @rules.replayed(some(@start), actions)
+  spec actual = @rules.replayed(@rules.replayed(some(@start), split.kept), split.moved)
 
-  require @is_sound(likeness), @replayed(some(start), actions) is not none
+  require @is_sound(likeness), actions.size <= @actions.size, expected is not none
 
-  claim are_alike(likeness, after_split, @replayed(some(start), actions))
+  claim are_alike(likeness, actual, expected)
 
-  if actions.last() is some(last) {
-    front = actions[..actions.size - 1]
-    before = @split(front, chosen)
-    after_kept = @replayed(some(start), before.kept)
-    after_front = @replayed(after_kept, before.moved)
-    @split_keeps_state(likeness, start, front, chosen)
-    @applied_alike(likeness, after_front, @replayed(some(start), front), last.operation)
-    @passed_keeps_state(likeness, after_kept, before.moved, last)
-    prove are_alike(likeness, after_split, @applied(after_front, last.operation))
-    @alike_in_turn(
-      likeness,
-      after_split,
-      @applied(after_front, last.operation),
-      @replayed(some(start), actions),
-    )
-  }
+  last = actions.last() else return
+  front = actions[..actions.size - 1]
+  before = @rules.split(front, chosen)
+  after_kept = @rules.replayed(some(@start), before.kept)
+  after_moved = @rules.replayed(after_kept, before.moved)
+  @replayed_can_end(0, some(@start), front)
+  @replayed_can_end(0, some(@start), before.kept)
+  @replayed_can_end(before.kept.size, after_kept, before.moved)
+
+  // The last action still means the same after the others have been reordered.
+  @split_keeps_state(likeness, front, chosen)
+  @applied_alike(
+    likeness,
+    front.size,
+    after_moved,
+    @rules.replayed(some(@start), front),
+    last.operation,
+    expected,
+  )
+
+  // It either stays there, or passes those that are being moved.
+  @passed_keeps_state(likeness, before.kept.size, after_kept, before.moved, last)
+  @alike_in_turn(likeness, actual, @applied(after_moved, last.operation), expected)
 }
 
-proof fn Rules.split_keeps_meaning(self, start: State, actions: [Action<Op>], chosen: ActionId) {
-  spec split = @split(actions, chosen)
-  spec after_kept = @replayed(some(start), split.kept)
-
-  require @replayed(some(start), actions) is not none
+proof fn History.split_keeps_meaning(self, chosen: ActionId) {
+  spec split = @rules.split(@actions, chosen)
+  spec after_kept = @rules.replayed(some(@start), split.kept)
 
   claim every likeness: Likeness {
     if @is_sound(likeness) {
       after_kept is not none
-        and are_alike(likeness, @replayed(after_kept, split.moved), @replayed(some(start), actions))
+        and are_alike(likeness, @rules.replayed(after_kept, split.moved), some(@state))
     }
   }
 
-  if @is_sound(:identical) { @split_keeps_state(:identical, start, actions, chosen) }
-  if @is_sound(:equal) { @split_keeps_state(:equal, start, actions, chosen) }
-  @nothing_from_nothing(split.moved)
+  if @is_sound(:identical) { @split_keeps_state(:identical, @actions, chosen) }
+  if @is_sound(:equal) { @split_keeps_state(:equal, @actions, chosen) }
+  @rules.nothing_from_nothing(split.moved)
 }
