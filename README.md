@@ -10,14 +10,14 @@ import local/unpick { History, Inapplicable, Swapped, check_swaps }
 
 type Config = Map<Text, Int>
 data Change { key: Text, kind: Kind }
-type Kind = define(Int) | raise(Int)
+type Kind = define(Int) | raise(Size)
 
 fn apply(edit config: Config, change: Change) fails Inapplicable {
   match change.kind {
     :define(value) => config[change.key] = value
     :raise(amount) => {
       edit value = config.get(change.key) else fail Inapplicable { reason: "no such key" }
-      value += amount
+      value = value.checked_add(amount) else fail Inapplicable { reason: "too large" }
     }
   }
 }

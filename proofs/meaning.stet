@@ -10,6 +10,12 @@ spec fn History.can_end(self, steps: Int, outcome: State?) -> Bool {
 proof fn History.applied_can_end(self, steps: Int, start: State?, operation: Op) {
   require @can_end(steps, start)
   claim @can_end(steps + 1, @applied(start, operation))
+
+  before = start else return
+  after = @applied(some(before), operation) else return
+  prove any earlier: State, step: Op {
+    @can_reach(steps, earlier) and identical(@applied(some(earlier), step), some(after))
+  }
 }
 
 proof fn History.replayed_can_end(self, steps: Int, start: State?, actions: [Action<Op>]) {

@@ -1,0 +1,51 @@
+// A configuration manager that withdraws one bad change. It's the README's example, along with a
+// proof that the changes which stay keep their meaning.
+import unpick { ActionId, History, Inapplicable, Swapped, are_alike }
+
+part config_proof
+
+type Config = Map<Text, Int>
+data Change { key: Text, kind: Kind }
+type Kind = define(Int) | raise(Size)
+
+fn apply(edit config: Config, change: Change) fails Inapplicable {
+  match change.kind {
+    :define(value) => config[change.key] = value
+    :raise(amount) => {
+      edit value = config.get(change.key) else fail Inapplicable { reason: "no such key" }
+      value = value.checked_add(amount) else fail Inapplicable { reason: "too large" }
+    }
+  }
+}
+
+// Changes to different keys can run in either order, and so can two raises.
+fn commute(earlier: Change, later: Change) -> Swapped<Change>? {
+  are_raises = earlier.kind is :raise(_) and later.kind is :raise(_)
+  if earlier.key != later.key or are_raises { Swapped { earlier, later } } else { none }
+}
+
+fn undo(edit history: History<Config, Change>, id: ActionId) -> ignorable Change {
+  // The configuration lacks just the change that's returned, and this rule never breaks a replay.
+  claim if has_room(old history) {
+    if succeeds {
+      history.applied(some(history.state), result) == some(old history.state)
+    } else {
+      never (fails :replay_failed(_, _))
+    }
+  }
+
+  proof if has_room(history) { rule_is_sound(history) }
+  history.withdraw(id)
+}
+
+fn main() {
+  var history = History<Config, Change>.new(Map(), apply, commute)
+  history.record(Change { key: "workers", kind: :define(4) })
+  mistake = history.record(Change { key: "workers", kind: :raise(900) })
+  history.record(Change { key: "workers", kind: :raise(2) })
+  history.record(Change { key: "port", kind: :define(80) })
+  Console.print("Configured: {history.state}")
+
+  undo(edit history, mistake)
+  Console.print("Without the mistake: {history.state}")
+}

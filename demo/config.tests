@@ -1,0 +1,55 @@
+import system { FakeLog, FakeStdout }
+import unpick { check_swaps }
+
+test "the demo withdraws its mistake" {
+  var stdout = FakeStdout.new()
+  code = with Console = edit stdout, Log = FakeLog.new() { main() }
+  expect code == 0
+  expect stdout.out.utf8_lossy() == """
+    Configured: Map \{ "workers": 906, "port": 80 }
+    Without the mistake: Map \{ "workers": 6, "port": 80 }
+
+    """
+}
+
+test "redoing a withdrawal gives an equal configuration, though its keys are in another order" {
+  var history = History<Config, Change>.new(Map(), apply, commute)
+  first = history.record(Change { key: "workers", kind: :define(4) })
+  history.record(Change { key: "port", kind: :define(80) })
+  before = copy history.state
+  history.record(undo(edit history, first))
+  expect history.state == before and history.state.keys() == ["port", "workers"]
+}
+
+test "a raise past the largest number is refused" {
+  var history = History<Config, Change>.new(Map(), apply, commute)
+  history.record(Change { key: "limit", kind: :define(Int.max_value() - 1) })
+  raise = Change { key: "limit", kind: :raise(1) }
+  history.record(raise)
+  expect history.record(raise) fails Inapplicable { reason: "too large" }
+}
+
+// The last two tests are the README's.
+test "one bad change is withdrawn, and the work since stays" {
+  var history = History<Config, Change>.new(Map(), apply, commute)
+  defined = history.record(Change { key: "workers", kind: :define(4) })
+  mistake = history.record(Change { key: "workers", kind: :raise(900) })
+  raised = history.record(Change { key: "workers", kind: :raise(2) })
+  history.record(Change { key: "port", kind: :define(80) })
+
+  history.withdraw(mistake)
+  expect history.state == Map.of_pairs([("workers", 6), ("port", 80)])
+
+  expect history.withdraw(defined) fails :blocked(dependents) and dependents == [raised]
+  history.withdraw_with_dependents(defined)
+  expect history.state == Map.of_pairs([("port", 80)])
+}
+
+test "the rule's swaps preserve each pair's effect" {
+  var changes = List<Change>()
+  for key in ["a", "b"] {
+    for kind in [Kind.define(1), :define(2), :raise(3)] { changes.push(Change { key, kind }) }
+  }
+
+  expect check_swaps([Config(), Map.of_pairs([("a", 5)])], changes, apply, commute) > 0
+}
