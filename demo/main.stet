@@ -1,6 +1,8 @@
 // A drawing editor that withdraws old edits. Edits name strokes by position, so withdrawing one
 // renumbers the edits after it.
-import unpick { ActionId, History, Inapplicable, Swapped }
+import unpick { ActionId, History, Inapplicable, Swapped, has_id }
+
+part drawing_proof
 
 data Stroke { shape: Text, color: Text = "black" }
 type Drawing = List<Stroke>  // From the back to the front.
@@ -13,7 +15,7 @@ fn apply(edit drawing: Drawing, step: Edit) fails Inapplicable {
     :draw(shape) if 0 <= step.at <= drawing.size => drawing.insert(step.at, Stroke { shape })
     :paint(color) if 0 <= step.at < drawing.size => drawing[step.at].color = color
     :erase if 0 <= step.at < drawing.size => drawing.remove(step.at)
-    else => fail Inapplicable { reason: "there's no position {step.at}" }
+    else => fail Inapplicable { reason: "there's no such position" }
   }
 }
 
@@ -42,6 +44,10 @@ fn show(title: Str, drawing: Drawing) {
 
 // An editor would ask its user before it took the dependents too.
 fn undo(edit history: History<Drawing, Edit>, id: ActionId) {
+  // The rule is sound, so any action in the history can be undone.
+  claim if has_room(old history) { succeeds == has_id(old history.actions, id) }
+
+  proof if has_room(history) { rule_is_sound(history) }
   _ = history.withdraw(id) catch :blocked(dependents) {
     Console.print("Action {id} is needed by {dependents}, so those go too")
     history.withdraw_with_dependents(id)
