@@ -14,6 +14,7 @@ fn Rules.replay(self, edit state: State, actions: [Action<Op>]) fails Refusal {
   claim if succeeds { Applier.apply.calls.size == actions.size }
 
   for at, action in actions {
+    // The actions so far have been applied, once each.
     invariant identical(@replayed(some(old state), actions[..at]), some(state))
     invariant Applier.apply.calls.size == at
 
@@ -61,6 +62,8 @@ fn Rules.move_first_to_end(self, actions: [Action<Op>]) -> Reordered<Op> {
       and moved[0].id == actions[0].id
       and (every action in kept { actions[0].id < action.id <= actions[at - 1].id })
       and (every action in moved { action.id <= actions[at - 1].id })
+
+    // The two lists are just what the definition gives for the actions so far.
     invariant identical(@split(actions[..at], actions[0].id), Split { kept, moved })
     invariant Swapper.swap.calls.size <= (at - 1) * moved.size
 

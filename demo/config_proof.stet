@@ -51,7 +51,6 @@ proof fn grows_by_one_key(history: History<Config, Change>, steps: Int, config: 
     }
   } by {
     grows_by_one_key(history, steps - 1, before)
-    changes_one_key(history, before, change)
   }
 }
 
@@ -88,9 +87,6 @@ proof fn key_order_is_ignored(
   equal_by_lookups(a, b)
   changes_one_key(history, a, change)
   changes_one_key(history, b, change)
-  next_a = history.applied(some(a), change) else return
-  next_b = history.applied(some(b), change) else return
-  equal_by_lookups(next_a, next_b)
 }
 
 proof fn rule_is_sound(history: History<Config, Change>) {
@@ -118,14 +114,4 @@ proof fn rule_is_sound(history: History<Config, Change>) {
   } by {
     key_order_is_ignored(history, a, b, change)
   }
-
-  prove every a: Config, b: Config, c: Config {
-    if a == b and b == c { a == c }
-  } by {
-    equal_by_lookups(a, b)
-    equal_by_lookups(b, c)
-    equal_by_lookups(a, c)
-  }
-
-  prove history.respects_equality()
 }

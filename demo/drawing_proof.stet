@@ -37,7 +37,6 @@ proof fn grows_by_one_stroke(history: History<Drawing, Edit>, steps: Int, drawin
     }
   } by {
     grows_by_one_stroke(history, steps - 1, before)
-    applies_as_edited(history, before, step)
   }
 }
 
@@ -61,11 +60,13 @@ proof fn swap_is_sound(
   require drawing.size + 1 < max_strokes
   claim history.swap_keeps_effect(:identical, drawing, earlier, later)
 
+  // The pair does what `edited` says.
   applies_as_edited(history, drawing, earlier)
   middle = history.applied(some(drawing), earlier) else return
   applies_as_edited(history, middle, later)
   if history.applied(some(middle), later) is none { return }
-  prove commute(earlier, later) returns _
+
+  // So does the swapped pair, and those two agree.
   swapped = commute(earlier, later) else return
   edits_commute(drawing, earlier, later)
   applies_as_edited(history, drawing, swapped.later)

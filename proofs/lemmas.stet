@@ -15,9 +15,6 @@ proof fn Rules.nothing_from_nothing(self, actions: [Action<Op>]) {
 proof fn count_after_position<Op: Owned + Copy>(actions: [Action<Op>], at: Int) {
   require in_order(actions), 0 <= at < actions.size
   claim count_later(actions, actions[at].id) == actions.size - 1 - at
-
-  prove count_later(actions[..at + 1], actions[at].id) == 0
-  prove count_later(actions[at + 1..], actions[at].id) == actions.size - 1 - at
 }
 
 proof fn Rules.split_without(self, actions: [Action<Op>], chosen: ActionId) {
@@ -72,7 +69,5 @@ proof fn Rules.split_unadjusted(self, actions: [Action<Op>], chosen: ActionId) {
     before = @split(actions[..actions.size - 1], chosen).moved
     @split_unadjusted(actions[..actions.size - 1], chosen)
     @passed_unadjusted(before, last)
-    prove every member in before { member.id < last.id }
-    cases last.id != chosen and @passed(before, last) is not none
   }
 }

@@ -25,7 +25,6 @@ proof fn History.replayed_can_end(self, steps: Int, start: State?, actions: [Act
   if actions.last() is some(last) {
     front = actions[..actions.size - 1]
     @replayed_can_end(steps, start, front)
-    @applied_can_end(steps + front.size, @rules.replayed(start, front), last.operation)
   }
 }
 
@@ -83,14 +82,16 @@ proof fn History.passed_keeps_state(
   @replayed_can_end(steps, start, front)
   prove after_front is some(state)
     and @swap_keeps_effect(likeness, state, last.operation, action.operation)
-  middle = @applied(after_front, swapped.later)
-  @applied_can_end(steps + front.size, after_front, swapped.later)
 
-  // So are the rest, and the member that was passed first runs after them.
-  @passed_keeps_state(likeness, steps, start, front, passing)
+  // The states on the way are reachable too, so the rule's soundness covers them.
+  middle = @applied(after_front, swapped.later)
   after_action = @applied(start, rest.action.operation)
+  @applied_can_end(steps + front.size, after_front, swapped.later)
   @applied_can_end(steps, start, rest.action.operation)
   @replayed_can_end(steps + 1, after_action, rest.group)
+
+  // The other swaps keep the state, and the member that was passed first runs after them.
+  @passed_keeps_state(likeness, steps, start, front, passing)
   @applied_alike(
     likeness,
     steps + group.size,
@@ -120,6 +121,8 @@ proof fn History.split_keeps_state(
   before = @rules.split(front, chosen)
   after_kept = @rules.replayed(some(@start), before.kept)
   after_moved = @rules.replayed(after_kept, before.moved)
+
+  // Each of those states is reachable.
   @replayed_can_end(0, some(@start), front)
   @replayed_can_end(0, some(@start), before.kept)
   @replayed_can_end(before.kept.size, after_kept, before.moved)
@@ -137,6 +140,8 @@ proof fn History.split_keeps_state(
 
   // It either stays there, or passes those that are being moved.
   @passed_keeps_state(likeness, before.kept.size, after_kept, before.moved, last)
+
+  // This is where `==` has to be transitive.
   @alike_in_turn(likeness, actual, @applied(after_moved, last.operation), expected)
 }
 
