@@ -11,7 +11,23 @@ pub fn Applier.new(take function: fn(edit State, Op) fails Inapplicable) -> Appl
 }
 
 pub fn Applier.apply(self, edit state: State, operation: Op) fails Inapplicable {
+  claim identical(@applied(some(old state), operation), if succeeds { some(state) } else { none })
+
   @function(edit state, operation)
+}
+
+// The state after one operation. It's none if there's no start, or if the user's `apply` fails,
+// panics or never ends.
+pub spec fn Applier.applied(self, start: State?, operation: Op) -> State? {
+  state = try start
+  if @apply_to_copy(state, operation) returns _ { @apply_to_copy(state, operation) } else { none }
+}
+
+// Only claims call this, so a slip in `apply` doesn't change what they say.
+fn Applier.apply_to_copy(self, start: State, operation: Op) -> State? {
+  var state = copy start
+  @function(edit state, operation) catch _ { return none }
+  some(state)
 }
 
 pub type Swapper<Op: Owned + Copy> { function: fn(Op, Op) -> Swapped<Op>? }

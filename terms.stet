@@ -44,19 +44,7 @@ pub spec fn keeps_earlier<Op: Owned + Copy>(
 // The state after some actions, or none if one of them doesn't apply or there's no start.
 spec fn Rules.replayed(self, start: State?, actions: [Action<Op>]) -> State? {
   last = actions.last() else return start
-  @applied(@replayed(start, actions[..actions.size - 1]), last.operation)
-}
-
-// The state after one operation. It's also none if the user's `apply` panics or never ends.
-spec fn Rules.applied(self, start: State?, operation: Op) -> State? {
-  state = try start
-  if @apply_to_copy(state, operation) returns _ { @apply_to_copy(state, operation) } else { none }
-}
-
-fn Rules.apply_to_copy(self, start: State, operation: Op) -> State? {
-  var state = copy start
-  @applier.apply(edit state, operation) catch _ { return none }
-  some(state)
+  @applier.applied(@replayed(start, actions[..actions.size - 1]), last.operation)
 }
 
 // A history in a new order, in which all of `kept` run before all of `moved`.
@@ -112,7 +100,7 @@ pub spec fn are_alike<State: Owned + Copy>(likeness: Likeness, a: State?, b: Sta
 
 // What the user's `apply` makes of a state. It's none if that fails or panics, or there's no start.
 pub spec fn History.applied(self, start: State?, operation: Op) -> State? {
-  @rules.applied(start, operation)
+  @rules.applier.applied(start, operation)
 }
 
 // Whether some list of exactly this many operations leads from the history's start to a state.

@@ -81,7 +81,7 @@ pub fn History.new(
 
 // Applies an operation to the state, and adds it to the history under a new id.
 pub fn History.record(edit self, take operation: Op) -> ignorable ActionId fails Inapplicable {
-  claim fails == (@rules.applied(some(old @state), old operation) is none)
+  claim fails == (@rules.applier.applied(some(old @state), old operation) is none)
   claim if fails { identical(self, old self) }
   claim if succeeds {
     result == old @next_id
@@ -189,7 +189,7 @@ pub fn History.withdraw(edit self, id: ActionId) -> ignorable Op fails Refusal {
   claim every likeness: Likeness {
     if (old self).is_sound(likeness) {
       if succeeds {
-        are_alike(likeness, @rules.applied(some(@state), result), some(old @state))
+        are_alike(likeness, @rules.applier.applied(some(@state), result), some(old @state))
       } else {
         never (fails :replay_failed(_, _))
       }
