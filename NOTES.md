@@ -12,6 +12,8 @@
 5. Every later action that blocks mine, directly or through another, is named, and no other is.
 6. If my rule's swaps preserve each pair's effect, the work that I keep still means what it did.
 7. Withdrawing an action that has no dependents costs one swap for each later action, and one replay.
+8. A withdrawal leaves my start and my earlier actions as they were, and `get` gives me the operation of the action that I asked for.
+9. `check_swaps` only passes if none of my examples shows a bad swap.
 
 ## Other rules
 - Ids count from 1 in each history, and an operation that's refused doesn't use one up. An id from another history isn't noticed, and names whichever action has that number here.

@@ -53,7 +53,7 @@ test "the rule's swaps preserve each pair's effect" {
 }
 ```
 
-[demo/main.stet](demo/main.stet) is a drawing editor whose rule also adjusts positions as it swaps. Run it with `stet run demo/main.stet`.
+[demo/config.stet](demo/config.stet) is this example as a program. [demo/main.stet](demo/main.stet) is a drawing editor whose rule also adjusts positions as it swaps. Run one with `stet run demo/main.stet`.
 
 ## Calls
 | Call | What it does |
@@ -77,7 +77,9 @@ To redo a withdrawal, record what it returned before you change anything else. T
 ## Writing a rule
 `commute(earlier, later)` returns none if `later` needs `earlier`. Otherwise it returns `Swapped { earlier, later }`, with each adjusted so that running `later` and then `earlier` does what the original pair did. Each field keeps the name of the operation that it came from. If you exchange the fields, the pair's effect is the same and `check_swaps` passes, but the wrong effect is withdrawn.
 
-Declining is always safe, and only makes more dependents. A wrong swap whose operations still apply goes unnoticed in a withdrawal, so test your rule with `check_swaps`.
+Declining is always safe, and only makes more dependents. A wrong swap whose operations still apply goes unnoticed in a withdrawal, so test your rule with `check_swaps`. Include extreme values: if a raise above could be negative, swapping two of them could overflow.
+
+You can also prove a rule sound, by proving `history.is_sound(:identical)`, or `history.is_sound(:equal)` if a swap can reorder a Map's keys. [demo/drawing_proof.stet](demo/drawing_proof.stet) does the first, and [demo/config_proof.stet](demo/config_proof.stet) the second.
 
 ## Costs
 A withdrawal takes one swap for each later action, one copy of `start` and one replay of the whole history. There are no checkpoints, so use `trim` to keep a replay short. Tracing dependents may swap each later action with each dependent before it, which is quadratic at worst, and a `withdraw` that's blocked pays that too. A `record` that fails costs a replay, which clears away whatever `apply` had half done.
@@ -85,15 +87,27 @@ A withdrawal takes one swap for each later action, one copy of `start` and one r
 With small operations, withdrawing the first of a million actions took about 20 ms. Withdrawing the first of 10,000, with 4,999 dependents among the rest, took about 40 ms.
 
 ## What's proved
+**Of every history,** whether or not its rule is right:
 - The state always equals a replay of the history's actions from its start.
-- A call that's refused changes nothing, even if `apply` failed halfway.
+- A call that's refused changes nothing, even if `apply` failed halfway. `record` is refused only if the operation doesn't apply, and a withdrawal only for the reasons listed above.
 - The actions that stay keep their ids and their order, and no id is given out twice.
-- `withdraw` removes just the action that you chose, and only if `dependents` names none. `withdraw_with_dependents` removes just that action and the ones that `dependents` names.
-- If every swap preserves its pair's effect from every state, then later actions keep their meaning: running what was withdrawn after the actions that stay gives the state from before the withdrawal. An action that's in the history is then only ever refused by `withdraw`, for having dependents.
-- Moving an action to the end takes exactly one swap for each later action if it has no dependents, and at most that many again for each dependent.
-- Trimming keeps the state and the newest actions as they were.
+- `get` returns that action's own operation, and none only if the action isn't there.
+- `withdraw` removes just the action that you chose, and only if `dependents` names none. `withdraw_with_dependents` removes just that action and the ones that `dependents` names. Both leave `start` and the earlier actions as they were.
+- `dependents` names a later action exactly when the rule won't let it past the chosen action and the dependents before it, as the swaps so far have adjusted them. The operations that stay, and those that are returned, are exactly what those swaps gave. `Rules.split` in [terms.stet](terms.stet) is the definition. For a rule that never adjusts anything, it comes to this: an action is named exactly when the rule won't swap it with the chosen one, or with one that's named before it.
+- A withdrawal that succeeds calls `apply` once for each action that stays. It calls `commute` exactly once for each later action if there are no dependents, and at most that many times again for each dependent. `dependents` and a blocked `withdraw` keep to the same limit, and never call `apply`.
+- `record` calls `apply` once, and replays the history only if that fails.
+- Trimming keeps the state and the newest actions as they were, and applies each of the others to `start` once.
 
-These cover the calls that return, and were checked with Int as the state and the operation, and with the types of the demo and of test/large.stet. The one about meaning needs a swapped pair to end in an identical state. It doesn't cover a rule whose states are only `==`, such as Maps with their keys in different orders, as in the example above.
+**If the rule is sound,** later actions keep their meaning: running what was withdrawn after the actions that stay gives the state from before the withdrawal. An action that's in the history is then only ever refused by `withdraw`, for having dependents. A rule is sound if each swap preserves its pair's effect, from every state that a history of this length could reach from its start. The two orders may end in identical states, and then so does the withdrawal. Or they may end in states that are only `==`, such as Maps with their keys in different orders, and then the withdrawal's is `==` too. That also takes an `apply` that does the same to equal states, and an `==` that's transitive.
+
+**The rules of both demos are sound,** which includes the example above, as long as the start's size plus the number of actions is less than a List or a Map can hold.
+
+**`check_swaps`** passes only if no pair of the operations is swapped wrongly from any of the states, and fails only with one of those examples that is.
+
+### Where the proofs stop
+- They cover the calls that return. If your `apply` or `commute` panics or never ends, so does the call.
+- They were checked for any `apply` and `commute` with Int as the state and the operation, and for the types and functions of the demos and of test/large.stet. To rely on one for your own types, put a claim on your function that calls the package, as each demo's `undo` does.
+- The costs count calls of your two functions, and not time, memory or copies. They leave out a withdrawal that's refused with `:unknown` or `:replay_failed`.
 
 ## What's only tested
-That `dependents` names exactly the actions that the rule blocks, and that the adjusted operations are the ones that the rule gave, is tested against a plain version on generated histories. `check_swaps`, the operation that `get` returns and the refusals' messages are tested on examples. Indexes and counters that aren't proved are checked at run time.
+These are tested on examples: the count that `check_swaps` returns, which bad swap it reports and the outcomes that it shows, the action and the reason in a refusal that comes from `apply`, and the refusals' messages. test/large.stet runs histories of a million actions, and prints their times without setting a limit. Generated histories are also compared with a plain version, which is written apart from the claims. Indexes and counters that aren't proved are checked at run time.
