@@ -90,6 +90,7 @@ With small operations, withdrawing the first of a million actions took about 20 
 **Of every history,** whether or not its rule is right:
 - The state always equals a replay of the history's actions from its start.
 - A call that's refused changes nothing, even if `apply` failed halfway. `record` is refused only if the operation doesn't apply, and a withdrawal only for the reasons listed above.
+- A refusal that comes from `apply` holds the reason that `apply` gave, and `:replay_failed` names the first action that no longer applies.
 - The actions that stay keep their ids and their order, and no id is given out twice.
 - `get` returns that action's own operation, and none only if the action isn't there.
 - `withdraw` removes just the action that you chose, and only if `dependents` names none. `withdraw_with_dependents` removes just that action and the ones that `dependents` names. Both leave `start` and the earlier actions as they were.
@@ -110,4 +111,4 @@ With small operations, withdrawing the first of a million actions took about 20 
 - The costs count calls of your two functions, and not time, memory or copies. They leave out a withdrawal that's refused with `:unknown` or `:replay_failed`.
 
 ## What's only tested
-These are tested on examples: the count that `check_swaps` returns, which bad swap it reports and the outcomes that it shows, the action and the reason in a refusal that comes from `apply`, and the refusals' messages. test/large.stet runs histories of a million actions, and prints their times without setting a limit. Generated histories are also compared with a plain version, which is written apart from the claims. Indexes and counters that aren't proved are checked at run time.
+These are tested on examples: the count that `check_swaps` returns, which bad swap it reports and the outcomes that it shows, and the refusals' messages. test/large.stet runs histories of a million actions, and prints their times without setting a limit. Generated histories are also compared with a plain version, which is written apart from the claims. Indexes and counters that aren't proved are checked at run time.

@@ -12,6 +12,7 @@ pub fn Applier.new(take function: fn(edit State, Op) fails Inapplicable) -> Appl
 
 pub fn Applier.apply(self, edit state: State, operation: Op) fails Inapplicable {
   claim identical(@applied(some(old state), operation), if succeeds { some(state) } else { none })
+  claim if fails problem { @refuses(some(old state), operation, problem) }
 
   @function(edit state, operation)
 }
@@ -28,6 +29,19 @@ fn Applier.apply_to_copy(self, start: State, operation: Op) -> State? {
   var state = copy start
   @function(edit state, operation) catch _ { return none }
   some(state)
+}
+
+// Whether there's a start, and the user's `apply` fails there with just this problem.
+pub spec fn Applier.refuses(self, start: State?, operation: Op, problem: Inapplicable) -> Bool {
+  state = start else return false
+  @problem_with(state, operation) returns _ and @problem_with(state, operation) == some(problem)
+}
+
+// Only claims call this too.
+fn Applier.problem_with(self, start: State, operation: Op) -> Inapplicable? {
+  var state = copy start
+  @function(edit state, operation) catch problem { return problem }
+  none
 }
 
 pub type Swapper<Op: Owned + Copy> { function: fn(Op, Op) -> Swapped<Op>? }

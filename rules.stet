@@ -9,7 +9,10 @@ type Rules<State: Owned + Copy, Op: Owned + Copy> {
 
 fn Rules.replay(self, edit state: State, actions: [Action<Op>]) fails Refusal {
   claim identical(@replayed(some(old state), actions), if succeeds { some(state) } else { none })
-  claim if fails { fails :replay_failed(_, _) }
+  claim if fails {
+    fails :replay_failed(id, problem) and @stops_at(some(old state), actions, id, problem)
+  }
+
   claim Applier.apply.calls.size <= actions.size
   claim if succeeds { Applier.apply.calls.size == actions.size }
 

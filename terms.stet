@@ -47,6 +47,19 @@ spec fn Rules.replayed(self, start: State?, actions: [Action<Op>]) -> State? {
   @applier.applied(@replayed(start, actions[..actions.size - 1]), last.operation)
 }
 
+// Whether a replay gets as far as this action, and `apply` then fails with just this problem.
+spec fn Rules.stops_at(
+  self,
+  start: State?,
+  actions: [Action<Op>],
+  id: ActionId,
+  problem: Inapplicable,
+) -> Bool {
+  any at, action in actions {
+    action.id == id and @applier.refuses(@replayed(start, actions[..at]), action.operation, problem)
+  }
+}
+
 // A history in a new order, in which all of `kept` run before all of `moved`.
 spec data Split<Op: Owned + Copy> { kept: List<Action<Op>>, moved: List<Action<Op>> }
 

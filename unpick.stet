@@ -82,6 +82,10 @@ pub fn History.new(
 // Applies an operation to the state, and adds it to the history under a new id.
 pub fn History.record(edit self, take operation: Op) -> ignorable ActionId fails Inapplicable {
   claim fails == (@rules.applier.applied(some(old @state), old operation) is none)
+  claim if fails problem {
+    @rules.applier.refuses(some(old @state), old operation, problem)
+  }
+
   claim if fails { identical(self, old self) }
   claim if succeeds {
     result == old @next_id
@@ -185,6 +189,10 @@ pub fn History.withdraw(edit self, id: ActionId) -> ignorable Op fails Refusal {
   claim (fails :replay_failed(_, _))
     == (split.moved.size == 1 and @rules.replayed(some(@start), split.kept) is none)
 
+  claim if fails :replay_failed(named, problem) {
+    @rules.stops_at(some(@start), split.kept, named, problem)
+  }
+
   // With a sound rule, the state lacks just the effect of the operation that's returned.
   claim every likeness: Likeness {
     if (old self).is_sound(likeness) {
@@ -245,6 +253,10 @@ pub fn History.withdraw_with_dependents(edit self, id: ActionId) -> ignorable Li
     } else {
       succeeds
     }
+  }
+
+  claim if fails :replay_failed(named, problem) {
+    @rules.stops_at(some(@start), split.kept, named, problem)
   }
 
   // With a sound rule, the state lacks just the effect of the actions that are returned.
@@ -312,11 +324,16 @@ fn History.replace_from(edit self, at: Int, take later: List<Action<Op>>) fails 
   }
 
   claim fails == (@rules.replayed(some(@start), (old @actions)[..at] + old later) is none)
-  claim if fails { fails :replay_failed(_, _) }
+  claim if fails {
+    fails :replay_failed(id, problem)
+      and @rules.stops_at(some(@start), (old @actions)[..at] + old later, id, problem)
+  }
+
   claim @next_id == old @next_id
 
   proof @rules.replay_in_two(some(@start), @actions[..at], later)
   proof @rules.nothing_from_nothing(later)
+  proof @rules.stops_in_either(some(@start), @actions[..at], later)
   var state = copy @start
   @rules.replay(edit state, @actions[..at])
   @rules.replay(edit state, later)
