@@ -95,7 +95,7 @@ With small operations, withdrawing the first of a million actions took about 20 
 - `get` returns that action's own operation, and none only if the action isn't there.
 - `withdraw` removes just the action that you chose, and only if `dependents` names none. `withdraw_with_dependents` removes just that action and the ones that `dependents` names. Both leave `start` and the earlier actions as they were.
 - `dependents` names a later action exactly when the rule won't let it past the chosen action and the dependents before it, as the swaps so far have adjusted them. The operations that stay, and those that are returned, are exactly what those swaps gave. `Rules.split` in [terms.stet](terms.stet) is the definition. For a rule that never adjusts anything, it comes to this: an action is named exactly when the rule won't swap it with the chosen one, or with one that's named before it.
-- A withdrawal that succeeds calls `apply` once for each action that stays. It calls `commute` exactly once for each later action if there are no dependents, and at most that many times again for each dependent. `dependents` and a blocked `withdraw` keep to the same limit, and never call `apply`.
+- A withdrawal that succeeds calls `apply` once for each action that stays. It calls `commute` exactly once for each later action if there are no dependents, and at most that many times again for each dependent. `dependents` and a blocked `withdraw` keep to the same limit, and never call `apply`. A withdrawal whose replay fails keeps to both limits, and an unknown id calls neither function.
 - `record` calls `apply` once, and replays the history only if that fails.
 - Trimming keeps the state and the newest actions as they were, and applies each of the others to `start` once.
 
@@ -108,7 +108,7 @@ With small operations, withdrawing the first of a million actions took about 20 
 ### Where the proofs stop
 - They cover the calls that return. If your `apply` or `commute` panics or never ends, so does the call.
 - They were checked for any `apply` and `commute` with Int as the state and the operation, and for the types and functions of the demos and of test/large.stet. To rely on one for your own types, put a claim on your function that calls the package, as each demo's `undo` does.
-- The costs count calls of your two functions, and not time, memory or copies. They leave out a withdrawal that's refused with `:unknown` or `:replay_failed`.
+- The costs count calls of your two functions, and not time, memory or copies.
 
 ## What's only tested
 These are tested on examples: the count that `check_swaps` returns, which bad swap it reports and the outcomes that it shows, and the refusals' messages. test/large.stet runs histories of a million actions, and prints their times without setting a limit. Generated histories are also compared with a plain version, which is written apart from the claims. Indexes and counters that aren't proved are checked at run time.

@@ -148,6 +148,8 @@ pub fn History.dependents(self, id: ActionId) -> List<ActionId> fails Refusal {
   // replayed.
   claim if succeeds {
     Swapper.swap.calls.size <= count_later(@actions, id) * (1 + result.size)
+  } else {
+    Swapper.swap.calls.size == 0
   }
 
   claim Applier.apply.calls.size == 0
@@ -214,6 +216,14 @@ pub fn History.withdraw(edit self, id: ActionId) -> ignorable Op fails Refusal {
     Swapper.swap.calls.size <= later * (1 + named.size) and Applier.apply.calls.size == 0
   }
 
+  claim if fails :unknown(_) {
+    Swapper.swap.calls.size == 0 and Applier.apply.calls.size == 0
+  }
+
+  claim if fails :replay_failed(_, _) {
+    Swapper.swap.calls.size == later and Applier.apply.calls.size <= split.kept.size
+  }
+
   proof if not has_id(@actions, id) { @rules.split_without(@actions, id) }
   proof @split_keeps_meaning(id)
   at = @position(id) else fail :unknown(id)
@@ -273,6 +283,14 @@ pub fn History.withdraw_with_dependents(edit self, id: ActionId) -> ignorable Li
   }
 
   claim if succeeds and result.size == 1 { Swapper.swap.calls.size == later }
+  claim if fails :unknown(_) {
+    Swapper.swap.calls.size == 0 and Applier.apply.calls.size == 0
+  }
+
+  claim if fails :replay_failed(_, _) {
+    Swapper.swap.calls.size <= later * split.moved.size
+      and Applier.apply.calls.size <= split.kept.size
+  }
 
   proof @split_keeps_meaning(id)
   at = @position(id) else fail :unknown(id)
