@@ -103,7 +103,7 @@ With small operations, withdrawing the first of a million actions took about 20 
 
 **The rules of both demos are sound,** which includes the example above, as long as the start's size plus the number of actions is less than a List or a Map can hold.
 
-**`check_swaps`** passes only if no pair of the operations is swapped wrongly from any of the states, and fails only with one of those examples that is.
+**`check_swaps`** passes only if no pair of the operations is swapped wrongly from any of the states, and fails only with one of those examples that is. A `BadSwap` shows what the rule made of the pair and where each order ended. The count is exactly the number of pairs that applied and were swapped.
 
 ### Where the proofs stop
 - They cover the calls that return. If your `apply` or `commute` panics or never ends, so does the call.
@@ -111,4 +111,4 @@ With small operations, withdrawing the first of a million actions took about 20 
 - The costs count calls of your two functions, and not time, memory or copies.
 
 ## What's only tested
-These are tested on examples: the count that `check_swaps` returns, which bad swap it reports and the outcomes that it shows, and the refusals' messages. test/large.stet runs histories of a million actions, and prints their times without setting a limit. Generated histories are also compared with a plain version, which is written apart from the claims. Indexes and counters that aren't proved are checked at run time.
+These are tested on examples: which of several bad swaps `check_swaps` reports, and the refusals' messages. test/large.stet runs histories of a million actions, and prints their times without setting a limit. Generated histories are also compared with a plain version, which is written apart from the claims. Indexes and counters that aren't proved are checked at run time.

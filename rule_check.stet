@@ -30,6 +30,13 @@ pub fn check_swaps<State: Owned + Copy + Equal, Op: Owned + Copy>(
     }
   }
 
+  // Only the pairs that were put to the test are counted, so a count above 0 shows that some were.
+  claim if succeeds {
+    result == states.sum(state => operations.sum(earlier => {
+      operations.count(later => is_swap(state, earlier, later, apply, commute))
+    }))
+  }
+
   // It only fails with one of the examples, which really is a bad swap.
   claim if fails bad {
     (any state in states { identical(state, bad.state) })
@@ -38,10 +45,32 @@ pub fn check_swaps<State: Owned + Copy + Equal, Op: Owned + Copy>(
       and is_bad_swap(bad.state, bad.earlier, bad.later, apply, commute)
   }
 
+  // It shows what the rule made of that pair, and where each order ended.
+  claim if fails bad {
+    identical(some(bad.swapped), commute(bad.earlier, bad.later))
+      and identical(some(bad.expected), after_two(bad.state, bad.earlier, bad.later, apply))
+      and identical(bad.actual, after_two(bad.state, bad.swapped.later, bad.swapped.earlier, apply))
+  }
+
   var checked = 0
-  for state in states {
-    for earlier in operations {
-      for later in operations {
+  for i, state in states {
+    // At each depth, none of the examples so far was a bad swap.
+    invariant every tried in states[..i] {
+      every earlier in operations {
+        every later in operations { not is_bad_swap(tried, earlier, later, apply, commute) }
+      }
+    }
+
+    for j, earlier in operations {
+      invariant every tried in operations[..j] {
+        every later in operations { not is_bad_swap(state, tried, later, apply, commute) }
+      }
+
+      for k, later in operations {
+        invariant every tried in operations[..k] {
+          not is_bad_swap(state, earlier, tried, apply, commute)
+        }
+
         expected = after_pair(state, earlier, later, apply) else continue
         swapped = commute(earlier, later) else continue
         actual = after_pair(state, swapped.later, swapped.earlier, apply)

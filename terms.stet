@@ -167,6 +167,17 @@ pub spec fn History.respects_equality(self) -> Bool {
     }
 }
 
+// Whether a pair applies from a state, and the rule swaps it.
+spec fn is_swap<State: Owned + Copy, Op: Owned + Copy>(
+  state: State,
+  earlier: Op,
+  later: Op,
+  apply: fn(edit State, Op) fails Inapplicable,
+  commute: fn(Op, Op) -> Swapped<Op>?,
+) -> Bool {
+  after_two(state, earlier, later, apply) is not none and commute(earlier, later) is not none
+}
+
 // Whether a pair applies from a state, and the rule swaps it into one that doesn't end up equal.
 spec fn is_bad_swap<State: Owned + Copy + Equal, Op: Owned + Copy>(
   state: State,
@@ -175,10 +186,18 @@ spec fn is_bad_swap<State: Owned + Copy + Equal, Op: Owned + Copy>(
   apply: fn(edit State, Op) fails Inapplicable,
   commute: fn(Op, Op) -> Swapped<Op>?,
 ) -> Bool {
-  after_one(after_one(some(state), earlier, apply), later, apply) is some(expected)
+  after_two(state, earlier, later, apply) is some(expected)
     and commute(earlier, later) is some(swapped)
-    and after_one(after_one(some(state), swapped.later, apply), swapped.earlier, apply)
-      != some(expected)
+    and after_two(state, swapped.later, swapped.earlier, apply) != some(expected)
+}
+
+spec fn after_two<State: Owned + Copy, Op: Owned + Copy>(
+  state: State,
+  first: Op,
+  second: Op,
+  apply: fn(edit State, Op) fails Inapplicable,
+) -> State? {
+  after_one(after_one(some(state), first, apply), second, apply)
 }
 
 // Only claims call this, so that they share nothing with `check_swaps` itself.
