@@ -7,6 +7,8 @@ pub type Applier<State: Owned + Copy, Op: Owned + Copy> {
 }
 
 pub fn Applier.new(take function: fn(edit State, Op) fails Inapplicable) -> Applier<State, Op> {
+  claim identical(result.function, old function)
+
   Applier { function }
 }
 
@@ -47,6 +49,8 @@ fn Applier.problem_with(self, start: State, operation: Op) -> Inapplicable? {
 pub type Swapper<Op: Owned + Copy> { function: fn(Op, Op) -> Swapped<Op>? }
 
 pub fn Swapper.new(take function: fn(Op, Op) -> Swapped<Op>?) -> Swapper<Op> {
+  claim identical(result.function, old function)
+
   Swapper { function }
 }
 
