@@ -111,4 +111,4 @@ With small operations, withdrawing the first of a million actions took about 20 
 - The costs count calls of your two functions, and not time, memory or copies.
 
 ## What's only tested
-These are tested on examples: which of several bad swaps `check_swaps` reports, and the refusals' messages. test/large.stet runs histories of a million actions, and prints their times without setting a limit. Generated histories are also compared with a plain version, which is written apart from the claims. Indexes and counters that aren't proved are checked at run time.
+These are tested on examples: which of several bad swaps `check_swaps` reports, and the refusals' messages. test/large.stet runs histories of a million actions and one with a large state, each within a time limit that's there to catch quadratic work or a copy of the state for each action. Generated histories are also compared with a plain version, which is written apart from the claims. Indexes and counters that aren't proved are checked at run time.

@@ -1,5 +1,8 @@
-// Withdraws the oldest action from large histories, checks the outcome and prints how long it took.
+// Withdraws the oldest action from large histories, and checks the outcome and how long it took.
 import unpick { History, Inapplicable, Swapped }
+
+// Each case takes tens of milliseconds, so only work that grows too fast comes near this.
+const time_limit = 10s
 
 // The state is a row of counters. A reset and a bump of the same counter block each other.
 type Change = reset(Int) | bump(Int)
@@ -27,7 +30,9 @@ fn history_of(size: Int, change_at: fn(Int) -> Change) -> History<List<Int>, Cha
 fn timed<E>(title: Str, is_right: fn() -> Bool fails E) fails E {
   began = Clock.monotonic()
   if not is_right() { panic("a large history came out wrong") }
-  Console.print("{title}: {(Clock.monotonic() - began).ms()} ms")
+  elapsed = Clock.monotonic() - began
+  Console.print("{title}: {elapsed.ms()} ms")
+  if elapsed > time_limit { panic("a large history took too long") }
 }
 
 fn main() {
@@ -45,5 +50,14 @@ fn main() {
   var fan = history_of(10_000, at => if at == 0 { :reset(0) } else { :bump(at % 2) })
   timed("10,000 actions, half of which block the first", () => {
     fan.withdraw_with_dependents(1).size == 5_000 and fan.state == [100, 100 + 5_000]
+  })
+
+  // This would be far too slow if a record, a replay or a trim copied the state for each action.
+  timed("20,000 actions on a state of 16 MB", () => {
+    var wide = History<List<Int>, Change>.new(List.filled(2_000_000, 0), apply, commute)
+    for at in 0..20_000 { wide.record(:bump(at)) }
+    wide.withdraw(1)
+    wide.trim(0)
+    wide.state[0] == 0 and wide.state.sum() == 19_999 and wide.start == wide.state
   })
 }
