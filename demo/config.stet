@@ -20,6 +20,9 @@ fn apply(edit config: Config, change: Change) fails Inapplicable {
 
 // Changes to different keys can run in either order, and so can two raises.
 fn commute(earlier: Change, later: Change) -> Swapped<Change>? {
+  // Each change stays as it was, so neither can take on the other's effect.
+  claim result is none or result == Swapped { earlier, later }
+
   are_raises = earlier.kind is :raise(_) and later.kind is :raise(_)
   if earlier.key != later.key or are_raises { Swapped { earlier, later } } else { none }
 }
