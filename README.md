@@ -72,12 +72,16 @@ A request about an action can fail with a `Refusal`:
 - `:blocked(dependents)`: `withdraw` found that these later actions depend on it.
 - `:replay_failed(id, problem)`: your rule allowed a swap after which this action doesn't apply.
 
+Each history counts its ids from 1, and a copy counts on by itself, so use an id only with the history that gave it out.
+
 To redo a withdrawal, record what it returned before you change anything else. Those operations have been adjusted to run last, and get new ids.
 
 ## Writing a rule
 `commute(earlier, later)` returns none if `later` needs `earlier`. Otherwise it returns `Swapped { earlier, later }`, with each adjusted so that running `later` and then `earlier` does what the original pair did. Each field keeps the name of the operation that it came from. If you exchange the fields, the pair's effect is the same and `check_swaps` passes, but the wrong effect is withdrawn.
 
 Declining is always safe, and only makes more dependents. A wrong swap whose operations still apply goes unnoticed in a withdrawal, so test your rule with `check_swaps`. Include extreme values: if a raise above could be negative, swapping two of them could overflow.
+
+`check_swaps` compares states with `==`. So keep NaN out of your examples' states, or even a good swap is reported. And if the order of a Map or a Set matters to you, keep that order in a List, since `==` ignores it. A failing test prints the whole `BadSwap`. Elsewhere, catch it and print its fields.
 
 You can also prove a rule sound, by proving `history.is_sound(:identical)`, or `history.is_sound(:equal)` if a swap can reorder a Map's keys. [demo/drawing_proof.stet](demo/drawing_proof.stet) does the first, and [demo/config_proof.stet](demo/config_proof.stet) the second.
 
