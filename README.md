@@ -105,14 +105,14 @@ With small operations, withdrawing the first of a million actions took about 20 
 
 **If the rule is sound,** later actions keep their meaning: running what was withdrawn after the actions that stay gives the state from before the withdrawal. An action that's in the history is then only ever refused by `withdraw`, for having dependents. A rule is sound if each swap preserves its pair's effect, from every state that a history of this length could reach from its start. The two orders may end in identical states, and then so does the withdrawal. Or they may end in states that are only `==`, such as Maps with their keys in different orders, and then the withdrawal's is `==` too. That also takes an `apply` that does the same to equal states, and an `==` that's transitive.
 
-**The rules of both demos are sound,** which includes the example above, as long as the start's size plus the number of actions is less than a List or a Map can hold.
+**The rules of both demos are sound,** which includes the example above, as long as the start's size plus the number of actions is less than a List or a Map can hold. Soundness doesn't say which of a pair gets which part of their effect. The configuration's rule is also proved to leave both as they were. That each drawing edit stays with its own stroke is only tested.
 
-**`check_swaps`** passes only if no pair of the operations is swapped wrongly from any of the states, and fails only with one of those examples that is. A `BadSwap` shows what the rule made of the pair and where each order ended. The count is exactly the number of pairs that applied and were swapped.
+**`check_swaps`** passes only if each pair of the operations that applies from one of the states, and is swapped, then ends in a state that's `==`. It fails only with one of those examples that doesn't. A `BadSwap` shows what the rule made of the pair and where each order ended. The count is exactly the number of pairs that applied and were swapped.
 
 ### Where the proofs stop
 - They cover the calls that return. If your `apply` or `commute` panics or never ends, so does the call.
-- They were checked for any `apply` and `commute` with Int as the state and the operation, and for the types and functions of the demos and of test/large.stet. To rely on one for your own types, put a claim on your function that calls the package, as each demo's `undo` does.
-- The costs count calls of your two functions, and not time, memory or copies.
+- They were checked for any `apply` and `commute` with Int as the state and the operation, but not for every type. To rely on one for your own types, put a claim on your function that calls the package, as each demo's `undo` does.
+- The costs count calls of your two functions, and not time, memory or copies. They're counted at two wrappers, which are proved to make one call each for a sample `apply` and `commute`.
 
 ## What's only tested
 These are tested on examples: which of several bad swaps `check_swaps` reports, and the refusals' messages. test/large.stet runs histories of a million actions and one with a large state, each within a time limit that's there to catch quadratic work or a copy of the state for each action. Generated histories are also compared with a plain version, which is written apart from the claims. Indexes and counters that aren't proved are checked at run time.

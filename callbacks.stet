@@ -1,5 +1,6 @@
 // Holds the user's two functions. They're private to this module, so every call of them goes
 // through `Applier.apply` or `Swapper.swap`, where the claims about cost count it.
+// proofs/single_calls.stet shows that each of those makes just one call.
 import ./unpick { Inapplicable, Swapped }
 
 pub type Applier<State: Owned + Copy, Op: Owned + Copy> {
