@@ -54,7 +54,7 @@ pub fn check_swaps<State: Owned + Copy + Equal, Op: Owned + Copy>(
 
   var checked = 0
   for i, state in states {
-    // At each depth, none of the examples so far was a bad swap.
+    // None of the examples so far was a bad swap.
     invariant every tried in states[..i] {
       every earlier in operations {
         every later in operations { not is_bad_swap(tried, earlier, later, apply, commute) }
@@ -66,11 +66,7 @@ pub fn check_swaps<State: Owned + Copy + Equal, Op: Owned + Copy>(
         every later in operations { not is_bad_swap(state, tried, later, apply, commute) }
       }
 
-      for k, later in operations {
-        invariant every tried in operations[..k] {
-          not is_bad_swap(state, earlier, tried, apply, commute)
-        }
-
+      for later in operations {
         expected = after_pair(state, earlier, later, apply) else continue
         swapped = commute(earlier, later) else continue
         actual = after_pair(state, swapped.later, swapped.earlier, apply)

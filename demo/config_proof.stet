@@ -83,10 +83,6 @@ proof fn key_order_is_ignored(
 ) {
   require a == b, a.size < max_keys
   claim are_alike(:equal, history.applied(some(a), change), history.applied(some(b), change))
-
-  equal_by_lookups(a, b)
-  changes_one_key(history, a, change)
-  changes_one_key(history, b, change)
 }
 
 proof fn rule_is_sound(history: History<Config, Change>) {

@@ -16,20 +16,14 @@ proof fn Rules.stops_in_either(self, start: State?, first: [Action<Op>], second:
     }
   }
 
+  // An action of `second` meets the same state, whether the two are replayed together or in turn.
   both = first + second
-  prove every at in 0..first.size {
-    identical(both[at], first[at])
-      and identical(@replayed(start, both[..at]), @replayed(start, first[..at]))
-  }
-
   prove every at in 0..second.size {
     identical(both[first.size + at], second[at])
       and identical(
         @replayed(start, both[..first.size + at]),
         @replayed(@replayed(start, first), second[..at]),
       )
-  } by {
-    @replay_in_two(start, first, second[..at])
   }
 }
 
