@@ -76,3 +76,18 @@ test "the first bad swap is the one that's reported" {
     and bad.earlier == :insert(0, 'x')
     and bad.later == :insert(0, 'y')
 }
+
+// Its `==` is lopsided, so it shows which way round two states are compared.
+type Level { height: Int }
+
+Level is Equal {
+  fn equals(self, other: Level) -> Bool { @height >= other.height }
+}
+
+fn climb(edit level: Level, step: Int) { level.height += step }
+
+test "the swapped pair's state is on the left of ==" {
+  levels = [Level { height: 0 }]
+  expect check_swaps(levels, [1], climb, (earlier, _) => Swapped { earlier, later: 2 }) == 1
+  expect check_swaps(levels, [1], climb, (earlier, _) => Swapped { earlier, later: 0 }) fails _
+}
