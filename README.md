@@ -6,7 +6,7 @@ You supply a state type, an operation type and two named functions. `apply` carr
 To use it in a Stet project, run `stet add path/to/this/folder local/unpick`.
 
 ```stet
-import local/unpick { History, Inapplicable, Swapped, check_swaps }
+import local/unpick { History, Inapplicable, Swapped, check_swaps_strictly }
 
 type Config = Map<Text, Int>
 data Change { key: Text, kind: Kind }
@@ -43,13 +43,22 @@ test "one bad change is withdrawn, and the work since stays" {
   expect history.state == Map.of_pairs([("port", 80)])
 }
 
-test "the rule's swaps preserve each pair's effect" {
+// The order of the keys doesn't matter here, and this rule has no reason to adjust a change.
+fn is_same_config(expected: Config, actual: Config) -> Bool { expected == actual }
+fn is_same_change(original: Change, adjusted: Change) -> Bool { original == adjusted }
+
+fn check_rule(rule: fn(Change, Change) -> Swapped<Change>?) -> Int {
+  configs: List<Config> = [Map(), Map.of_pairs([("a", 5)])]
   var changes = List<Change>()
   for key in ["a", "b"] {
     for kind in [Kind.define(1), :define(2), :raise(3)] { changes.push(Change { key, kind }) }
   }
 
-  expect check_swaps([Config(), Map.of_pairs([("a", 5)])], changes, apply, commute) > 0
+  check_swaps_strictly(configs, changes, apply, rule, is_same_config, is_same_change)
+}
+
+test "each swap keeps its pair's effect, and leaves each change itself" {
+  expect check_rule(commute) == 21
 }
 ```
 
@@ -65,7 +74,8 @@ test "the rule's swaps preserve each pair's effect" {
 | `withdraw(id)` | Withdraws one action, and returns its operation. |
 | `withdraw_with_dependents(id)` | Withdraws it and its dependents, and returns those actions. |
 | `trim(keep)` | Makes all but the newest `keep` actions part of `start`, for good. |
-| `check_swaps(states, operations, apply, commute)` | Tries every ordered pair from every state. It returns how many swaps it checked, or fails with a `BadSwap` that holds the example. |
+| `check_swaps_strictly(states, operations, apply, commute, is_same_state, is_same_action)` | Tries every ordered pair from every state. It returns how many swaps it checked, or fails with a `SwapFault` for the first bad one. |
+| `check_swaps(states, operations, apply, commute)` | A weaker check of the same pairs, which only compares their effects, by `==`. It fails with a `BadSwap`. |
 
 A request about an action can fail with a `Refusal`:
 - `:unknown(id)`: it was never in this history, or has been withdrawn or trimmed.
@@ -77,11 +87,23 @@ Each history counts its ids from 1, and a copy counts on by itself, so use an id
 To redo a withdrawal, record what it returned before you change anything else. Those operations have been adjusted to run last, and get new ids.
 
 ## Writing a rule
-`commute(earlier, later)` returns none if `later` needs `earlier`. Otherwise it returns `Swapped { earlier, later }`, with each adjusted so that running `later` and then `earlier` does what the original pair did. Each field keeps the name of the operation that it came from. If you exchange the fields, the pair's effect is the same and `check_swaps` passes, but the wrong effect is withdrawn.
+`commute(earlier, later)` returns none if `later` needs `earlier`. Otherwise it returns `Swapped { earlier, later }`, with each adjusted so that running `later` and then `earlier` does what the original pair did. Each field keeps the name of the operation that it came from. If you exchange the fields, the pair's effect is the same, but the wrong action's effect is withdrawn.
 
-Declining is always safe, and only makes more dependents. A wrong swap whose operations still apply goes unnoticed in a withdrawal, so test your rule with `check_swaps`. Include extreme values: if a raise above could be negative, swapping two of them could overflow.
+Declining is always safe, and only makes more dependents. A wrong swap whose operations still apply goes unnoticed in a withdrawal, so test your rule with `check_swaps_strictly`. Include extreme values: if a raise above could be negative, swapping two of them could overflow.
 
-`check_swaps` compares states with `==`. So keep NaN out of your examples' states, or even a good swap is reported. And if the order of a Map or a Set matters to you, keep that order in a List, since `==` ignores it. A failing test prints the whole `BadSwap`. Elsewhere, catch it and print its fields.
+The check takes two more functions from you:
+- `is_same_state(expected, actual)` is given where the pair ended, and then where the swapped pair did. Your state's type needs no `==`. Don't use `==` here if the order of a Map or a Set matters to you, since it ignores that, or if a state can hold a NaN, which isn't equal to itself.
+- `is_same_action(original, adjusted)` is given an operation, and then the field of `Swapped` that's named for it. Ignore only what a swap may adjust. For the drawing editor, it's the same change at whatever position.
+
+It fails with a `SwapFault`, whose `BadSwap` holds the state, the pair, what the rule made of it, and where each order ended:
+- `:effect_changed(bad)`: the swapped pair didn't apply, or didn't end in the same state.
+- `:action_changed(bad)`: the effect was the same, but one of the two is no longer the same action.
+
+A failing test prints the whole failure. Elsewhere, catch it and print the `BadSwap`'s fields.
+
+**The check is only as good as your examples and your two functions.** It can't see a slip that no example shows, or a difference that your functions ignore. So give it several different operations of each kind, and look at the count, since 0 means that nothing was swapped.
+
+Prefer it to `check_swaps`, which passes a rule that exchanges the fields, misses a change in the order of a Map or a Set, and reports even a good swap if the state holds a NaN.
 
 You can also prove a rule sound, by proving `history.is_sound(:identical)`, or `history.is_sound(:equal)` if a swap can reorder a Map's keys. [demo/drawing_proof.stet](demo/drawing_proof.stet) does the first, and [demo/config_proof.stet](demo/config_proof.stet) the second.
 

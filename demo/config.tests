@@ -1,5 +1,5 @@
 import system { FakeLog, FakeStdout }
-import unpick { check_swaps }
+import unpick { check_swaps_strictly }
 
 test "the demo withdraws its mistake" {
   var stdout = FakeStdout.new()
@@ -29,7 +29,7 @@ test "a raise past the largest number is refused" {
   expect history.record(raise) fails Inapplicable { reason: "too large" }
 }
 
-// The last two tests are the README's.
+// The next two tests are the README's.
 test "one bad change is withdrawn, and the work since stays" {
   var history = History<Config, Change>.new(Map(), apply, commute)
   defined = history.record(Change { key: "workers", kind: :define(4) })
@@ -45,11 +45,32 @@ test "one bad change is withdrawn, and the work since stays" {
   expect history.state == Map.of_pairs([("port", 80)])
 }
 
-test "the rule's swaps preserve each pair's effect" {
+// The order of the keys doesn't matter here, and this rule has no reason to adjust a change.
+fn is_same_config(expected: Config, actual: Config) -> Bool { expected == actual }
+fn is_same_change(original: Change, adjusted: Change) -> Bool { original == adjusted }
+
+fn check_rule(rule: fn(Change, Change) -> Swapped<Change>?) -> Int {
+  configs: List<Config> = [Map(), Map.of_pairs([("a", 5)])]
   var changes = List<Change>()
   for key in ["a", "b"] {
     for kind in [Kind.define(1), :define(2), :raise(3)] { changes.push(Change { key, kind }) }
   }
 
-  expect check_swaps([Config(), Map.of_pairs([("a", 5)])], changes, apply, commute) > 0
+  check_swaps_strictly(configs, changes, apply, rule, is_same_config, is_same_change)
+}
+
+test "each swap keeps its pair's effect, and leaves each change itself" {
+  expect check_rule(commute) == 21
+}
+
+// An easy slip, since "earlier" reads as "runs first".
+fn commute_exchanging(earlier: Change, later: Change) -> Swapped<Change>? {
+  commute(earlier, later).map(_ => Swapped { earlier: later, later: earlier })
+}
+
+test "the README's check catches a rule that exchanges the fields" {
+  expect check_rule(commute_exchanging) fails :action_changed(bad)
+    and bad.state == Config()
+    and bad.earlier == Change { key: "a", kind: :define(1) }
+    and bad.later == Change { key: "b", kind: :define(1) }
 }

@@ -1,6 +1,6 @@
 import random
 import system { FakeLog, FakeStdout }
-import unpick { check_swaps }
+import unpick { check_swaps, check_swaps_strictly }
 
 test "the paint stays on the right strokes" {
   var stdout = FakeStdout.new()
@@ -15,8 +15,13 @@ test "the paint stays on the right strokes" {
     """
 }
 
+fn is_same_drawing(expected: Drawing, actual: Drawing) -> Bool { expected == actual }
+
+// A swap may move an edit to another position, but mustn't alter what it does there.
+fn is_same_edit(original: Edit, adjusted: Edit) -> Bool { original.change == adjusted.change }
+
 // Write a test like this one for your own rule.
-test "every swap preserves its pair's effect" {
+test "each swap keeps its pair's effect, and leaves each edit itself" {
   drawings: List<Drawing> = [[], [Stroke { shape: "sun" }, Stroke { shape: "hill" }]]
   var edits = List<Edit>()
   for at in 0..4 {
@@ -25,7 +30,22 @@ test "every swap preserves its pair's effect" {
     }
   }
 
-  expect check_swaps(drawings, edits, apply, commute) > 0
+  checked = check_swaps_strictly(drawings, edits, apply, commute, is_same_drawing, is_same_edit)
+  expect checked > 0 and checked == check_swaps(drawings, edits, apply, commute)
+}
+
+// A wrong rule. The stroke ends up in the same color, but each paint has become the other.
+fn exchange_paints(earlier: Edit, later: Edit) -> Swapped<Edit>? {
+  is_repaint = earlier.at == later.at and earlier.change is :paint(_) and later.change is :paint(_)
+  if is_repaint { Swapped { earlier: later, later: earlier } } else { commute(earlier, later) }
+}
+
+test "a rule that exchanges two paints of one stroke is caught" {
+  drawings: List<Drawing> = [[Stroke { shape: "sun" }]]
+  edits = [Edit { at: 0, change: :paint("red") }, Edit { at: 0, change: :paint("green") }]
+  expect check_swaps_strictly(
+    drawings, edits, apply, exchange_paints, is_same_drawing, is_same_edit,
+  ) fails :action_changed(bad) and [bad.earlier, bad.later] == edits
 }
 
 // What the user meant by an action, in terms of a stroke's shape and not its position.

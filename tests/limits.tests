@@ -1,4 +1,5 @@
-// What the package can't notice. Each of these is an open question in NOTES.md.
+// What `check_swaps` and a history can't notice. The README warns of each, and strict_check.tests
+// shows that `check_swaps_strictly` gets the first three right.
 import unpick { Action, History, Swapped, check_swaps }
 
 fn add(edit total: Int, amount: Int) { total += amount }
