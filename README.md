@@ -129,12 +129,14 @@ With small operations, withdrawing the first of a million actions took about 20 
 
 **The rules of both demos are sound,** which includes the example above, as long as the start's size plus the number of actions is less than a List or a Map can hold. Soundness doesn't say which of a pair gets which part of their effect. The configuration's rule is also proved to leave both as they were. That each drawing edit stays with its own stroke is only tested.
 
+**`check_swaps_strictly`** passes only if, by your two functions, every swap among your examples ends in the same state and leaves both actions themselves. It fails only with one of your examples that really is bad, for the reason that it gives, and that's the effect if both changed. Each of your functions is given the original first. Its `BadSwap` and its count are as for `check_swaps`. None of this says anything about examples that you didn't give it.
+
 **`check_swaps`** passes only if each pair of the operations that applies from one of the states, and is swapped, then ends in a state that's `==`. It fails only with one of those examples that doesn't. A `BadSwap` shows what the rule made of the pair and where each order ended. The count is exactly the number of pairs that applied and were swapped.
 
 ### Where the proofs stop
-- They cover the calls that return. If your `apply` or `commute` panics or never ends, so does the call.
-- They were checked for any `apply` and `commute` with Int as the state and the operation, but not for every type. To rely on one for your own types, put a claim on your function that calls the package, as each demo's `undo` does.
-- The costs count calls of your two functions, and not time, memory or copies. They're counted at two wrappers, which are proved to make one call each for a sample `apply` and `commute`.
+- They cover the calls that return. If one of your functions panics or never ends, so does the call.
+- They were checked for any `apply`, `commute` and pair of comparisons with Int as the state and the operation, but not for every type. To rely on one for your own types, put a claim on your function that calls the package, as each demo's `undo` does.
+- The costs count calls of `apply` and `commute`, and not time, memory or copies. They're counted at two wrappers, which are proved to make one call each for a sample `apply` and `commute`.
 
 ## What's only tested
-These are tested on examples: which of several bad swaps `check_swaps` reports, and the refusals' messages. test/large.stet runs histories of a million actions and one with a large state, each within a time limit that's there to catch quadratic work or a copy of the state for each action. Generated histories are also compared with a plain version, which is written apart from the claims. Indexes and counters that aren't proved are checked at run time.
+These are tested on examples: which of several bad swaps each check reports, and the refusals' messages. `check_swaps_strictly` is also compared with a plain version on 3,000 generated rules. And of all 625 rules for adding one of two amounts, it passes just those that never withdraw the wrong amount from a history of three. test/large.stet runs histories of a million actions and one with a large state, each within a time limit that's there to catch quadratic work or a copy of the state for each action. Generated histories are also compared with a plain version, which is written apart from the claims. Indexes and counters that aren't proved are checked at run time.

@@ -34,9 +34,67 @@ pub fn check_swaps_strictly<State: Owned + Copy, Op: Owned + Copy>(
   is_same_state: fn(State, State) -> Bool,
   is_same_action: fn(Op, Op) -> Bool,
 ) -> Int fails SwapFault<State, Op> {
+  // It only passes if every swap among the examples keeps its pair's effect and both its actions.
+  claim if succeeds {
+    every state in states {
+      every earlier in operations {
+        every later in operations {
+          flaw_in(state, earlier, later, apply, commute, is_same_state, is_same_action) is none
+        }
+      }
+    }
+  }
+
+  // It counts the pairs that were put to the test, just as `check_swaps` does.
+  claim if succeeds {
+    result == states.sum(state => operations.sum(earlier => {
+      operations.count(later => is_swap(state, earlier, later, apply, commute))
+    }))
+  }
+
+  // It only fails with one of the examples.
+  claim if fails :effect_changed(bad) | :action_changed(bad) {
+    (any state in states { identical(state, bad.state) })
+      and (any earlier in operations { identical(earlier, bad.earlier) })
+      and (any later in operations { identical(later, bad.later) })
+  }
+
+  // That example really is bad, for the reason that's given.
+  claim if fails :effect_changed(bad) {
+    flaw_in(bad.state, bad.earlier, bad.later, apply, commute, is_same_state, is_same_action)
+      is some(:effect)
+  }
+
+  claim if fails :action_changed(bad) {
+    flaw_in(bad.state, bad.earlier, bad.later, apply, commute, is_same_state, is_same_action)
+      is some(:action)
+  }
+
+  // It shows what the rule made of that pair, and where each order ended.
+  claim if fails :effect_changed(bad) | :action_changed(bad) {
+    identical(some(bad.swapped), commute(bad.earlier, bad.later))
+      and identical(some(bad.expected), after_two(bad.state, bad.earlier, bad.later, apply))
+      and identical(bad.actual, after_two(bad.state, bad.swapped.later, bad.swapped.earlier, apply))
+  }
+
   var checked = 0
-  for state in states {
-    for earlier in operations {
+  for i, state in states {
+    // None of the examples so far was a bad swap.
+    invariant every tried in states[..i] {
+      every earlier in operations {
+        every later in operations {
+          flaw_in(tried, earlier, later, apply, commute, is_same_state, is_same_action) is none
+        }
+      }
+    }
+
+    for j, earlier in operations {
+      invariant every tried in operations[..j] {
+        every later in operations {
+          flaw_in(state, tried, later, apply, commute, is_same_state, is_same_action) is none
+        }
+      }
+
       for later in operations {
         expected = after_pair(state, earlier, later, apply) else continue
         swapped = commute(earlier, later) else continue

@@ -191,6 +191,28 @@ spec fn is_bad_swap<State: Owned + Copy + Equal, Op: Owned + Copy>(
     and after_two(state, swapped.later, swapped.earlier, apply) != some(expected)
 }
 
+spec type Flaw = effect | action
+
+// What the rule's swap of a pair changes, by the user's two comparisons. It's none if the swap is
+// good, or the pair doesn't apply from this state, or the rule declines it.
+spec fn flaw_in<State: Owned + Copy, Op: Owned + Copy>(
+  state: State,
+  earlier: Op,
+  later: Op,
+  apply: fn(edit State, Op) fails Inapplicable,
+  commute: fn(Op, Op) -> Swapped<Op>?,
+  is_same_state: fn(State, State) -> Bool,
+  is_same_action: fn(Op, Op) -> Bool,
+) -> Flaw? {
+  expected = try after_two(state, earlier, later, apply)
+  swapped = try commute(earlier, later)
+  actual = after_two(state, swapped.later, swapped.earlier, apply) else return :effect
+  if not is_same_state(expected, actual) { return :effect }
+  if not is_same_action(earlier, swapped.earlier) { return :action }
+  if not is_same_action(later, swapped.later) { return :action }
+  none
+}
+
 spec fn after_two<State: Owned + Copy, Op: Owned + Copy>(
   state: State,
   first: Op,
