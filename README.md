@@ -139,4 +139,4 @@ With small operations, withdrawing the first of a million actions took about 20 
 - The costs count calls of `apply` and `commute`, and not time, memory or copies. They're counted at two wrappers, which are proved to make one call each for a sample `apply` and `commute`.
 
 ## What's only tested
-These are tested on examples: which of several bad swaps each check reports, and the refusals' messages. `check_swaps_strictly` is also compared with a plain version on 3,000 generated rules. And of all 625 rules for adding one of two amounts, it passes just those that never withdraw the wrong amount from a history of three. test/large.stet runs histories of a million actions and one with a large state, each within a time limit that's there to catch quadratic work or a copy of the state for each action. Generated histories are also compared with a plain version, which is written apart from the claims. Indexes and counters that aren't proved are checked at run time.
+These are tested on examples: which of several bad swaps each check reports, and the refusals' messages. `check_swaps_strictly` is also compared with a plain version on 3,000 generated rules. And of all 625 rules for adding one of two amounts, it passes just those that never withdraw the wrong amount from a history of three. test/large.stet runs histories of a million actions, one with a large state and a check of a million pairs, each within a time limit that's there to catch quadratic work or a copy of the state for each action. Generated histories are also compared with a plain version, which is written apart from the claims. Indexes and counters that aren't proved are checked at run time.

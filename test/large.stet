@@ -1,5 +1,6 @@
-// Withdraws the oldest action from large histories, and checks the outcome and how long it took.
-import unpick { History, Inapplicable, Swapped }
+// Withdraws the oldest action from large histories, and tries a rule on many examples. It checks
+// each outcome and how long it took.
+import unpick { History, Inapplicable, Swapped, check_swaps_strictly }
 
 // Each case takes tens of milliseconds, so only work that grows too fast comes near this.
 const time_limit = 10s
@@ -59,5 +60,14 @@ fn main() {
     wide.withdraw(1)
     wide.trim(0)
     wide.state[0] == 0 and wide.state.sum() == 19_999 and wide.start == wide.state
+  })
+
+  // Of the 16 pairs of these changes, the rule declines four.
+  timed("1,000,000 pairs in the stricter check", () => {
+    kinds = [Change.reset(0), :reset(1), :bump(0), :bump(1)]
+    changes = List.filled_by(1_000, at => kinds[at % 4])
+    states: List<List<Int>> = [[100, 100]]
+    check_swaps_strictly(states, changes, apply, commute, (a, b) => a == b, (a, b) => a == b)
+      == 750_000
   })
 }
