@@ -1,7 +1,7 @@
-// Holds the user's two functions. They're private to this module, so every call of them goes
-// through `Applier.apply` or `Swapper.swap`, where the claims about cost count it.
+// Holds the user's functions. They're private to this module, so every call of them goes through
+// `Applier.apply`, `Swapper.swap` or `Merger.merge`, where the claims about cost count it.
 // proofs/single_calls.stet shows that each of those makes just one call.
-import ./unpick { Inapplicable, Swapped }
+import ./unpick { Inapplicable, Merged, Swapped }
 
 pub type Applier<State: Owned + Copy, Op: Owned + Copy> {
   function: fn(edit State, Op) fails Inapplicable,
@@ -68,3 +68,9 @@ pub spec fn Swapper.swapped(self, earlier: Op, later: Op) -> Swapped<Op>? {
 
 // Only claims call this, so a slip in `swap` doesn't change what they say.
 fn Swapper.ask(self, earlier: Op, later: Op) -> Swapped<Op>? { @function(earlier, later) }
+
+pub type Merger<Op: Owned + Copy> { function: fn(Op, Op) -> Merged<Op>? }
+
+pub fn Merger.new(take function: fn(Op, Op) -> Merged<Op>?) -> Merger<Op> { Merger { function } }
+
+pub fn Merger.merge(self, withdrawn: Op, new: Op) -> Merged<Op>? { @function(withdrawn, new) }

@@ -1,10 +1,11 @@
-// What's done with the user's two functions: replaying actions, and swapping one to the end.
+// What's done with the user's functions: replaying actions, and swapping one to the end.
 
 part of unpick
 
 type Rules<State: Owned + Copy, Op: Owned + Copy> {
   applier: Applier<State, Op>,
   swapper: Swapper<Op>,
+  merger: Merger<Op>?,  // Only a history that remembers what's withdrawn has one.
 }
 
 fn Rules.replay(self, edit state: State, actions: [Action<Op>]) fails Refusal {

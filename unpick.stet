@@ -1,11 +1,11 @@
 // Selective undo: a history of the user's own operations, from which any past action can be
-// withdrawn while the later ones stay.
+// withdrawn while the later ones stay, and then restored.
 
 pub module
 
-import ./callbacks { Applier, Swapper }
+import ./callbacks { Applier, Merger, Swapper }
 
-part rules, rule_check, terms, proofs/lemmas, proofs/meaning
+part rules, restoring, rule_check, terms, proofs/lemmas, proofs/meaning
 
 // Names an action for as long as it's in its history, however its operation is adjusted. Each
 // history counts from 1, so use an id only with the history that it came from.
@@ -24,6 +24,10 @@ Inapplicable is Shown {
 // fields are named for where each operation came from, so `Swapped { earlier, later }` says that
 // neither needs adjusting.
 pub data Swapped<Op: Owned + Copy> { earlier: Op, later: Op }
+
+// Two operations that started from the same state, each adjusted to run after the other. As in
+// `Swapped`, the fields are named for where each operation came from.
+pub data Merged<Op: Owned + Copy> { withdrawn: Op, new: Op }
 
 // Why a history refused a request about one of its actions.
 pub type Refusal =
@@ -48,6 +52,8 @@ pub type History<State: Owned + Copy, Op: Owned + Copy> {
   pub readonly start: State,
   pub readonly actions: List<Action<Op>>,  // The oldest is first.
   pub readonly state: State,
+  // The restorable actions, as they would run after `state`. The latest withdrawal's are first.
+  withdrawn: List<Action<Op>>,
   next_id: ActionId,
   rules: Rules<State, Op>,
 }
@@ -73,13 +79,28 @@ pub fn History.new(
   claim identical(result.rules, Rules {
     applier: Applier(old apply),
     swapper: Swapper(old commute),
+    merger: none,
   })
 
-  rules = Rules { applier: Applier(apply), swapper: Swapper(commute) }
-  History { start, actions: [], state: start, next_id: 1, rules }
+  rules = Rules { applier: Applier(apply), swapper: Swapper(commute), merger: none }
+  History { start, actions: [], state: start, withdrawn: [], next_id: 1, rules }
 }
 
-// Applies an operation to the state, and adds it to the history under a new id.
+// Returns an empty history whose withdrawn actions can be restored. `merge` is given a withdrawn
+// operation and a new one that start from the same state, and either adjusts each to run after the
+// other or returns none to say that they conflict.
+pub fn History.remembering(
+  take start: State,
+  take apply: fn(edit State, Op) fails Inapplicable,
+  take commute: fn(Op, Op) -> Swapped<Op>?,
+  take merge: fn(Op, Op) -> Merged<Op>?,
+) -> History<State, Op> {
+  rules = Rules { applier: Applier(apply), swapper: Swapper(commute), merger: Merger(merge) }
+  History { start, actions: [], state: start, withdrawn: [], next_id: 1, rules }
+}
+
+// Applies an operation to the state, and adds it to the history under a new id. A restorable action
+// that conflicts with it is forgotten, along with the restorable actions that depend on that one.
 pub fn History.record(edit self, take operation: Op) -> ignorable ActionId fails Inapplicable {
   claim fails == (@rules.applier.applied(some(old @state), old operation) is none)
   claim if fails problem {
@@ -104,6 +125,7 @@ pub fn History.record(edit self, take operation: Op) -> ignorable ActionId fails
     fail problem
   }
 
+  @rules.merge_into(edit @withdrawn, operation)
   id = @next_id
   @next_id += 1
   @actions.push(Action { id, operation })
@@ -231,6 +253,7 @@ pub fn History.withdraw(edit self, id: ActionId) -> ignorable Op fails Refusal {
   if reordered.moved.size > 1 { fail :blocked(reordered.dependents()) }
 
   @replace_from(at, reordered.kept)
+  @remember(reordered.moved)
   reordered.moved[0].operation
 }
 
@@ -296,8 +319,15 @@ pub fn History.withdraw_with_dependents(edit self, id: ActionId) -> ignorable Li
   at = @position(id) else fail :unknown(id)
   Reordered { kept, moved } = @reordered_from(at)
   @replace_from(at, kept)
+  @remember(moved)
   moved
 }
+
+// Returns the ids of the withdrawn actions that are still remembered, oldest first.
+pub fn History.restorable(self) -> List<ActionId> { @withdrawn.map(action => action.id).sorted() }
+
+// Forgets every restorable action, for good.
+pub fn History.forget_restorable(edit self) { @withdrawn = [] }
 
 // Makes all but the newest `keep` actions part of the start. Their effects stay, but they can't be
 // withdrawn any more, and no longer cost memory or time in a replay.
@@ -359,6 +389,12 @@ fn History.replace_from(edit self, at: Int, take later: List<Action<Op>>) fails 
   @actions.truncate(at)
   @actions.append(later)
   @state = state
+}
+
+// The actions that have just been withdrawn led to the state that the other restorable ones start
+// from, so nothing needs adjusting.
+fn History.remember(edit self, latest: [Action<Op>]) {
+  if @rules.merger is not none { @withdrawn.replace_range(0, 0, latest) }
 }
 
 fn History.position(self, id: ActionId) -> Int? {
