@@ -48,6 +48,27 @@ Refusal is Shown {
   }
 }
 
+// Why a history refused to restore some actions. It's the first of these that holds.
+pub type RestoreRefusal =
+  | not_restorable(ActionId)
+  // They can't get ahead of these other restorable actions. The oldest is first.
+  | needs(List<ActionId>)
+  // The first action couldn't get past the second, on the way back to its place.
+  | stuck(ActionId, ActionId)
+  // This is the first action of the restored history that didn't apply.
+  | replay_failed(ActionId, Inapplicable)
+
+RestoreRefusal is Shown {
+  fn text(self) -> Text {
+    match self {
+      :not_restorable(id) => "action {id} isn't restorable"
+      :needs(others) => "other withdrawn actions are needed: {others.map(id => "{id}").join(", ")}"
+      :stuck(id, later) => "action {id} can't get back past action {later}"
+      :replay_failed(id, problem) => "action {id} would no longer apply: {problem}"
+    }
+  }
+}
+
 pub type History<State: Owned + Copy, Op: Owned + Copy> {
   pub readonly start: State,
   pub readonly actions: List<Action<Op>>,  // The oldest is first.
@@ -325,6 +346,32 @@ pub fn History.withdraw_with_dependents(edit self, id: ActionId) -> ignorable Li
 
 // Returns the ids of the withdrawn actions that are still remembered, oldest first.
 pub fn History.restorable(self) -> List<ActionId> { @withdrawn.map(action => action.id).sorted() }
+
+// Brings back all of these withdrawn actions, or none. Each keeps its id, and is swapped back to
+// its place in the order of ids.
+pub fn History.restore(edit self, ids: [ActionId]) fails RestoreRefusal {
+  if ids.is_empty() { return }
+  known = Set.of(@withdrawn.map(action => action.id))
+  if ids.first_where(id => not known.has(id)) is some(id) { fail :not_restorable(id) }
+
+  wanted = Set.of(ids)
+  Gathered { front, rest } = @rules.move_to_front(@withdrawn, wanted)
+  needed = front.map(action => action.id).filter(id => not wanted.has(id))
+  if not needed.is_empty() { fail :needs(needed.sorted()) }
+
+  var actions = @actions
+  for action in front { @rules.swap_into_place(edit actions, action) }
+
+  var state = @start
+  @rules.replay(edit state, actions) catch refusal {
+    :replay_failed(id, problem) = refusal else panic("a replay fails in no other way")
+    fail :replay_failed(id, problem)
+  }
+
+  @actions = actions
+  @state = state
+  @withdrawn = rest
+}
 
 // Forgets every restorable action, for good.
 pub fn History.forget_restorable(edit self) { @withdrawn = [] }
