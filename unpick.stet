@@ -5,7 +5,7 @@ pub module
 
 import ./callbacks { Applier, Merger, Swapper }
 
-part rules, restoring, rule_check, terms, proofs/lemmas, proofs/meaning
+part rules, restoring, rule_check, merge_check, terms, proofs/lemmas, proofs/meaning
 
 // Names an action for as long as it's in its history, however its operation is adjusted. Each
 // history counts from 1, so use an id only with the history that it came from.
