@@ -1,6 +1,6 @@
-// A drawing editor that withdraws old edits. Edits name strokes by position, so withdrawing one
-// renumbers the edits after it.
-import unpick { ActionId, History, Inapplicable, Swapped, has_id }
+// A drawing editor that withdraws old edits, and restores them. Edits name strokes by position, so
+// withdrawing one renumbers the edits after it.
+import unpick { ActionId, History, Inapplicable, Merged, Swapped, has_id }
 
 part drawing_proof
 
@@ -38,6 +38,18 @@ fn commute(earlier: Edit, later: Edit) -> Swapped<Edit>? {
   }
 }
 
+// Two paints or erases of one stroke conflict. Otherwise the edit that's further back shifts the
+// other. At one position that's a draw, and of two draws it's the withdrawn one.
+fn merge(withdrawn: Edit, new: Edit) -> Merged<Edit>? {
+  if withdrawn.at < new.at or (withdrawn.at == new.at and withdrawn.change is :draw(_)) {
+    Merged { withdrawn, new: Edit { ..new, at: new.at + shift(withdrawn.change) } }
+  } else if new.at < withdrawn.at or new.change is :draw(_) {
+    Merged { withdrawn: Edit { ..withdrawn, at: withdrawn.at + shift(new.change) }, new }
+  } else {
+    none
+  }
+}
+
 fn show(title: Str, drawing: Drawing) {
   Console.print("{title}: {drawing.map(stroke => "{stroke.color} {stroke.shape}").join(", ")}")
 }
@@ -56,11 +68,11 @@ fn undo(edit history: History<Drawing, Edit>, id: ActionId) {
 }
 
 fn main() {
-  var history = History<Drawing, Edit>.new([], apply, commute)
+  var history = History<Drawing, Edit>.remembering([], apply, commute, merge)
   cloud = history.record(Edit { at: 0, change: :draw("cloud") })
   house = history.record(Edit { at: 1, change: :draw("house") })
   history.record(Edit { at: 2, change: :draw("tree") })
-  history.record(Edit { at: 1, change: :paint("red") })
+  red = history.record(Edit { at: 1, change: :paint("red") })
   history.record(Edit { at: 2, change: :paint("green") })
   show("Drawn", history.state)
 
@@ -69,4 +81,10 @@ fn main() {
 
   undo(edit history, house)
   show("Without the house", history.state)
+
+  history.record(Edit { at: 0, change: :draw("sun") })
+  show("With a sun", history.state)
+
+  history.restore([house, red])
+  show("With the house again", history.state)
 }

@@ -1,6 +1,6 @@
 import random
 import system { FakeLog, FakeStdout }
-import unpick { check_swaps, check_swaps_strictly }
+import unpick { check_merges, check_swaps, check_swaps_strictly }
 
 test "the paint stays on the right strokes" {
   var stdout = FakeStdout.new()
@@ -11,6 +11,8 @@ test "the paint stays on the right strokes" {
     Without the cloud: red house, green tree
     Action 2 is needed by [4], so those go too
     Without the house: green tree
+    With a sun: black sun, green tree
+    With the house again: red house, black sun, green tree
 
     """
 }
@@ -20,8 +22,7 @@ fn is_same_drawing(expected: Drawing, actual: Drawing) -> Bool { expected == act
 // A swap may move an edit to another position, but mustn't alter what it does there.
 fn is_same_edit(original: Edit, adjusted: Edit) -> Bool { original.change == adjusted.change }
 
-// Write a test like this one for your own rule.
-test "each swap keeps its pair's effect, and leaves each edit itself" {
+fn examples() -> (List<Drawing>, List<Edit>) {
   drawings: List<Drawing> = [[], [Stroke { shape: "sun" }, Stroke { shape: "hill" }]]
   var edits = List<Edit>()
   for at in 0..4 {
@@ -30,8 +31,36 @@ test "each swap keeps its pair's effect, and leaves each edit itself" {
     }
   }
 
+  (drawings, edits)
+}
+
+// Write tests like these two for your own rules.
+test "each swap keeps its pair's effect, and leaves each edit itself" {
+  (drawings, edits) = examples()
   checked = check_swaps_strictly(drawings, edits, apply, commute, is_same_drawing, is_same_edit)
   expect checked > 0 and checked == check_swaps(drawings, edits, apply, commute)
+}
+
+test "each merge ends the same in both orders, and leaves each edit itself" {
+  // Two of the edits apply to the first drawing and 12 to the second, where each stroke has three
+  // that conflict.
+  (drawings, edits) = examples()
+  expect check_merges(drawings, edits, apply, merge, is_same_drawing, is_same_edit)
+    == 2 * 2 + 12 * 12 - 2 * 3 * 3
+}
+
+fn draw(at: Int, shape: Str) -> Edit { Edit { at, change: :draw(shape) } }
+fn paint(at: Int, color: Str) -> Edit { Edit { at, change: :paint(color) } }
+
+fn merge_blindly(withdrawn: Edit, new: Edit) -> Merged<Edit>? { Merged { withdrawn, new } }
+
+test "a merge rule that adjusts nothing is caught" {
+  drawings: List<Drawing> = [[]]
+  edits = [draw(0, "bird"), draw(0, "boat"), Edit { at: 0, change: :erase }]
+  expect check_merges(drawings, edits, apply, merge, is_same_drawing, is_same_edit) == 4
+  expect check_merges(
+    drawings, edits, apply, merge_blindly, is_same_drawing, is_same_edit,
+  ) fails :effect_changed(bad) and (bad.withdrawn, bad.new) == (edits[0], edits[1])
 }
 
 // A wrong rule. The stroke ends up in the same color, but each paint has become the other.
@@ -94,4 +123,87 @@ test "each edit that stays still does what it did, to the same stroke" {
     expect Map.of(history.state, stroke => (stroke.shape, stroke.color)) == intended_colors(intents)
     expect shapes_also_in(history.state, before) == shapes_also_in(before, history.state)
   }
+}
+
+fn record_the_drawing(edit history: History<Drawing, Edit>) {
+  for step in [draw(0, "cloud"), draw(1, "house"), draw(2, "tree")] { history.record(step) }
+  for step in [paint(1, "red"), paint(2, "green")] { history.record(step) }
+}
+
+fn the_drawing() -> History<Drawing, Edit> {
+  var history = History<Drawing, Edit>.remembering([], apply, commute, merge)
+  record_the_drawing(edit history)
+  history
+}
+
+fn listed(drawing: Drawing) -> Text {
+  drawing.map(stroke => "{stroke.color} {stroke.shape}").join(", ")
+}
+
+fn ids(history: History<Drawing, Edit>) -> List<ActionId> {
+  history.actions.map(action => action.id)
+}
+
+test "restored paint finds its own stroke after later work" {
+  var history = the_drawing()
+  history.withdraw(4)
+  history.record(draw(0, "sun"))
+  history.restore([4])
+  expect listed(history.state) == "black sun, black cloud, red house, green tree"
+  expect ids(history) == [1, 2, 3, 4, 5, 6] and history.get(4) == paint(1, "red")
+  expect history.restorable() == [] and history.record(draw(0, "bird")) == 7
+}
+
+test "without a merge rule, the paint can't be restored" {
+  var history = History<Drawing, Edit>.new([], apply, commute)
+  record_the_drawing(edit history)
+  history.withdraw(4)
+  history.record(draw(0, "sun"))
+  expect history.restore([4]) fails :not_restorable(4)
+}
+
+test "a stroke is restored with or without its paint, but the paint needs the stroke" {
+  var history = the_drawing()
+  history.withdraw_with_dependents(2)
+  history.record(draw(1, "sun"))
+  expect history.restorable() == [2, 4]
+  expect history.restore([4]) fails :needs([2])
+  expect history.restore([2, 3, 9]) fails :not_restorable(3)
+
+  var painted = copy history
+  history.restore([2])
+  expect listed(history.state) == "black cloud, black house, black sun, green tree"
+  expect history.get(6) == draw(2, "sun") and history.restorable() == [4]
+
+  painted.restore([4, 2, 4])
+  expect listed(painted.state) == "black cloud, red house, black sun, green tree"
+  expect painted.get(6) == draw(2, "sun") and painted.restorable() == []
+}
+
+test "actions are restored in another order than they were withdrawn in" {
+  var history = the_drawing()
+  history.withdraw(5)
+  history.withdraw(1)
+  history.record(draw(2, "sun"))
+  history.restore([5])
+  expect listed(history.state) == "red house, green tree, black sun"
+  expect history.get(5) == paint(1, "green")
+
+  history.restore([1])
+  expect listed(history.state) == "black cloud, red house, green tree, black sun"
+  expect history.actions[..5] == the_drawing().actions and history.get(6) == draw(3, "sun")
+}
+
+test "an action that's older than the trimmed ones comes back after the start" {
+  var history = the_drawing()
+  history.withdraw(1)
+  history.trim(2)
+  history.restore([1])
+  expect listed(history.state) == "black cloud, red house, green tree" and ids(history) == [1, 4, 5]
+  expect listed(history.start) == "black house, black tree"
+
+  history.withdraw(1)
+  history.forget_restorable()
+  expect history.restore([1]) fails :not_restorable(1)
+  expect history.record(draw(0, "bird")) == 6
 }
