@@ -1,6 +1,6 @@
-// A configuration manager that withdraws one bad change. It's the README's example, along with a
-// proof that the changes which stay keep their meaning.
-import unpick { ActionId, History, Inapplicable, Swapped, are_alike }
+// A configuration manager that withdraws one bad change, and restores a good one. It's the README's
+// example, along with a proof that the changes which stay keep their meaning.
+import unpick { ActionId, History, Inapplicable, Merged, Swapped, are_alike }
 
 part config_proof
 
@@ -27,6 +27,11 @@ fn commute(earlier: Change, later: Change) -> Swapped<Change>? {
   if earlier.key != later.key or are_raises { Swapped { earlier, later } } else { none }
 }
 
+// The same pairs can be merged, and neither change needs adjusting.
+fn merge(withdrawn: Change, new: Change) -> Merged<Change>? {
+  if commute(withdrawn, new) is none { none } else { Merged { withdrawn, new } }
+}
+
 fn undo(edit history: History<Config, Change>, id: ActionId) -> ignorable Change {
   // The configuration lacks just the change that's returned, and this rule never breaks a replay.
   claim if has_room(old history) {
@@ -42,13 +47,20 @@ fn undo(edit history: History<Config, Change>, id: ActionId) -> ignorable Change
 }
 
 fn main() {
-  var history = History<Config, Change>.new(Map(), apply, commute)
+  var history = History<Config, Change>.remembering(Map(), apply, commute, merge)
   history.record(Change { key: "workers", kind: :define(4) })
   mistake = history.record(Change { key: "workers", kind: :raise(900) })
   history.record(Change { key: "workers", kind: :raise(2) })
-  history.record(Change { key: "port", kind: :define(80) })
+  listening = history.record(Change { key: "port", kind: :define(80) })
   Console.print("Configured: {history.state}")
 
   undo(edit history, mistake)
   Console.print("Without the mistake: {history.state}")
+
+  undo(edit history, listening)
+  history.record(Change { key: "workers", kind: :raise(1) })
+  Console.print("With no port and another worker: {history.state}")
+
+  history.restore([listening])
+  Console.print("With the port again: {history.state}")
 }

@@ -1,5 +1,5 @@
 import system { FakeLog, FakeStdout }
-import unpick { check_swaps_strictly }
+import unpick { check_merges, check_swaps_strictly }
 
 test "the demo withdraws its mistake" {
   var stdout = FakeStdout.new()
@@ -8,6 +8,8 @@ test "the demo withdraws its mistake" {
   expect stdout.out.utf8_lossy() == """
     Configured: Map \{ "workers": 906, "port": 80 }
     Without the mistake: Map \{ "workers": 6, "port": 80 }
+    With no port and another worker: Map \{ "workers": 7 }
+    With the port again: Map \{ "workers": 7, "port": 80 }
 
     """
 }
@@ -73,4 +75,55 @@ test "the README's check catches a rule that exchanges the fields" {
     and bad.state == Config()
     and bad.earlier == Change { key: "a", kind: :define(1) }
     and bad.later == Change { key: "b", kind: :define(1) }
+}
+
+// The next two tests are the README's too.
+test "a withdrawn change is restored after more work" {
+  var history = History<Config, Change>.remembering(Map(), apply, commute, merge)
+  history.record(Change { key: "workers", kind: :define(4) })
+  raised = history.record(Change { key: "workers", kind: :raise(2) })
+  history.withdraw(raised)
+  history.record(Change { key: "workers", kind: :raise(1) })
+
+  expect history.restorable() == [raised]
+  history.restore([raised])
+  expect history.state == Map.of_pairs([("workers", 7)])
+}
+
+test "each merge ends the same in both orders, and leaves each change itself" {
+  configs: List<Config> = [Map.of_pairs([("a", 5), ("b", 6)])]
+  var changes = List<Change>()
+  for key in ["a", "b"] {
+    for kind in [Kind.define(1), :raise(2), :raise(3)] { changes.push(Change { key, kind }) }
+  }
+
+  expect check_merges(configs, changes, apply, merge, is_same_config, is_same_change) == 26
+}
+
+test "a conflicting change loses a withdrawn one and its dependent, but not the others" {
+  var history = History<Config, Change>.remembering(Map(), apply, commute, merge)
+  for kind in [Kind.define(4), :define(8), :raise(2)] {
+    history.record(Change { key: "workers", kind })
+  }
+
+  history.record(Change { key: "port", kind: :define(80) })
+  history.withdraw(4)
+  history.withdraw_with_dependents(2)
+  expect history.record(Change { key: "port", kind: :raise(1) }) fails Inapplicable { .. }
+  expect history.restorable() == [2, 3, 4]
+  expect history.record(Change { key: "workers", kind: :raise(1) }) == 5
+  expect history.restorable() == [4]
+
+  history.restore([4])
+  expect history.state == Map.of_pairs([("workers", 5), ("port", 80)])
+  expect history.actions.map(action => action.id) == [1, 4, 5]
+}
+
+test "two raises that only overflow together are merged, and the restore is then refused" {
+  var history = History<Config, Change>.remembering(Map(), apply, commute, merge)
+  history.record(Change { key: "limit", kind: :define(Int.max_value() - 1) })
+  raise = Change { key: "limit", kind: :raise(1) }
+  history.withdraw(history.record(raise))
+  history.record(raise)
+  expect history.restore([2]) fails :replay_failed(3, Inapplicable { reason: "too large" })
 }
