@@ -207,3 +207,75 @@ test "an action that's older than the trimmed ones comes back after the start" {
   expect history.restore([1]) fails :not_restorable(1)
   expect history.record(draw(0, "bird")) == 6
 }
+
+// Records any edit that applies, and returns what it meant.
+fn record_at_random(
+  edit history: History<Drawing, Edit>,
+  edit rng: random.Rng,
+  turn: Int,
+) -> Intent {
+  size = history.state.size
+  if size == 0 or rng.below(5) < 2 {
+    shape = "shape {turn}"
+    return Intent {
+      id: history.record(draw(rng.below(size + 1), shape)),
+      shape,
+      change: :draw(shape),
+    }
+  }
+
+  at = rng.below(size)
+  shape = copy history.state[at].shape
+  change: Change = if rng.below(3) > 0 { :paint("color {turn}") } else { :erase }
+  Intent { id: history.record(Edit { at, change }), shape, change }
+}
+
+// This uses no swaps or merges either. An edit needs the earlier edits of its stroke, and new work
+// on a stroke conflicts with its withdrawn edits.
+test "each edit that's restored does what it did, to the same stroke" {
+  var rng = random.new(each(0..30))
+  var history = History<Drawing, Edit>.remembering([], apply, commute, merge)
+  var intents = List<Intent>(), withdrawn = List<Intent>()
+  for turn in 0..200 {
+    before = copy history.state
+    if rng.below(4) == 0 and rng.choice(intents) is some(chosen) {
+      history.withdraw_with_dependents(chosen.id)
+      withdrawn += intents.filter(other => other.id >= chosen.id and other.shape == chosen.shape)
+      withdrawn.sort_by(intent => intent.id)
+      intents.retain(intent => not withdrawn.has(intent))
+    } else if rng.below(4) == 0 and rng.choice(withdrawn) is some(chosen) {
+      wanted = withdrawn.filter(other => other.id <= chosen.id and other.shape == chosen.shape)
+      needed = wanted[..wanted.size - 1].map(intent => intent.id)
+      if needed.size > 0 {
+        expect history.restore([chosen.id]) fails :needs(named) and named == needed
+      }
+
+      history.restore(needed + [chosen.id])
+      intents = (intents + wanted).sorted_by(intent => intent.id)
+      withdrawn.retain(intent => not wanted.has(intent))
+    } else {
+      intent = record_at_random(edit history, edit rng, turn)
+      intents.push(intent)
+      withdrawn.retain(other => other.shape != intent.shape)
+    }
+
+    expect history.restorable() == withdrawn.map(intent => intent.id)
+    expect history.actions.map(action => (action.id, action.operation.change))
+      == intents.map(intent => (intent.id, intent.change))
+    expect Map.of(history.state, stroke => (stroke.shape, stroke.color)) == intended_colors(intents)
+    expect shapes_also_in(history.state, before) == shapes_also_in(before, history.state)
+  }
+}
+
+test "restoring a whole withdrawal straight away gives the drawing from before" {
+  var rng = random.new(each(0..30))
+  var history = History<Drawing, Edit>.remembering([], apply, commute, merge)
+  for turn in 0..100 {
+    _ = record_at_random(edit history, edit rng, turn)
+    before = copy history.state
+    withdrawn = history.withdraw_with_dependents(ids(history)[rng.below(history.actions.size)])
+    if rng.below(5) == 0 { continue }
+    history.restore(withdrawn.map(action => action.id))
+    expect history.state == before
+  }
+}
