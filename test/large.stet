@@ -1,8 +1,8 @@
-// Withdraws the oldest action from large histories, and tries a rule on many examples. It checks
-// each outcome and how long it took.
-import unpick { History, Inapplicable, Swapped, check_swaps_strictly }
+// Withdraws and restores actions in large histories, and tries the rules on many examples. It
+// checks each outcome and how long it took.
+import unpick { History, Inapplicable, Merged, Swapped, check_merges, check_swaps_strictly }
 
-// Each case takes tens of milliseconds, so only work that grows too fast comes near this.
+// Each case takes about a second at most, so only work that grows too fast comes near this.
 const time_limit = 10s
 
 // The state is a row of counters. A reset and a bump of the same counter block each other.
@@ -28,12 +28,57 @@ fn history_of(size: Int, change_at: fn(Int) -> Change) -> History<List<Int>, Cha
   history
 }
 
+fn merge(withdrawn: Change, new: Change) -> Merged<Change>? {
+  if commute(withdrawn, new) is none { none } else { Merged { withdrawn, new } }
+}
+
+fn remembering(size: Int, change_at: fn(Int) -> Change) -> History<List<Int>, Change> {
+  var history = History<List<Int>, Change>.remembering([100, 100], apply, commute, merge)
+  for at in 0..size { history.record(change_at(at)) }
+  history
+}
+
 fn timed<E>(title: Str, is_right: fn() -> Bool fails E) fails E {
   began = Clock.monotonic()
   if not is_right() { panic("a large history came out wrong") }
   elapsed = Clock.monotonic() - began
   Console.print("{title}: {elapsed.ms()} ms")
   if elapsed > time_limit { panic("a large history took too long") }
+}
+
+fn restore_in_large_histories() {
+  var free = remembering(1_000_000, at => if at == 0 { :reset(0) } else { :bump(1) })
+  free.withdraw(1)
+  timed("Restoring the first of 1,000,000 actions", () => {
+    free.restore([1])
+    free.state == [0, 100 + 999_999]
+  })
+
+  var chain = remembering(1_000_000, at => if at % 2 == 0 { :reset(0) } else { :bump(0) })
+  timed("Remembering 1,000,000 actions", () => chain.withdraw_with_dependents(1).size == 1_000_000)
+  timed("Merging new work with them", () => chain.record(:bump(1)) == 1_000_001)
+  timed("Naming the 999,999 that the last needs", () => {
+    chain.restore([1_000_000]) catch :needs(needed) { return needed.size == 999_999 }
+    false
+  })
+
+  timed("Restoring them all", () => {
+    chain.restore(chain.restorable().reversed())
+    chain.actions.size == 1_000_001 and chain.state == [1, 101]
+  })
+
+  chain.withdraw_with_dependents(1)
+  timed("Losing them all to one conflict", () => {
+    chain.record(:bump(0))
+    chain.restorable() == []
+  })
+
+  var fan = remembering(10_001, at => if at == 0 { :reset(0) } else { :bump(0) })
+  fan.withdraw_with_dependents(1)
+  timed("10,000 separate conflicts in one record", () => {
+    fan.record(:reset(0))
+    fan.restorable() == [1]
+  })
 }
 
 fn main() {
@@ -62,12 +107,18 @@ fn main() {
     wide.state[0] == 0 and wide.state.sum() == 19_999 and wide.start == wide.state
   })
 
-  // Of the 16 pairs of these changes, the rule declines four.
+  restore_in_large_histories()
+
+  // Of the 16 pairs of these changes, each rule declines four.
+  kinds = [Change.reset(0), :reset(1), :bump(0), :bump(1)]
+  changes = List.filled_by(1_000, at => kinds[at % 4])
+  states: List<List<Int>> = [[100, 100]]
   timed("1,000,000 pairs in the stricter check", () => {
-    kinds = [Change.reset(0), :reset(1), :bump(0), :bump(1)]
-    changes = List.filled_by(1_000, at => kinds[at % 4])
-    states: List<List<Int>> = [[100, 100]]
     check_swaps_strictly(states, changes, apply, commute, (a, b) => a == b, (a, b) => a == b)
       == 750_000
+  })
+
+  timed("1,000,000 pairs in the check of merges", () => {
+    check_merges(states, changes, apply, merge, (a, b) => a == b, (a, b) => a == b) == 750_000
   })
 }
