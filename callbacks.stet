@@ -71,6 +71,22 @@ fn Swapper.ask(self, earlier: Op, later: Op) -> Swapped<Op>? { @function(earlier
 
 pub type Merger<Op: Owned + Copy> { function: fn(Op, Op) -> Merged<Op>? }
 
-pub fn Merger.new(take function: fn(Op, Op) -> Merged<Op>?) -> Merger<Op> { Merger { function } }
+pub fn Merger.new(take function: fn(Op, Op) -> Merged<Op>?) -> Merger<Op> {
+  claim identical(result.function, old function)
 
-pub fn Merger.merge(self, withdrawn: Op, new: Op) -> Merged<Op>? { @function(withdrawn, new) }
+  Merger { function }
+}
+
+pub fn Merger.merge(self, withdrawn: Op, new: Op) -> Merged<Op>? {
+  claim identical(result, @merged(withdrawn, new))
+
+  @function(withdrawn, new)
+}
+
+// What the merge rule says of a pair. It's also none if the rule panics or never ends.
+pub spec fn Merger.merged(self, withdrawn: Op, new: Op) -> Merged<Op>? {
+  if @ask(withdrawn, new) returns _ { @ask(withdrawn, new) } else { none }
+}
+
+// Only claims call this, so a slip in `merge` doesn't change what they say.
+fn Merger.ask(self, withdrawn: Op, new: Op) -> Merged<Op>? { @function(withdrawn, new) }

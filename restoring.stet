@@ -5,14 +5,49 @@ part of unpick
 // Adjusts the withdrawn actions to run after a new operation that starts where they do. One that
 // conflicts with it is swapped to the end and dropped, along with its dependents.
 fn Rules.merge_into(self, edit withdrawn: List<Action<Op>>, operation: Op) {
+  proved require are_distinct(withdrawn)
+  proved require @merger is not none or withdrawn.is_empty()
+  claim identical(withdrawn, @survivors(old withdrawn, operation))
+
+  // Without a conflict nothing is lost, and it costs one merge for each action.
+  claim if @crossed(old withdrawn, operation) is some(crossing) {
+    identical(withdrawn, crossing.withdrawn)
+      and Merger.merge.calls.size == withdrawn.size
+      and Swapper.swap.calls.size == 0
+  }
+
   merger = @merger else return
   var passing = copy operation, at = 0
   while at < withdrawn.size {
+    // The actions before `at` are done, and `passing` starts where the others do.
+    invariant 0 <= at <= withdrawn.size
+    invariant identical(
+      withdrawn[..at] + @survivors(withdrawn[at..], passing),
+      @survivors(old withdrawn, operation),
+    )
+
+    invariant are_distinct(withdrawn[at..])
+    invariant if @crossed(old withdrawn, operation) is not none {
+      withdrawn.size == old withdrawn.size
+        and identical(withdrawn[at..], (old withdrawn)[at..])
+        and identical(
+          @crossed((old withdrawn)[..at], operation),
+          some(Crossing { withdrawn: withdrawn[..at], new: passing }),
+        )
+        and Merger.merge.calls.size == at
+        and Swapper.swap.calls.size == 0
+    }
+
+    proof if @crossed(old withdrawn, operation) is not none {
+      @crosses_front(old withdrawn, operation, at + 1)
+    }
+
     if merger.merge(withdrawn[at].operation, passing) is some(merged) {
       withdrawn[at].operation = merged.withdrawn
       passing = merged.new
       at += 1
     } else {
+      proof @split_keeps_ids(withdrawn[at..], withdrawn[at].id)
       Reordered { kept, .. } = @move_first_to_end(withdrawn[at..])
       withdrawn.truncate(at)
       withdrawn.append(kept)
@@ -25,10 +60,23 @@ data Gathered<Op: Owned + Copy> { front: List<Action<Op>>, rest: List<Action<Op>
 
 // Brings the wanted actions ahead of the others. It's the mirror image of `move_first_to_end`: an
 // action that can't get behind all of those being moved joins them, so it can need others too.
-fn Rules.move_to_front(self, actions: [Action<Op>], wanted: Set<ActionId>) -> Gathered<Op> {
+fn Rules.move_to_front(self, actions: [Action<Op>], ids: [ActionId]) -> Gathered<Op> {
+  claim identical(@gathered(actions, ids), Gathering { front: result.front, rest: result.rest })
+  claim if result.front.size == 1 { Swapper.swap.calls.size <= result.rest.size }
+
+  wanted = Set.of(ids)
+
   // Both lists grow toward the front, so they're built backward.
   var front = List<Action<Op>>(), rest = List<Action<Op>>()
-  for action in reverse actions {
+  for at, action in reverse actions {
+    // The two lists are just what the definition gives for the actions so far.
+    invariant identical(@gathered(actions[at..], ids), Gathering {
+      front: front.reversed(),
+      rest: rest.reversed(),
+    })
+
+    invariant if front.size <= 1 { Swapper.swap.calls.size <= rest.size }
+
     if not wanted.has(action.id) and @swap_behind(action, edit front) is some(passed) {
       rest.push(passed)
     } else {
@@ -41,12 +89,54 @@ fn Rules.move_to_front(self, actions: [Action<Op>], wanted: Set<ActionId>) -> Ga
   Gathered { front, rest }
 }
 
+// Returns the actions' ids that aren't among these, oldest first.
+fn other_ids<Op: Owned + Copy>(actions: [Action<Op>], ids: [ActionId]) -> List<ActionId> {
+  claim result.is_sorted()
+  claim every id: ActionId {
+    result.count_of(id) == if ids.has(id) { 0 } else { count_id(actions, id) }
+  }
+
+  given = Set.of(ids)
+  var others = List<ActionId>()
+  for at, action in actions {
+    invariant every id: ActionId {
+      others.count_of(id) == if ids.has(id) { 0 } else { count_id(actions[..at], id) }
+    }
+
+    if not given.has(action.id) { others.push(action.id) }
+  }
+
+  others.sort()
+  others
+}
+
 // Swaps an action with each member of the group that follows it, which is listed backward. Adjusts
 // the group, and returns the action as it has to be to run after them. If any swap is declined, it
 // returns none and leaves the group as it was.
 fn Rules.swap_behind(self, action: Action<Op>, edit group: List<Action<Op>>) -> Action<Op>? {
+  claim if result is some(adjusted) {
+    identical(
+      @overtaken(action, (old group).reversed()),
+      some(Passage { action: adjusted, group: group.reversed() }),
+    )
+  } else {
+    @overtaken(action, group.reversed()) is none and identical(group, old group)
+  }
+
+  claim Swapper.swap.calls.size <= group.size and group.size == old group.size
+
   var passing = copy action, passed = List<Action<Op>>()
-  for member in reverse group {
+  for at, member in reverse group {
+    // The action has got as far as `at`, and the members that it passed run before it.
+    invariant if @overtaken(passing, group[..at].reversed()) is some(rest) {
+      identical(
+        @overtaken(action, group.reversed()),
+        some(Passage { ..rest, group: passed + rest.group }),
+      )
+    } else {
+      @overtaken(action, group.reversed()) is none
+    }
+
     Swapped { earlier, later } = try @swapper.swap(passing.operation, member.operation)
     passed.push(Action { id: member.id, operation: later })
     passing.operation = earlier
@@ -57,12 +147,56 @@ fn Rules.swap_behind(self, action: Action<Op>, edit group: List<Action<Op>>) -> 
   passing
 }
 
+// Returns a history's actions with some restored ones, which run after them, each in its place.
+fn Rules.with_restored(
+  self,
+  take actions: List<Action<Op>>,
+  restored: [Action<Op>],
+) -> List<Action<Op>> fails RestoreRefusal {
+  claim match @all_placed(old actions, restored) {
+    :placed(all) => succeeds and identical(result, all)
+    :stuck(id, later) => fails :stuck(named, other) and named == id and other == later
+  }
+
+  claim if restored is [only] { Swapper.swap.calls.size <= count_later(old actions, only.id) }
+
+  for at, action in restored {
+    invariant identical(@all_placed(old actions, restored[..at]), :placed(actions))
+    invariant if at == 0 { Swapper.swap.calls.size == 0 }
+    invariant if at == 1 {
+      Swapper.swap.calls.size <= count_later(old actions, restored[0].id)
+    }
+
+    proof @stays_stuck(old actions, restored, at + 1)
+    @swap_into_place(edit actions, action)
+  }
+
+  actions
+}
+
 // Adds an action that runs after these, and swaps it back past those with later ids. A failure
 // leaves the list half changed.
 fn Rules.swap_into_place(self, edit actions: List<Action<Op>>, action: Action<Op>)
     fails RestoreRefusal {
+  claim match @placed(old actions, action) {
+    :placed(all) => succeeds and identical(actions, all)
+    :stuck(id, later) => fails :stuck(named, other) and named == id and other == later
+  }
+
+  claim Swapper.swap.calls.size <= count_later(old actions, action.id)
+
   var passing = copy action, passed = List<Action<Op>>()
   while actions.last() is some(last) and last.id > action.id {
+    // The action has got as far as the end of the list, and those that it passed follow it.
+    invariant passing.id == action.id
+    invariant match @placed(actions, passing) {
+      :placed(front) => identical(@placed(old actions, action), :placed(front + passed.reversed()))
+      :stuck(id, later) => identical(@placed(old actions, action), :stuck(id, later))
+    }
+
+    invariant Swapper.swap.calls.size + count_later(actions, action.id)
+      == count_later(old actions, action.id)
+
     Swapped { earlier, later } =
       @swapper.swap(last.operation, passing.operation) else fail :stuck(action.id, last.id)
     passed.push(Action { id: last.id, operation: earlier })

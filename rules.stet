@@ -45,27 +45,35 @@ fn Reordered.dependents(self) -> List<ActionId> { @moved[1..].map(action => acti
 
 // An action that can't get past all of those being moved joins them, so it can block others too.
 fn Rules.move_first_to_end(self, actions: [Action<Op>]) -> Reordered<Op> {
-  proved require actions.size > 0 and in_order(actions)
+  proved require actions.size > 0 and are_distinct(actions)
   claim result.moved.size > 0 and result.moved[0].id == actions[0].id
-  claim in_order(result.kept) and in_order(result.moved)
   claim is_divided(actions, result.kept, result.moved)
-  claim every action in result.kept { actions[0].id < action.id <= actions[actions.size - 1].id }
+  claim if in_order(actions) {
+    in_order(result.kept)
+      and in_order(result.moved)
+      and every action in result.kept { actions[0].id < action.id <= actions[actions.size - 1].id }
+  }
+
   claim identical(@split(actions, actions[0].id), Split { kept: result.kept, moved: result.moved })
 
   // An action without dependents costs one swap for each later action. At worst, it's quadratic.
   claim if result.moved.size == 1 { Swapper.swap.calls.size == actions.size - 1 }
   claim Swapper.swap.calls.size <= (actions.size - 1) * result.moved.size
 
+  proof first_is_alone(actions)
   var kept = List<Action<Op>>(), moved: List<Action<Op>> = [actions[0]]
   for at in 1..actions.size {
-    // The actions that have been seen are shared out between the two lists, each in order.
-    invariant is_divided(actions[..at], kept, moved) and in_order(kept) and in_order(moved)
+    // The actions that have been seen are shared out between the two lists.
+    invariant is_divided(actions[..at], kept, moved)
+    invariant moved.size > 0 and moved[0].id == actions[0].id
 
-    // Their ids are all below the next action's, so it can go at the end of either.
-    invariant moved.size > 0
-      and moved[0].id == actions[0].id
-      and (every action in kept { actions[0].id < action.id <= actions[at - 1].id })
-      and (every action in moved { action.id <= actions[at - 1].id })
+    // In a history, their ids are all below the next action's, so it can go at the end of either.
+    invariant if in_order(actions) {
+      in_order(kept)
+        and in_order(moved)
+        and (every action in kept { actions[0].id < action.id <= actions[at - 1].id })
+        and (every action in moved { action.id <= actions[at - 1].id })
+    }
 
     // The two lists are just what the definition gives for the actions so far.
     invariant identical(@split(actions[..at], actions[0].id), Split { kept, moved })

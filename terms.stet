@@ -14,6 +14,17 @@ pub spec fn in_order<Op: Owned + Copy>(actions: [Action<Op>]) -> Bool {
   }
 }
 
+// Restorable actions can stand in any order, but none is there twice.
+spec fn are_distinct<Op: Owned + Copy>(actions: [Action<Op>]) -> Bool {
+  every id: ActionId { count_id(actions, id) <= 1 }
+}
+
+spec fn count_id<Op: Owned + Copy>(actions: [Action<Op>], id: ActionId) -> Int {
+  claim result >= 0 and (result > 0) == has_id(actions, id)
+
+  actions.count(action => action.id == id)
+}
+
 // Whether each action of `whole` is in exactly one of the two parts, and they have no others.
 pub spec fn is_divided<Op: Owned + Copy>(
   whole: [Action<Op>],
@@ -67,6 +78,7 @@ spec data Split<Op: Owned + Copy> { kept: List<Action<Op>>, moved: List<Action<O
 // that are being moved, and otherwise is moved too.
 spec fn Rules.split(self, actions: [Action<Op>], chosen: ActionId) -> Split<Op> {
   claim result.kept.size + result.moved.size == actions.size
+  claim if actions.size > 0 and actions[0].id == chosen { result.moved.size > 0 }
 
   last = actions.last() else return Split { kept: [], moved: [] }
   Split { kept, moved } = @split(actions[..actions.size - 1], chosen)
@@ -77,7 +89,7 @@ spec fn Rules.split(self, actions: [Action<Op>], chosen: ActionId) -> Split<Op> 
   }
 }
 
-// An action, and the group that it has been swapped in front of, each as the rule adjusted it.
+// An action, and the group that it has been swapped past, each as the rule adjusted it.
 spec data Passage<Op: Owned + Copy> { action: Action<Op>, group: List<Action<Op>> }
 
 // Swaps an action with each of the group before it. It's none if the rule declines any of them.
@@ -88,6 +100,96 @@ spec fn Rules.passed(self, group: [Action<Op>], action: Action<Op>) -> Passage<O
   swapped = try @swapper.swapped(last.operation, action.operation)
   rest = try @passed(group[..group.size - 1], Action { id: action.id, operation: swapped.later })
   Passage { ..rest, group: rest.group + [Action { id: last.id, operation: swapped.earlier }] }
+}
+
+spec fn Rules.merged(self, withdrawn: Op, new: Op) -> Merged<Op>? {
+  (try @merger).merged(withdrawn, new)
+}
+
+// What's restorable after new work. It's merged with each action in turn, and one that conflicts is
+// dropped along with all that would be withdrawn with it.
+spec fn Rules.survivors(self, withdrawn: [Action<Op>], new: Op) -> [Action<Op>] {
+  decreases withdrawn.size
+
+  first = withdrawn.first() else return []
+  if @merged(first.operation, new) is some(merged) {
+    [Action { id: first.id, operation: merged.withdrawn }] + @survivors(withdrawn[1..], merged.new)
+  } else {
+    @survivors(@split(withdrawn, first.id).kept, new)
+  }
+}
+
+// Some withdrawn actions and a new operation, each adjusted to run after the other.
+spec data Crossing<Op: Owned + Copy> { withdrawn: List<Action<Op>>, new: Op }
+
+// Merges new work with each of the actions. It's none if any of them conflicts.
+spec fn Rules.crossed(self, withdrawn: [Action<Op>], new: Op) -> Crossing<Op>? {
+  claim if result is some(crossing) {
+    crossing.withdrawn.size == withdrawn.size
+      and every at, action in withdrawn { crossing.withdrawn[at].id == action.id }
+  }
+
+  last = withdrawn.last() else return Crossing { withdrawn: [], new }
+  front = try @crossed(withdrawn[..withdrawn.size - 1], new)
+  merged = try @merged(last.operation, front.new)
+  Crossing {
+    withdrawn: front.withdrawn + [Action { id: last.id, operation: merged.withdrawn }],
+    new: merged.new,
+  }
+}
+
+// Restorable actions in a new order, in which all of `front` run before all of `rest`.
+spec data Gathering<Op: Owned + Copy> { front: List<Action<Op>>, rest: List<Action<Op>> }
+
+// What it means to bring some actions to the front. Each other action is left behind if the rule
+// lets all that are being moved ahead of it, and otherwise is moved too, since they need it.
+spec fn Rules.gathered(self, actions: [Action<Op>], wanted: [ActionId]) -> Gathering<Op> {
+  claim result.front.size + result.rest.size == actions.size
+
+  first = actions.first() else return Gathering { front: [], rest: [] }
+  Gathering { front, rest } = @gathered(actions[1..], wanted)
+  if not wanted.has(first.id) and @overtaken(first, front) is some(passage) {
+    Gathering { front: passage.group, rest: [passage.action] + rest }
+  } else {
+    Gathering { front: [first] + front, rest }
+  }
+}
+
+// Swaps an action with each of the group after it. It's none if the rule declines any of them.
+spec fn Rules.overtaken(self, action: Action<Op>, group: [Action<Op>]) -> Passage<Op>? {
+  claim if result is some(passage) { passage.group.size == group.size }
+
+  first = group.first() else return Passage { action, group: [] }
+  swapped = try @swapper.swapped(action.operation, first.operation)
+  rest = try @overtaken(Action { id: action.id, operation: swapped.earlier }, group[1..])
+  Passage { ..rest, group: [Action { id: first.id, operation: swapped.later }] + rest.group }
+}
+
+spec type Placement<Op: Owned + Copy> = placed(List<Action<Op>>) | stuck(ActionId, ActionId)
+
+// What it means to swap an action that runs after some others back to its place among them.
+spec fn Rules.placed(self, actions: [Action<Op>], action: Action<Op>) -> Placement<Op> {
+  claim if result is :placed(all) { all.size == actions.size + 1 }
+
+  last = actions.last() else return :placed([action])
+  if last.id <= action.id { return :placed(actions + [action]) }
+  swapped =
+    @swapper.swapped(last.operation, action.operation) else return :stuck(action.id, last.id)
+  match @placed(actions[..actions.size - 1], Action { id: action.id, operation: swapped.later }) {
+    :placed(front) => :placed(front + [Action { id: last.id, operation: swapped.earlier }])
+    :stuck(id, later) => :stuck(id, later)
+  }
+}
+
+// The same for several actions, in turn.
+spec fn Rules.all_placed(self, actions: [Action<Op>], restored: [Action<Op>]) -> Placement<Op> {
+  claim if result is :placed(all) { all.size == actions.size + restored.size }
+
+  last = restored.last() else return :placed(actions)
+  match @all_placed(actions, restored[..restored.size - 1]) {
+    :placed(so_far) => @placed(so_far, last)
+    :stuck(id, later) => :stuck(id, later)
+  }
 }
 
 // Whether the rule leaves both operations as they were whenever it swaps them.

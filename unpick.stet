@@ -5,7 +5,14 @@ pub module
 
 import ./callbacks { Applier, Merger, Swapper }
 
-part rules, restoring, rule_check, merge_check, terms, proofs/lemmas, proofs/meaning
+part rules
+part restoring
+part rule_check
+part merge_check
+part terms
+part proofs/lemmas
+part proofs/restoring
+part proofs/meaning
 
 // Names an action for as long as it's in its history, however its operation is adjusted. Each
 // history counts from 1, so use an id only with the history that it came from.
@@ -82,6 +89,14 @@ pub type History<State: Owned + Copy, Op: Owned + Copy> {
   claim in_order(@actions)
   claim every action in @actions { action.id < @next_id }
 
+  // An action is never both present and restorable, or restorable twice.
+  claim are_distinct(@withdrawn)
+  claim every id: ActionId {
+    if has_id(@withdrawn, id) { id < @next_id and not has_id(@actions, id) }
+  }
+
+  claim if @rules.merger is none { @withdrawn.is_empty() }
+
   // With the claim on `record`, this says that no id is given out twice.
   claim every method { @next_id >= old @next_id }
 
@@ -116,6 +131,14 @@ pub fn History.remembering(
   take commute: fn(Op, Op) -> Swapped<Op>?,
   take merge: fn(Op, Op) -> Merged<Op>?,
 ) -> History<State, Op> {
+  claim identical(result.start, old start) and result.actions.is_empty() and result.next_id == 1
+  claim result.withdrawn.is_empty()
+  claim identical(result.rules, Rules {
+    applier: Applier(old apply),
+    swapper: Swapper(old commute),
+    merger: Merger(old merge),
+  })
+
   rules = Rules { applier: Applier(apply), swapper: Swapper(commute), merger: Merger(merge) }
   History { start, actions: [], state: start, withdrawn: [], next_id: 1, rules }
 }
@@ -135,7 +158,22 @@ pub fn History.record(edit self, take operation: Op) -> ignorable ActionId fails
       and identical(@actions, old @actions + [Action { id: result, operation: old operation }])
   }
 
-  claim Swapper.swap.calls.size == 0
+  claim if succeeds {
+    identical(@withdrawn, @rules.survivors(old @withdrawn, old operation))
+  }
+
+  // Without a conflict, every action stays restorable and costs one merge. That covers a history
+  // with nothing to restore.
+  claim if succeeds and @rules.crossed(old @withdrawn, old operation) is some(crossing) {
+    identical(@withdrawn, crossing.withdrawn)
+      and Merger.merge.calls.size == @withdrawn.size
+      and Swapper.swap.calls.size == 0
+  }
+
+  claim if fails {
+    Merger.merge.calls.size == 0 and Swapper.swap.calls.size == 0
+  }
+
   claim Applier.apply.calls.size == if succeeds { 1 } else { 1 + old @actions.size }
 
   @rules.applier.apply(edit @state, operation) catch problem {
@@ -146,6 +184,7 @@ pub fn History.record(edit self, take operation: Op) -> ignorable ActionId fails
     fail problem
   }
 
+  proof @rules.survivors_gain_no_ids(@withdrawn, operation)
   @rules.merge_into(edit @withdrawn, operation)
   id = @next_id
   @next_id += 1
@@ -238,6 +277,13 @@ pub fn History.withdraw(edit self, id: ActionId) -> ignorable Op fails Refusal {
     @rules.stops_at(some(@start), split.kept, named, problem)
   }
 
+  // What's withdrawn is remembered ahead of the rest, with no merging.
+  claim if succeeds and @rules.merger is not none {
+    identical(@withdrawn, split.moved + old @withdrawn)
+  }
+
+  claim Merger.merge.calls.size == 0
+
   // With a sound rule, the state lacks just the effect of the operation that's returned.
   claim every likeness: Likeness {
     if (old self).is_sound(likeness) {
@@ -313,6 +359,13 @@ pub fn History.withdraw_with_dependents(edit self, id: ActionId) -> ignorable Li
     @rules.stops_at(some(@start), split.kept, named, problem)
   }
 
+  // What's withdrawn is remembered ahead of the rest, with no merging.
+  claim if succeeds and @rules.merger is not none {
+    identical(@withdrawn, split.moved + old @withdrawn)
+  }
+
+  claim Merger.merge.calls.size == 0
+
   // With a sound rule, the state lacks just the effect of the actions that are returned.
   claim every likeness: Likeness {
     if (old self).is_sound(likeness) and has_id(old @actions, id) {
@@ -345,22 +398,91 @@ pub fn History.withdraw_with_dependents(edit self, id: ActionId) -> ignorable Li
 }
 
 // Returns the ids of the withdrawn actions that are still remembered, oldest first.
-pub fn History.restorable(self) -> List<ActionId> { @withdrawn.map(action => action.id).sorted() }
+pub fn History.restorable(self) -> List<ActionId> {
+  claim result.is_sorted() and result.size == @withdrawn.size
+  claim every id: ActionId { result.has(id) == has_id(@withdrawn, id) }
+
+  @withdrawn.map(action => action.id).sorted()
+}
 
 // Brings back all of these withdrawn actions, or none. Each keeps its id, and is swapped back to
 // its place in the order of ids.
 pub fn History.restore(edit self, ids: [ActionId]) fails RestoreRefusal {
+  claim if fails or ids.is_empty() { identical(self, old self) }
+  claim @next_id == old @next_id
+
+  // Just these actions come back, and all the others stay restorable.
+  claim if succeeds {
+    every id: ActionId {
+      has_id(@actions, id) == (has_id(old @actions, id) or ids.has(id))
+        and has_id(@withdrawn, id) == (has_id(old @withdrawn, id) and not ids.has(id))
+    }
+  }
+
+  // It's refused for the first reason that holds.
+  spec gathered = (old @rules).gathered(old @withdrawn, ids)
+  spec are_known = every id in ids { has_id(old @withdrawn, id) }
+  spec are_enough = every action in gathered.front { ids.has(action.id) }
+  claim (fails :not_restorable(_)) == not are_known
+  claim if fails :not_restorable(named) {
+    ids.first_where(id => not has_id(old @withdrawn, id)) == some(named)
+  }
+
+  claim (fails :needs(_)) == (are_known and not are_enough)
+  claim if fails :needs(named) {
+    named.is_sorted() and every id: ActionId {
+      named.count_of(id) == if has_id(gathered.front, id) and not ids.has(id) { 1 } else { 0 }
+    }
+  }
+
+  // Otherwise the operations are adjusted just as the rule says.
+  claim if are_known and are_enough {
+    match @rules.all_placed(old @actions, gathered.front) {
+      :stuck(id, later) => fails :stuck(named, other) and named == id and other == later
+      :placed(all) => if @rules.replayed(some(@start), all) is none {
+        fails :replay_failed(named, problem) and @rules.stops_at(some(@start), all, named, problem)
+      } else {
+        succeeds and identical(@actions, all) and identical(@withdrawn, gathered.rest)
+      }
+    }
+  }
+
+  // It costs one replay. One action that needs no other is swapped at most once with each other
+  // restorable action, and each later action.
+  claim Applier.apply.calls.size <= old @actions.size + gathered.front.size
+  claim if succeeds and ids.size > 0 { Applier.apply.calls.size == @actions.size }
+  claim Merger.merge.calls.size == 0
+  claim if gathered.front is [only] {
+    Swapper.swap.calls.size <= old @withdrawn.size - 1 + count_later(old @actions, only.id)
+  }
+
+  proof @rules.gathered_without(@withdrawn, ids)
   if ids.is_empty() { return }
   known = Set.of(@withdrawn.map(action => action.id))
   if ids.first_where(id => not known.has(id)) is some(id) { fail :not_restorable(id) }
 
-  wanted = Set.of(ids)
-  Gathered { front, rest } = @rules.move_to_front(@withdrawn, wanted)
-  needed = front.map(action => action.id).filter(id => not wanted.has(id))
-  if not needed.is_empty() { fail :needs(needed.sorted()) }
+  proof @rules.gathered_keeps_ids(@withdrawn, ids)
+  Gathered { front, rest } = @rules.move_to_front(@withdrawn, ids)
+  needed = other_ids(front, ids)
+  prove if needed.first() is some(id) {
+    needed.count_of(id) > 0 and has_id(front, id) and not ids.has(id)
+  }
 
-  var actions = @actions
-  for action in front { @rules.swap_into_place(edit actions, action) }
+  if not needed.is_empty() { fail :needs(needed) }
+
+  prove every id: ActionId { has_id(front, id) == ids.has(id) }
+  prove every id: ActionId {
+    has_id(rest, id) == (has_id(@withdrawn, id) and not ids.has(id))
+  }
+
+  proof @rules.all_placed_in_order(@actions, front)
+  actions = @rules.with_restored(@actions, front)
+  prove every id: ActionId { has_id(actions, id) == (has_id(@actions, id) or ids.has(id)) }
+  prove every id: ActionId {
+    if has_id(actions, id) { id < @next_id }
+  }
+
+  prove every action in actions { has_id(actions, action.id) and action.id < @next_id }
 
   var state = @start
   @rules.replay(edit state, actions) catch refusal {
@@ -374,7 +496,11 @@ pub fn History.restore(edit self, ids: [ActionId]) fails RestoreRefusal {
 }
 
 // Forgets every restorable action, for good.
-pub fn History.forget_restorable(edit self) { @withdrawn = [] }
+pub fn History.forget_restorable(edit self) {
+  claim @withdrawn.is_empty() and identical(@actions, old @actions) and @next_id == old @next_id
+
+  @withdrawn = []
+}
 
 // Makes all but the newest `keep` actions part of the start. Their effects stay, but they can't be
 // withdrawn any more, and no longer cost memory or time in a replay.
@@ -385,7 +511,7 @@ pub fn History.trim(edit self, keep: Size) {
     @rules.replayed(some(old @start), (old @actions)[..old @actions.size - @actions.size]),
   )
 
-  claim @next_id == old @next_id
+  claim @next_id == old @next_id and identical(@withdrawn, old @withdrawn)
   claim Swapper.swap.calls.size == 0
     and Applier.apply.calls.size == old @actions.size - @actions.size
 
@@ -404,6 +530,7 @@ fn History.reordered_from(self, at: Int) -> Reordered<Op> {
   })
 
   proof @rules.split_from(@actions, at)
+  proof distinct_if_in_order(@actions[at..])
   @rules.move_first_to_end(@actions[at..])
 }
 
@@ -412,6 +539,7 @@ fn History.replace_from(edit self, at: Int, take later: List<Action<Op>>) fails 
   proved require 0 <= at < @actions.size
   proved require in_order(later)
   proved require every action in later { @actions[at].id < action.id < @next_id }
+  proved require every action in later { has_id(@actions, action.id) }
   claim if fails {
     identical(self, old self)
   } else {
@@ -424,7 +552,7 @@ fn History.replace_from(edit self, at: Int, take later: List<Action<Op>>) fails 
       and @rules.stops_at(some(@start), (old @actions)[..at] + old later, id, problem)
   }
 
-  claim @next_id == old @next_id
+  claim @next_id == old @next_id and identical(@withdrawn, old @withdrawn)
 
   proof @rules.replay_in_two(some(@start), @actions[..at], later)
   proof @rules.nothing_from_nothing(later)
@@ -441,6 +569,16 @@ fn History.replace_from(edit self, at: Int, take later: List<Action<Op>>) fails 
 // The actions that have just been withdrawn led to the state that the other restorable ones start
 // from, so nothing needs adjusting.
 fn History.remember(edit self, latest: [Action<Op>]) {
+  proved require in_order(latest)
+  proved require every id: ActionId {
+    if has_id(latest, id) {
+      id < @next_id and not (has_id(@actions, id) or has_id(@withdrawn, id))
+    }
+  }
+
+  claim if @rules.merger is not none { identical(@withdrawn, latest + old @withdrawn) }
+
+  proof distinct_if_in_order(latest)
   if @rules.merger is not none { @withdrawn.replace_range(0, 0, latest) }
 }
 
