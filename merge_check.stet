@@ -34,9 +34,67 @@ pub fn check_merges<State: Owned + Copy, Op: Owned + Copy>(
   is_same_state: fn(State, State) -> Bool,
   is_same_action: fn(Op, Op) -> Bool,
 ) -> Int fails MergeFault<State, Op> {
+  // It only passes if every merge among the examples keeps the effect and both its actions.
+  claim if succeeds {
+    every state in states {
+      every withdrawn in operations {
+        every new in operations {
+          merge_flaw(state, withdrawn, new, apply, merge, is_same_state, is_same_action) is none
+        }
+      }
+    }
+  }
+
+  // It counts the pairs that were put to the test.
+  claim if succeeds {
+    result == states.sum(state => operations.sum(withdrawn => {
+      operations.count(new => is_merge(state, withdrawn, new, apply, merge))
+    }))
+  }
+
+  // It only fails with one of the examples.
+  claim if fails :effect_changed(bad) | :action_changed(bad) {
+    (any state in states { identical(state, bad.state) })
+      and (any withdrawn in operations { identical(withdrawn, bad.withdrawn) })
+      and (any new in operations { identical(new, bad.new) })
+  }
+
+  // That example really is bad, for the reason that's given.
+  claim if fails :effect_changed(bad) {
+    merge_flaw(bad.state, bad.withdrawn, bad.new, apply, merge, is_same_state, is_same_action)
+      is some(:effect)
+  }
+
+  claim if fails :action_changed(bad) {
+    merge_flaw(bad.state, bad.withdrawn, bad.new, apply, merge, is_same_state, is_same_action)
+      is some(:action)
+  }
+
+  // It shows what the rule made of that pair, and where each order ended.
+  claim if fails :effect_changed(bad) | :action_changed(bad) {
+    identical(some(bad.merged), merge(bad.withdrawn, bad.new))
+      and identical(bad.withdrawn_first, after_two(bad.state, bad.withdrawn, bad.merged.new, apply))
+      and identical(bad.new_first, after_two(bad.state, bad.new, bad.merged.withdrawn, apply))
+  }
+
   var checked = 0
-  for state in states {
-    for withdrawn in operations {
+  for i, state in states {
+    // None of the examples so far was a bad merge.
+    invariant every tried in states[..i] {
+      every withdrawn in operations {
+        every new in operations {
+          merge_flaw(tried, withdrawn, new, apply, merge, is_same_state, is_same_action) is none
+        }
+      }
+    }
+
+    for j, withdrawn in operations {
+      invariant every tried in operations[..j] {
+        every new in operations {
+          merge_flaw(state, tried, new, apply, merge, is_same_state, is_same_action) is none
+        }
+      }
+
       for new in operations {
         if not (applies(state, withdrawn, apply) and applies(state, new, apply)) { continue }
         merged = merge(withdrawn, new) else continue

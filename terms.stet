@@ -315,6 +315,40 @@ spec fn flaw_in<State: Owned + Copy, Op: Owned + Copy>(
   none
 }
 
+// Whether two operations each apply from a state, and the rule merges them.
+spec fn is_merge<State: Owned + Copy, Op: Owned + Copy>(
+  state: State,
+  withdrawn: Op,
+  new: Op,
+  apply: fn(edit State, Op) fails Inapplicable,
+  merge: fn(Op, Op) -> Merged<Op>?,
+) -> Bool {
+  after_one(some(state), withdrawn, apply) is not none
+    and after_one(some(state), new, apply) is not none
+    and merge(withdrawn, new) is not none
+}
+
+// What the rule's merge of a pair changes, by the user's two comparisons. It's none if the merge is
+// good, or there's no merge.
+spec fn merge_flaw<State: Owned + Copy, Op: Owned + Copy>(
+  state: State,
+  withdrawn: Op,
+  new: Op,
+  apply: fn(edit State, Op) fails Inapplicable,
+  merge: fn(Op, Op) -> Merged<Op>?,
+  is_same_state: fn(State, State) -> Bool,
+  is_same_action: fn(Op, Op) -> Bool,
+) -> Flaw? {
+  if not is_merge(state, withdrawn, new, apply, merge) { return none }
+  merged = try merge(withdrawn, new)
+  one = after_two(state, withdrawn, merged.new, apply) else return :effect
+  other = after_two(state, new, merged.withdrawn, apply) else return :effect
+  if not is_same_state(one, other) { return :effect }
+  if not is_same_action(withdrawn, merged.withdrawn) { return :action }
+  if not is_same_action(new, merged.new) { return :action }
+  none
+}
+
 spec fn after_two<State: Owned + Copy, Op: Owned + Copy>(
   state: State,
   first: Op,
