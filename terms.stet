@@ -255,9 +255,11 @@ pub spec fn History.swap_keeps_effect(
   )
 }
 
-pub spec fn History.respects_equality(self) -> Bool {
+pub spec fn History.respects_equality(self) -> Bool { @respects_equality_for(@actions.size) }
+
+pub spec fn History.respects_equality_for(self, length: Int) -> Bool {
   opaque
-  (every steps in 0..@actions.size {
+  (every steps in 0..length {
     every a: State, b: State, operation: Op {
       if @can_reach(steps, a) and @can_reach(steps, b) and a == b {
         are_alike(:equal, @applied(some(a), operation), @applied(some(b), operation))
@@ -267,6 +269,48 @@ pub spec fn History.respects_equality(self) -> Bool {
     and every a: State, b: State, c: State {
       if a == b and b == c { a == c }
     }
+}
+
+// Whether every merge that the rule allows applies in both orders, and ends alike. It's asked of
+// the states that the history can reach with its restorable actions and one new one.
+pub spec fn History.merges_soundly(self, likeness: Likeness) -> Bool {
+  opaque
+  length = @actions.size + @withdrawn.size + 1
+  (every steps in 0..length - 1 {
+    every state: State, withdrawn: Op, new: Op {
+      if @can_reach(steps, state) { @merge_keeps_effect(likeness, state, withdrawn, new) }
+    }
+  }) and (likeness is :identical or @respects_equality_for(length))
+}
+
+pub spec fn History.merge_keeps_effect(
+  self,
+  likeness: Likeness,
+  state: State,
+  withdrawn: Op,
+  new: Op,
+) -> Bool {
+  merged = @rules.merged(withdrawn, new) else return true
+  after_withdrawn = @applied(some(state), withdrawn) else return true
+  after_new = @applied(some(state), new) else return true
+  expected = @applied(some(after_withdrawn), merged.new) else return false
+  are_alike(likeness, @applied(some(after_new), merged.withdrawn), some(expected))
+}
+
+// Whether the restorable actions begin with these, and running them after the present state gives
+// one like `goal`. As many actions could reach `goal` itself, so the rules' soundness covers it.
+pub spec fn History.leads_to(self, likeness: Likeness, latest: [ActionId], goal: State?) -> Bool {
+  state = goal else return false
+  latest.size <= @withdrawn.size
+    and (every at, id in latest { @withdrawn[at].id == id })
+    and are_alike(likeness, @rules.replayed(some(@state), @withdrawn[..latest.size]), goal)
+    and @can_reach(@actions.size + latest.size, state)
+}
+
+// New work as it would run after this many of the restorable actions, or none if one conflicts.
+pub spec fn History.as_merged(self, count: Int, new: Op) -> Op? {
+  if not (0 <= count <= @withdrawn.size) { return none }
+  some((try @rules.crossed(@withdrawn[..count], new)).new)
 }
 
 // Whether a pair applies from a state, and the rule swaps it.

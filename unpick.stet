@@ -12,7 +12,7 @@ part merge_check
 part terms
 part proofs/lemmas
 part proofs/restoring
-part proofs/meaning
+part proofs/meaning, proofs/restored_meaning
 
 // Names an action for as long as it's in its history, however its operation is adjusted. Each
 // history counts from 1, so use an id only with the history that it came from.
@@ -162,6 +162,19 @@ pub fn History.record(edit self, take operation: Op) -> ignorable ActionId fails
     identical(@withdrawn, @rules.survivors(old @withdrawn, old operation))
   }
 
+  // With a sound merge rule, a withdrawal that doesn't conflict leads where it did, but with the
+  // new work applied as merged.
+  claim every likeness: Likeness, latest: List<ActionId>, goal: State? {
+    if succeeds
+        and (old self).merges_soundly(likeness)
+        and (old self).leads_to(likeness, latest, goal)
+        and (old self).as_merged(latest.size, old operation) is some(merged) {
+      @leads_to(likeness, latest, @applied(goal, merged))
+    }
+  } by {
+    (old self).record_keeps_goal(self, likeness, latest, goal, old operation)
+  }
+
   // Without a conflict, every action stays restorable and costs one merge. That covers a history
   // with nothing to restore.
   claim if succeeds and @rules.crossed(old @withdrawn, old operation) is some(crossing) {
@@ -295,6 +308,14 @@ pub fn History.withdraw(edit self, id: ActionId) -> ignorable Op fails Refusal {
     }
   }
 
+  claim every likeness: Likeness {
+    if succeeds and @rules.merger is not none and (old self).is_sound(likeness) {
+      @leads_to(likeness, [id], some(old @state))
+    }
+  } by {
+    (old self).withdrawal_leads_back(self, likeness, id, [id])
+  }
+
   // It costs one swap for each later action, and one replay of the actions that stay.
   spec later = count_later(old @actions, id)
   claim if succeeds {
@@ -373,6 +394,14 @@ pub fn History.withdraw_with_dependents(edit self, id: ActionId) -> ignorable Li
     }
   }
 
+  claim every likeness: Likeness {
+    if succeeds and @rules.merger is not none and (old self).is_sound(likeness) {
+      @leads_to(likeness, result.map(action => action.id), some(old @state))
+    }
+  } by {
+    (old self).withdrawal_leads_back(self, likeness, id, result.map(action => action.id))
+  }
+
   // Without dependents it costs what `withdraw` does, and each adds at most as many swaps again.
   spec later = count_later(old @actions, id)
   claim if succeeds {
@@ -445,6 +474,18 @@ pub fn History.restore(edit self, ids: [ActionId]) fails RestoreRefusal {
         succeeds and identical(@actions, all) and identical(@withdrawn, gathered.rest)
       }
     }
+  }
+
+  // With a sound rule, restoring a whole withdrawal gives the state that it led to.
+  claim every likeness: Likeness, latest: List<ActionId>, goal: State? {
+    if succeeds
+        and @is_sound(likeness)
+        and (old self).leads_to(likeness, latest, goal)
+        and (every id: ActionId { ids.has(id) == latest.has(id) }) {
+      are_alike(likeness, some(@state), goal)
+    }
+  } by {
+    @restore_meets_goal(old self, likeness, latest, goal, ids)
   }
 
   // It costs one replay. One action that needs no other is swapped at most once with each other

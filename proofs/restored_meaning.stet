@@ -1,0 +1,289 @@
+// Why sound rules keep the meaning of a withdrawal, from when it's remembered until it's restored.
+
+part of unpick
+
+proof fn History.reaches_the_same(self, other: History<State, Op>, steps: Int, state: State) {
+  require identical(@start, other.start), identical(@rules, other.rules), @can_reach(steps, state)
+  claim other.can_reach(steps, state)
+
+  if steps <= 0 { return }
+  prove every before: State, operation: Op {
+    if @can_reach(steps - 1, before) and identical(@applied(some(before), operation), some(state)) {
+      other.can_reach(steps, state)
+    }
+  } by {
+    @reaches_the_same(other, steps - 1, before)
+    other.applied_can_end(steps - 1, some(before), operation)
+  }
+}
+
+proof fn History.withdrawal_leads_back(
+  self,
+  after: History<State, Op>,
+  likeness: Likeness,
+  chosen: ActionId,
+  latest: [ActionId],
+) {
+  spec split = @rules.split(@actions, chosen)
+
+  require @is_sound(likeness), identical(@start, after.start), identical(@rules, after.rules)
+  require identical(after.actions, split.kept), identical(after.withdrawn, split.moved + @withdrawn)
+  require latest.size == split.moved.size, every at, id in latest { split.moved[at].id == id }
+
+  claim after.leads_to(likeness, latest, some(@state))
+
+  @split_keeps_meaning(chosen)
+  @replayed_can_end(0, some(@start), @actions)
+  @reaches_the_same(after, @actions.size, @state)
+  prove identical(after.withdrawn[..latest.size], split.moved)
+}
+
+proof fn Rules.crossed_ones_survive(self, withdrawn: [Action<Op>], new: Op, count: Int) {
+  require 0 <= count <= withdrawn.size
+  claim if @crossed(withdrawn[..count], new) is some(crossing) {
+    identical(
+      @survivors(withdrawn, new),
+      crossing.withdrawn + @survivors(withdrawn[count..], crossing.new),
+    )
+  }
+
+  if count > 0 { @crossed_ones_survive(withdrawn, new, count - 1) }
+}
+
+proof fn History.crossed_keeps_state(self, likeness: Likeness, group: [Action<Op>], new: Op) {
+  spec after_group = @rules.replayed(some(@state), group)
+  spec after_new = @applied(some(@state), new)
+
+  require @merges_soundly(likeness), group.size <= @withdrawn.size
+  require after_group is not none, after_new is not none
+
+  claim if @rules.crossed(group, new) is some(crossing) {
+    @applied(after_group, crossing.new) is some(expected)
+      and are_alike(likeness, @rules.replayed(after_new, crossing.withdrawn), some(expected))
+  }
+
+  last = group.last() else return
+  front = group[..group.size - 1]
+  so_far = @rules.crossed(front, new) else return
+  merged = @rules.merged(last.operation, so_far.new) else return
+  after_front = @rules.replayed(some(@state), front)
+  new_last = @applied(after_front, so_far.new)
+  new_first = @rules.replayed(after_new, so_far.withdrawn)
+
+  // Each of those states is reachable.
+  @replayed_can_end(0, some(@start), @actions)
+  @replayed_can_end(@actions.size, some(@state), front)
+  @applied_can_end(@actions.size + front.size, after_front, so_far.new)
+  @applied_can_end(@actions.size, some(@state), new)
+  @replayed_can_end(@actions.size + 1, after_new, so_far.withdrawn)
+
+  // The last merge is sound.
+  prove after_front is some(state)
+    and @merge_keeps_effect(likeness, state, last.operation, so_far.new)
+
+  // The other merges keep the state, and the last action runs after them.
+  @crossed_keeps_state(likeness, front, new)
+  @merged_alike(likeness, @actions.size + group.size, new_first, new_last, merged.withdrawn)
+
+  @merged_alike_in_turn(
+    likeness,
+    @applied(new_first, merged.withdrawn),
+    @applied(new_last, merged.withdrawn),
+    @applied(after_group, merged.new),
+  )
+}
+
+proof fn History.merged_alike(
+  self,
+  likeness: Likeness,
+  steps: Int,
+  a: State?,
+  b: State?,
+  operation: Op,
+) {
+  require @merges_soundly(likeness), steps <= @actions.size + @withdrawn.size
+  require @can_end(steps, a), @can_end(steps, b), are_alike(likeness, a, b)
+  claim are_alike(likeness, @applied(a, operation), @applied(b, operation))
+
+  prove likeness is :identical or @respects_equality_for(@actions.size + @withdrawn.size + 1)
+}
+
+proof fn History.merged_alike_in_turn(self, likeness: Likeness, a: State?, b: State?, c: State?) {
+  require @merges_soundly(likeness), are_alike(likeness, a, b), are_alike(likeness, b, c)
+  claim are_alike(likeness, a, c)
+
+  prove likeness is :identical or @respects_equality_for(@actions.size + @withdrawn.size + 1)
+}
+
+proof fn History.record_keeps_goal(
+  self,
+  after: History<State, Op>,
+  likeness: Likeness,
+  latest: [ActionId],
+  goal: State?,
+  new: Op,
+) {
+  require @merges_soundly(likeness), @leads_to(likeness, latest, goal)
+  require identical(@start, after.start), identical(@rules, after.rules)
+  require after.actions.size == @actions.size + 1
+  require identical(some(after.state), @applied(some(@state), new))
+  require identical(after.withdrawn, @rules.survivors(@withdrawn, new))
+  claim if @as_merged(latest.size, new) is some(merged) {
+    after.leads_to(likeness, latest, @applied(goal, merged))
+  }
+
+  group = @withdrawn[..latest.size]
+  crossing = @rules.crossed(group, new) else return
+  steps = @actions.size + latest.size
+  after_group = @rules.replayed(some(@state), group)
+
+  // The withdrawal is still at the front, and ends where the new work would after it.
+  @rules.crossed_ones_survive(@withdrawn, new, latest.size)
+  prove identical(after.withdrawn[..latest.size], crossing.withdrawn)
+  @crossed_keeps_state(likeness, group, new)
+
+  // The new work does the same to the goal, which is alike.
+  @replayed_can_end(0, some(@start), @actions)
+  @replayed_can_end(@actions.size, some(@state), group)
+  @merged_alike(likeness, steps, after_group, goal, crossing.new)
+  @merged_alike_in_turn(
+    likeness,
+    @rules.replayed(some(after.state), crossing.withdrawn),
+    @applied(after_group, crossing.new),
+    @applied(goal, crossing.new),
+  )
+
+  // The new goal is reachable too.
+  @applied_can_end(steps, goal, crossing.new)
+  if @applied(goal, crossing.new) is some(next) { @reaches_the_same(after, steps + 1, next) }
+}
+
+proof fn Rules.gathered_in_front(self, actions: [Action<Op>], wanted: [ActionId], count: Int) {
+  require 0 <= count <= actions.size
+  require every at, action in actions { wanted.has(action.id) == (at < count) }
+  claim identical(@gathered(actions, wanted).front, actions[..count])
+
+  if count == 0 {
+    @gathered_without(actions, wanted)
+  } else {
+    @gathered_in_front(actions[1..], wanted, count - 1)
+  }
+}
+
+proof fn History.placed_keeps_state(
+  self,
+  likeness: Likeness,
+  actions: [Action<Op>],
+  action: Action<Op>,
+) {
+  spec expected = @applied(@rules.replayed(some(@start), actions), action.operation)
+
+  require @is_sound(likeness), actions.size < @actions.size, expected is not none
+
+  claim if @rules.placed(actions, action) is :placed(all) {
+    are_alike(likeness, @rules.replayed(some(@start), all), expected)
+  }
+
+  last = actions.last() else return
+  if last.id <= action.id { return }
+  swapped = @rules.swapper.swapped(last.operation, action.operation) else return
+  front = actions[..actions.size - 1]
+  passing = Action { id: action.id, operation: swapped.later }
+  :placed(rest) = @rules.placed(front, passing) else return
+
+  // The first swap is sound.
+  after_front = @rules.replayed(some(@start), front)
+  @replayed_can_end(0, some(@start), front)
+  prove after_front is some(state)
+    and @swap_keeps_effect(likeness, state, last.operation, action.operation)
+
+  // The other swaps keep the state, and the action that was passed first runs after them.
+  @applied_can_end(front.size, after_front, swapped.later)
+  @replayed_can_end(0, some(@start), rest)
+  @placed_keeps_state(likeness, front, passing)
+  @applied_alike(
+    likeness,
+    actions.size,
+    @rules.replayed(some(@start), rest),
+    @applied(after_front, swapped.later),
+    swapped.earlier,
+    expected,
+  )
+}
+
+proof fn History.all_placed_keeps_state(
+  self,
+  likeness: Likeness,
+  actions: [Action<Op>],
+  restored: [Action<Op>],
+) {
+  spec present = @rules.replayed(some(@start), actions)
+  spec expected = @rules.replayed(present, restored)
+
+  require @is_sound(likeness), actions.size + restored.size <= @actions.size, expected is not none
+
+  claim if @rules.all_placed(actions, restored) is :placed(all) {
+    are_alike(likeness, @rules.replayed(some(@start), all), expected)
+  }
+
+  last = restored.last() else return
+  front = restored[..restored.size - 1]
+  :placed(so_far) = @rules.all_placed(actions, front) else return
+  :placed(whole) = @rules.placed(so_far, last) else return
+  reordered = @rules.replayed(some(@start), so_far)
+
+  // Each of those states is reachable.
+  @replayed_can_end(0, some(@start), so_far)
+  @replayed_can_end(0, some(@start), actions)
+  @replayed_can_end(actions.size, present, front)
+
+  // The last action still means the same once the others are in place, and then goes to its own.
+  @all_placed_keeps_state(likeness, actions, front)
+  @applied_alike(
+    likeness,
+    so_far.size,
+    reordered,
+    @rules.replayed(present, front),
+    last.operation,
+    expected,
+  )
+  @placed_keeps_state(likeness, so_far, last)
+  @alike_in_turn(
+    likeness,
+    @rules.replayed(some(@start), whole),
+    @applied(reordered, last.operation),
+    expected,
+  )
+}
+
+proof fn History.restore_meets_goal(
+  self,
+  before: History<State, Op>,
+  likeness: Likeness,
+  latest: [ActionId],
+  goal: State?,
+  ids: [ActionId],
+) {
+  spec front = @rules.gathered(before.withdrawn, ids).front
+
+  require @is_sound(likeness), before.leads_to(likeness, latest, goal)
+  require identical(@start, before.start), identical(@rules, before.rules)
+  require every id: ActionId { ids.has(id) == latest.has(id) }
+  require identical(@rules.all_placed(before.actions, front), :placed(@actions))
+
+  claim are_alike(likeness, some(@state), goal)
+
+  // The withdrawal is already at the front, since no id is there twice.
+  prove every at, action in before.withdrawn { ids.has(action.id) == (at < latest.size) } by {
+    prove count_id(before.withdrawn, action.id)
+      == count_id(before.withdrawn[..latest.size], action.id)
+        + count_id(before.withdrawn[latest.size..], action.id)
+    prove latest.has(action.id) == has_id(before.withdrawn[..latest.size], action.id)
+    prove if at >= latest.size {
+      before.withdrawn[latest.size..][at - latest.size].id == action.id
+    }
+  }
+
+  @rules.gathered_in_front(before.withdrawn, ids, latest.size)
+  @all_placed_keeps_state(likeness, before.actions, front)
+}
