@@ -271,16 +271,20 @@ pub spec fn History.respects_equality_for(self, length: Int) -> Bool {
     }
 }
 
+pub spec fn History.remembers(self) -> Bool { @rules.merger is not none }
+
+// How many actions there would be if all were restored.
+pub spec fn History.full_length(self) -> Int { @actions.size + @withdrawn.size }
+
 // Whether every merge that the rule allows applies in both orders, and ends alike. It's asked of
 // the states that the history can reach with its restorable actions and one new one.
 pub spec fn History.merges_soundly(self, likeness: Likeness) -> Bool {
   opaque
-  length = @actions.size + @withdrawn.size + 1
-  (every steps in 0..length - 1 {
+  (every steps in 0..=@full_length() {
     every state: State, withdrawn: Op, new: Op {
       if @can_reach(steps, state) { @merge_keeps_effect(likeness, state, withdrawn, new) }
     }
-  }) and (likeness is :identical or @respects_equality_for(length))
+  }) and (likeness is :identical or @respects_equality_for(@full_length() + 1))
 }
 
 pub spec fn History.merge_keeps_effect(

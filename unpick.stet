@@ -291,9 +291,7 @@ pub fn History.withdraw(edit self, id: ActionId) -> ignorable Op fails Refusal {
   }
 
   // What's withdrawn is remembered ahead of the rest, with no merging.
-  claim if succeeds and @rules.merger is not none {
-    identical(@withdrawn, split.moved + old @withdrawn)
-  }
+  claim if succeeds and @remembers() { identical(@withdrawn, split.moved + old @withdrawn) }
 
   claim Merger.merge.calls.size == 0
 
@@ -309,7 +307,7 @@ pub fn History.withdraw(edit self, id: ActionId) -> ignorable Op fails Refusal {
   }
 
   claim every likeness: Likeness {
-    if succeeds and @rules.merger is not none and (old self).is_sound(likeness) {
+    if succeeds and @remembers() and (old self).is_sound(likeness) {
       @leads_to(likeness, [id], some(old @state))
     }
   } by {
@@ -381,9 +379,7 @@ pub fn History.withdraw_with_dependents(edit self, id: ActionId) -> ignorable Li
   }
 
   // What's withdrawn is remembered ahead of the rest, with no merging.
-  claim if succeeds and @rules.merger is not none {
-    identical(@withdrawn, split.moved + old @withdrawn)
-  }
+  claim if succeeds and @remembers() { identical(@withdrawn, split.moved + old @withdrawn) }
 
   claim Merger.merge.calls.size == 0
 
@@ -395,7 +391,7 @@ pub fn History.withdraw_with_dependents(edit self, id: ActionId) -> ignorable Li
   }
 
   claim every likeness: Likeness {
-    if succeeds and @rules.merger is not none and (old self).is_sound(likeness) {
+    if succeeds and @remembers() and (old self).is_sound(likeness) {
       @leads_to(likeness, result.map(action => action.id), some(old @state))
     }
   } by {
@@ -617,7 +613,7 @@ fn History.remember(edit self, latest: [Action<Op>]) {
     }
   }
 
-  claim if @rules.merger is not none { identical(@withdrawn, latest + old @withdrawn) }
+  claim if @remembers() { identical(@withdrawn, latest + old @withdrawn) }
 
   proof distinct_if_in_order(latest)
   if @rules.merger is not none { @withdrawn.replace_range(0, 0, latest) }

@@ -1,4 +1,4 @@
-// Why the drawing editor's rule is sound.
+// Why the drawing editor's rules are sound.
 
 part of main
 
@@ -27,7 +27,7 @@ proof fn applies_as_edited(history: History<Drawing, Edit>, drawing: Drawing, st
 }
 
 proof fn grows_by_one_stroke(history: History<Drawing, Edit>, steps: Int, drawing: Drawing) {
-  require has_room(history), 0 <= steps <= history.actions.size, history.can_reach(steps, drawing)
+  require 0 <= steps < max_strokes - history.start.size, history.can_reach(steps, drawing)
   claim drawing.size <= history.start.size + steps
 
   if steps == 0 { return }
@@ -92,5 +92,54 @@ proof fn rule_is_sound(history: History<Drawing, Edit>) {
     }
   } by {
     swap_is_sound(history, drawing, earlier, later)
+  }
+}
+
+proof fn edits_merge(drawing: Drawing, withdrawn: Edit, new: Edit) {
+  claim if merge(withdrawn, new) returns some(merged)
+      and edited(drawing, withdrawn) is some(one)
+      and edited(drawing, new) is some(other) {
+    edited(one, merged.new) is some(expected)
+      and identical(edited(other, merged.withdrawn), some(expected))
+  } by {
+    cases withdrawn.change, new.change
+  }
+}
+
+proof fn merge_is_sound(
+  history: History<Drawing, Edit>,
+  drawing: Drawing,
+  withdrawn: Edit,
+  new: Edit,
+) {
+  require drawing.size + 1 < max_strokes
+  claim history.merge_keeps_effect(:identical, drawing, withdrawn, new)
+
+  // Each edit does what `edited` says.
+  applies_as_edited(history, drawing, withdrawn)
+  applies_as_edited(history, drawing, new)
+  one = history.applied(some(drawing), withdrawn) else return
+  other = history.applied(some(drawing), new) else return
+
+  // So does each merged one, and those two agree.
+  merged = merge(withdrawn, new) else return
+  edits_merge(drawing, withdrawn, new)
+  applies_as_edited(history, one, merged.new)
+  applies_as_edited(history, other, merged.withdrawn)
+}
+
+pub proof fn merge_rule_is_sound(history: History<Drawing, Edit>) {
+  require history.start.size + history.full_length() + 1 < max_strokes
+  claim history.merges_soundly(:identical)
+
+  prove every steps in 0..=history.full_length() {
+    every drawing: Drawing, withdrawn: Edit, new: Edit {
+      if history.can_reach(steps, drawing) {
+        history.merge_keeps_effect(:identical, drawing, withdrawn, new)
+      }
+    }
+  } by {
+    grows_by_one_stroke(history, steps, drawing)
+    merge_is_sound(history, drawing, withdrawn, new)
   }
 }

@@ -101,18 +101,18 @@ proof fn History.merged_alike(
   b: State?,
   operation: Op,
 ) {
-  require @merges_soundly(likeness), steps <= @actions.size + @withdrawn.size
+  require @merges_soundly(likeness), steps <= @full_length()
   require @can_end(steps, a), @can_end(steps, b), are_alike(likeness, a, b)
   claim are_alike(likeness, @applied(a, operation), @applied(b, operation))
 
-  prove likeness is :identical or @respects_equality_for(@actions.size + @withdrawn.size + 1)
+  prove likeness is :identical or @respects_equality_for(@full_length() + 1)
 }
 
 proof fn History.merged_alike_in_turn(self, likeness: Likeness, a: State?, b: State?, c: State?) {
   require @merges_soundly(likeness), are_alike(likeness, a, b), are_alike(likeness, b, c)
   claim are_alike(likeness, a, c)
 
-  prove likeness is :identical or @respects_equality_for(@actions.size + @withdrawn.size + 1)
+  prove likeness is :identical or @respects_equality_for(@full_length() + 1)
 }
 
 proof fn History.record_keeps_goal(
