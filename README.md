@@ -1,5 +1,5 @@
 # unpick
-Selective undo for your own operations. It withdraws any past action from a history and keeps the later ones, or names the later actions that depend on it.
+Selective undo for your own operations. It withdraws any past action from a history and keeps the later ones, or names the later actions that depend on it. With a merge rule, it can also [restore](#restoring) what was withdrawn, even after more work.
 
 You supply a state type, an operation type and two named functions. `apply` carries out an operation, and `commute` swaps two neighboring operations or declines. An action is withdrawn by swapping it to the end and dropping it.
 
@@ -68,14 +68,19 @@ test "each swap keeps its pair's effect, and leaves each change itself" {
 | Call | What it does |
 |-|-|
 | `History.new(start, apply, commute)` | Makes an empty history. Read its `state`, `actions` and `start` directly. |
+| `History.remembering(start, apply, commute, merge)` | Makes one that also remembers what's withdrawn. |
 | `record(operation)` | Applies an operation and returns its `ActionId`. It fails with `Inapplicable` if `apply` does. |
 | `get(id)` | Returns an action's operation as it now stands, or none. |
 | `dependents(id)` | Names the later actions that block it, directly or through one another. |
 | `withdraw(id)` | Withdraws one action, and returns its operation. |
 | `withdraw_with_dependents(id)` | Withdraws it and its dependents, and returns those actions. |
+| `restorable()` | Lists the ids of the withdrawn actions that are remembered, oldest first. |
+| `restore(ids)` | Brings all of those actions back, or fails with a `RestoreRefusal` and changes nothing. |
+| `forget_restorable()` | Forgets every restorable action, for good. |
 | `trim(keep)` | Makes all but the newest `keep` actions part of `start`, for good. |
 | `check_swaps_strictly(states, operations, apply, commute, is_same_state, is_same_action)` | Tries every ordered pair from every state. It returns how many swaps it checked, or fails with a `SwapFault` for the first bad one. |
 | `check_swaps(states, operations, apply, commute)` | A weaker check of the same pairs, which only compares their effects, by `==`. It fails with a `BadSwap`. |
+| `check_merges(states, operations, apply, merge, is_same_state, is_same_action)` | Tries a merge rule in the same way. It returns how many merges it checked, or fails with a `MergeFault` for the first bad one. |
 
 A request about an action can fail with a `Refusal`:
 - `:unknown(id)`: it was never in this history, or has been withdrawn or trimmed.
@@ -84,7 +89,7 @@ A request about an action can fail with a `Refusal`:
 
 Each history counts its ids from 1, and a copy counts on by itself, so use an id only with the history that gave it out.
 
-To redo a withdrawal, record what it returned before you change anything else. Those operations have been adjusted to run last, and get new ids.
+Without a merge rule, you can still redo a withdrawal: record what it returned before you change anything else. Those operations have been adjusted to run last, and get new ids.
 
 ## Writing a rule
 `commute(earlier, later)` returns none if `later` needs `earlier`. Otherwise it returns `Swapped { earlier, later }`, with each adjusted so that running `later` and then `earlier` does what the original pair did. Each field keeps the name of the operation that it came from. If you exchange the fields, the pair's effect is the same, but the wrong action's effect is withdrawn.
@@ -107,15 +112,72 @@ Prefer it to `check_swaps`, which passes a rule that exchanges the fields, misse
 
 You can also prove a rule sound, by proving `history.is_sound(:identical)`, or `history.is_sound(:equal)` if a swap can reorder a Map's keys. [demo/drawing_proof.stet](demo/drawing_proof.stet) does the first, and [demo/config_proof.stet](demo/config_proof.stet) the second.
 
+## Restoring
+A history from `History.remembering` keeps each action that's withdrawn, dependents included. This carries on from the example above:
+
+```stet
+import local/unpick { Merged, check_merges }
+
+// The same pairs can be merged, and neither change needs adjusting.
+fn merge(withdrawn: Change, new: Change) -> Merged<Change>? {
+  if commute(withdrawn, new) is none { none } else { Merged { withdrawn, new } }
+}
+
+test "a withdrawn change is restored after more work" {
+  var history = History<Config, Change>.remembering(Map(), apply, commute, merge)
+  history.record(Change { key: "workers", kind: :define(4) })
+  raised = history.record(Change { key: "workers", kind: :raise(2) })
+  history.withdraw(raised)
+  history.record(Change { key: "workers", kind: :raise(1) })
+
+  expect history.restorable() == [raised]
+  history.restore([raised])
+  expect history.state == Map.of_pairs([("workers", 7)])
+}
+
+test "each merge ends the same in both orders, and leaves each change itself" {
+  configs: List<Config> = [Map.of_pairs([("a", 5), ("b", 6)])]
+  var changes = List<Change>()
+  for key in ["a", "b"] {
+    for kind in [Kind.define(1), :raise(2), :raise(3)] { changes.push(Change { key, kind }) }
+  }
+
+  expect check_merges(configs, changes, apply, merge, is_same_config, is_same_change) == 26
+}
+```
+
+The restorable actions stand as a sequence that would run after the present state, with the latest withdrawal's first. `get`, `dependents` and the withdrawals treat them as absent, and `trim` leaves them restorable. Recording what a withdrawal returned is just new work, which can leave the original restorable as well, so use `restore` to redo.
+
+`record` merges your operation with each of them in turn, and the history gets it as you gave it. A conflict never refuses it. Instead **the conflicting action is forgotten for good,** along with the restorable actions that depend on it by `commute`. Look at `restorable()` to see what's left.
+
+`restore` takes ids in any order, and counts repeats once. Each action keeps its id and is swapped back to its place in the order of ids, which adjusts the actions that it passes. One that's older than the trimmed actions comes after `start`. A `RestoreRefusal` is the first of these that holds:
+- `:not_restorable(id)`: this is the first id that you gave that isn't restorable. In a history from `History.new`, none is.
+- `:needs(others)`: `commute` won't let them ahead of these restorable actions, directly or through one another. The oldest is first.
+- `:stuck(id, later)`: `commute` declined to swap this action back past that later one.
+- `:replay_failed(id, problem)`: this is the first action of the restored history that doesn't apply.
+
+### Writing a merge rule
+`merge(withdrawn, new)` is given two operations that start from the same state, and returns none if they conflict. Otherwise it returns `Merged { withdrawn, new }`, with each adjusted to run after the other. So `withdrawn` followed by the adjusted `new` has to do what `new` followed by the adjusted `withdrawn` does. Each field keeps the name of the operation that it came from. In [demo/main.stet](demo/main.stet), the edit that's further back shifts the other: "paint 1 red" and "draw a sun at 0" become "paint 2 red" and "draw a sun at 0".
+
+**Restoring needs a commutation rule that can swap back what it swapped.** An action returns past the actions that it was withdrawn past, and past the new work that it was merged with. If `commute` declines one of those pairs, the restore is `:stuck`. A swap back needn't give the very same operations. In the drawing demo, a stroke can come back on the other side of an erased neighbor, which shows if that erase is then withdrawn.
+
+Test your rule with `check_merges`, which takes the same two comparisons as `check_swaps_strictly` and depends on your examples just as much. It tries each state, then each withdrawn operation, then each new one. It skips a pair that's declined, or if either doesn't apply from that state. `is_same_state` is given where the pair ended with the withdrawn one first, and then with the new one first. It fails with a `MergeFault`, whose `BadMerge` holds the state, the pair, what the rule made of it, and where each order ended:
+- `:effect_changed(bad)`: the two orders didn't both apply, or didn't end in the same state. Exchanging the fields usually shows up here, since each order then runs one operation twice.
+- `:action_changed(bad)`: the effect was the same, but one of the two is no longer the same action.
+
+The rule above would fail that check near the largest Int, where two raises can each apply alone and overflow together. Such a restore is refused with `:replay_failed`.
+
 ## Costs
 A withdrawal takes one swap for each later action, one copy of `start` and one replay of the whole history. There are no checkpoints, so use `trim` to keep a replay short. Tracing dependents may swap each later action with each dependent before it, which is quadratic at worst, and a `withdraw` that's blocked pays that too. A `record` that fails costs a replay, which clears away whatever `apply` had half done.
 
-With small operations, withdrawing the first of a million actions took about 20 ms. Withdrawing the first of 10,000, with 4,999 dependents among the rest, took about 40 ms.
+Remembering adds no call of your functions to a withdrawal, though it copies the withdrawn actions and moves the other restorable ones up. A `record` takes one merge for each restorable action, so call `forget_restorable` when you're done with them. Each conflict also traces dependents among the restorable actions after it. A restore takes one copy of `start` and of the actions, and one replay. One action that needs no other takes at most one swap for each other restorable action and each later action.
+
+With small operations, withdrawing the first of a million actions took about 20 ms. Withdrawing the first of 10,000, with 4,999 dependents among the rest, took about 40 ms. Restoring the first of a million took about 15 ms, and restoring a million at once about 90 ms. A `record` with 10,000 separate conflicts took about 0.5 s.
 
 ## What's proved
-**Of every history,** whether or not its rule is right:
+**Of every history,** whether or not its rules are right:
 - The state always equals a replay of the history's actions from its start.
-- A call that's refused changes nothing, even if `apply` failed halfway. `record` is refused only if the operation doesn't apply, and a withdrawal only for the reasons listed above.
+- A call that's refused changes nothing, including what's restorable, even if `apply` failed halfway. `record` is refused only if the operation doesn't apply, and a withdrawal only for the reasons listed above.
 - A refusal that comes from `apply` holds the reason that `apply` gave, and `:replay_failed` names the first action that no longer applies.
 - The actions that stay keep their ids and their order, and no id is given out twice.
 - `get` returns that action's own operation, and none only if the action isn't there.
@@ -123,20 +185,28 @@ With small operations, withdrawing the first of a million actions took about 20 
 - `dependents` names a later action exactly when the rule won't let it past the chosen action and the dependents before it, as the swaps so far have adjusted them. The operations that stay, and those that are returned, are exactly what those swaps gave. `Rules.split` in [terms.stet](terms.stet) is the definition. For a rule that never adjusts anything, it comes to this: an action is named exactly when the rule won't swap it with the chosen one, or with one that's named before it.
 - A withdrawal that succeeds calls `apply` once for each action that stays. It calls `commute` exactly once for each later action if there are no dependents, and at most that many times again for each dependent. `dependents` and a blocked `withdraw` keep to the same limit, and never call `apply`. A withdrawal whose replay fails keeps to both limits, and an unknown id calls neither function.
 - `record` calls `apply` once, and replays the history only if that fails.
-- Trimming keeps the state and the newest actions as they were, and applies each of the others to `start` once.
+- Trimming keeps the state, the newest actions and the restorable ones as they were, and applies each of the others to `start` once.
+- With a merge rule, a withdrawal puts just what it withdrew ahead of the other restorable actions, and never calls `merge`. Without one, nothing is ever restorable. `restorable` lists each of them once, oldest first, and none is also in the history. `forget_restorable` forgets them all, and changes nothing else.
+- `record` adds your operation as you gave it. It leaves restorable exactly what the merges gave, less each conflicting action and its dependents (`Rules.survivors`). Without a conflict it loses nothing, calls `merge` once for each restorable action, and never calls `commute`.
+- A restore adds exactly the actions that you asked for, in the order of ids, and all the others stay restorable. Giving no ids changes nothing. It's refused exactly for the first of the four reasons that holds, and names what's listed above. The operations are exactly what the swaps gave. `Rules.gathered` defines what's needed, and `Rules.all_placed` the way back.
+- A restore replays at most once, and never calls `merge`. For one action that needs no other, it calls `commute` at most as many times as there are other restorable actions and later actions.
 
 **If the rule is sound,** later actions keep their meaning: running what was withdrawn after the actions that stay gives the state from before the withdrawal. An action that's in the history is then only ever refused by `withdraw`, for having dependents. A rule is sound if each swap preserves its pair's effect, from every state that a history of this length could reach from its start. The two orders may end in identical states, and then so does the withdrawal. Or they may end in states that are only `==`, such as Maps with their keys in different orders, and then the withdrawal's is `==` too. That also takes an `apply` that does the same to equal states, and an `==` that's transitive.
 
-**The rules of both demos are sound,** which includes the example above, as long as the start's size plus the number of actions is less than a List or a Map can hold. Soundness doesn't say which of a pair gets which part of their effect. The configuration's rule is also proved to leave both as they were. That each drawing edit stays with its own stroke is only tested.
+**If both rules are sound,** restoring the whole of the latest withdrawal, when that succeeds, gives the state from before it. After any amount of new work that doesn't conflict with it, it gives that state with the new work applied, as merged. [proofs/round_trip.stet](proofs/round_trip.stet) states this, for identical states and for equal ones. A merge rule is sound if each pair that it merges applies in both orders and ends alike, from every reachable state where each applies alone (`history.merges_soundly`). Soundness doesn't promise that a restore succeeds.
+
+**The commutation rules of both demos are sound,** which includes the first example above, as long as the start's size plus the number of actions is less than a List or a Map can hold. Soundness doesn't say which of a pair gets which part of their effect. The configuration's rule is also proved to leave both as they were. That each drawing edit stays with its own stroke is only tested. The drawing's merge rule is sound too, while its List has room for the restorable actions and a new one. The configuration's is only tested, and isn't sound where two raises overflow.
 
 **`check_swaps_strictly`** passes only if, by your two functions, every swap among your examples ends in the same state and leaves both actions themselves. It fails only with one of your examples that really is bad, for the reason that it gives, and that's the effect if both changed. Each of your functions is given the original first. Its `BadSwap` and its count are as for `check_swaps`. None of this says anything about examples that you didn't give it.
 
 **`check_swaps`** passes only if each pair of the operations that applies from one of the states, and is swapped, then ends in a state that's `==`. It fails only with one of those examples that doesn't. A `BadSwap` shows what the rule made of the pair and where each order ended. The count is exactly the number of pairs that applied and were swapped.
 
+**`check_merges`** passes only if, by your two functions, every merge among your examples applies in both orders, ends in the same state and leaves both actions themselves. It fails only with one of your examples that really is bad, for the reason that it gives, and that's the effect if both changed. A `BadMerge` shows what the rule made of the pair and where each order ended. The count is exactly the number of pairs that each applied and were merged.
+
 ### Where the proofs stop
 - They cover the calls that return. If one of your functions panics or never ends, so does the call.
-- They were checked for any `apply`, `commute` and pair of comparisons with Int as the state and the operation, but not for every type. To rely on one for your own types, put a claim on your function that calls the package, as each demo's `undo` does.
-- The costs count calls of `apply` and `commute`, and not time, memory or copies. They're counted at two wrappers, which are proved to make one call each for a sample `apply` and `commute`.
+- They were checked for any `apply`, `commute`, `merge` and pair of comparisons with Int as the state and the operation, but not for every type. To rely on one for your own types, put a claim on your function that calls the package, as each demo's `undo` does.
+- The costs count calls of `apply`, `commute` and `merge`, and not time, memory or copies. They're counted at three wrappers, which are proved to make one call each for a sample function.
 
 ## What's only tested
-These are tested on examples: which of several bad swaps each check reports, and the refusals' messages. `check_swaps_strictly` is also compared with a plain version on 3,000 generated rules. And of all 625 rules for adding one of two amounts, it passes just those that never withdraw the wrong amount from a history of three. test/large.stet runs histories of a million actions, one with a large state and a check of a million pairs, each within a time limit that's there to catch quadratic work or a copy of the state for each action. Generated histories are also compared with a plain version, which is written apart from the claims. Indexes and counters that aren't proved are checked at run time.
+These are tested on examples: which of several bad swaps or merges each check reports, and the refusals' messages. `check_swaps_strictly` and `check_merges` are each also compared with a plain version on 3,000 generated rules. And of all 625 rules for adding one of two amounts, the first passes just those that never withdraw the wrong amount from a history of three. test/large.stet runs histories of a million actions, one with a large state and a check of a million pairs, each within a time limit that's there to catch quadratic work or a copy of the state for each action. Generated histories are also compared with a plain version, which is written apart from the claims. That actions keep their meaning when you restore part of a withdrawal or an earlier one, or restore after a trim, is only tested, on drawings. The cost of a conflict, or of restoring several actions, is only timed. Indexes and counters that aren't proved are checked at run time.

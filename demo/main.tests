@@ -279,3 +279,17 @@ test "restoring a whole withdrawal straight away gives the drawing from before" 
     expect history.state == before
   }
 }
+
+// The README warns of this. Once a stroke is erased, the positions on its two sides are the same.
+test "a restored stroke may come back on the other side of an erased neighbor" {
+  var history = History<Drawing, Edit>.remembering([], apply, commute, merge)
+  for step in [draw(0, "hill"), draw(1, "house"), Edit { at: 0, change: :erase }] {
+    history.record(step)
+  }
+
+  history.withdraw(2)
+  history.restore([2])
+  expect listed(history.state) == "black house"
+  history.withdraw(3)
+  expect listed(history.state) == "black house, black hill"
+}
