@@ -163,9 +163,6 @@ fn Rules.with_restored(
   for at, action in restored {
     invariant identical(@all_placed(old actions, restored[..at]), :placed(actions))
     invariant if at == 0 { Swapper.swap.calls.size == 0 }
-    invariant if at == 1 {
-      Swapper.swap.calls.size <= count_later(old actions, restored[0].id)
-    }
 
     proof @stays_stuck(old actions, restored, at + 1)
     @swap_into_place(edit actions, action)

@@ -615,7 +615,6 @@ fn History.remember(edit self, latest: [Action<Op>]) {
 
   claim if @remembers() { identical(@withdrawn, latest + old @withdrawn) }
 
-  proof distinct_if_in_order(latest)
   if @rules.merger is not none { @withdrawn.replace_range(0, 0, latest) }
 }
 

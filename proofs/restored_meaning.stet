@@ -13,7 +13,6 @@ proof fn History.reaches_the_same(self, other: History<State, Op>, steps: Int, s
     }
   } by {
     @reaches_the_same(other, steps - 1, before)
-    other.applied_can_end(steps - 1, some(before), operation)
   }
 }
 
@@ -84,13 +83,6 @@ proof fn History.crossed_keeps_state(self, likeness: Likeness, group: [Action<Op
   // The other merges keep the state, and the last action runs after them.
   @crossed_keeps_state(likeness, front, new)
   @merged_alike(likeness, @actions.size + group.size, new_first, new_last, merged.withdrawn)
-
-  @merged_alike_in_turn(
-    likeness,
-    @applied(new_first, merged.withdrawn),
-    @applied(new_last, merged.withdrawn),
-    @applied(after_group, merged.new),
-  )
 }
 
 proof fn History.merged_alike(
@@ -104,15 +96,6 @@ proof fn History.merged_alike(
   require @merges_soundly(likeness), steps <= @full_length()
   require @can_end(steps, a), @can_end(steps, b), are_alike(likeness, a, b)
   claim are_alike(likeness, @applied(a, operation), @applied(b, operation))
-
-  prove likeness is :identical or @respects_equality_for(@full_length() + 1)
-}
-
-proof fn History.merged_alike_in_turn(self, likeness: Likeness, a: State?, b: State?, c: State?) {
-  require @merges_soundly(likeness), are_alike(likeness, a, b), are_alike(likeness, b, c)
-  claim are_alike(likeness, a, c)
-
-  prove likeness is :identical or @respects_equality_for(@full_length() + 1)
 }
 
 proof fn History.record_keeps_goal(
@@ -139,19 +122,12 @@ proof fn History.record_keeps_goal(
 
   // The withdrawal is still at the front, and ends where the new work would after it.
   @rules.crossed_ones_survive(@withdrawn, new, latest.size)
-  prove identical(after.withdrawn[..latest.size], crossing.withdrawn)
   @crossed_keeps_state(likeness, group, new)
 
   // The new work does the same to the goal, which is alike.
   @replayed_can_end(0, some(@start), @actions)
   @replayed_can_end(@actions.size, some(@state), group)
   @merged_alike(likeness, steps, after_group, goal, crossing.new)
-  @merged_alike_in_turn(
-    likeness,
-    @rules.replayed(some(after.state), crossing.withdrawn),
-    @applied(after_group, crossing.new),
-    @applied(goal, crossing.new),
-  )
 
   // The new goal is reachable too.
   @applied_can_end(steps, goal, crossing.new)
@@ -163,11 +139,7 @@ proof fn Rules.gathered_in_front(self, actions: [Action<Op>], wanted: [ActionId]
   require every at, action in actions { wanted.has(action.id) == (at < count) }
   claim identical(@gathered(actions, wanted).front, actions[..count])
 
-  if count == 0 {
-    @gathered_without(actions, wanted)
-  } else {
-    @gathered_in_front(actions[1..], wanted, count - 1)
-  }
+  if count > 0 { @gathered_in_front(actions[1..], wanted, count - 1) }
 }
 
 proof fn History.placed_keeps_state(
@@ -199,7 +171,6 @@ proof fn History.placed_keeps_state(
 
   // The other swaps keep the state, and the action that was passed first runs after them.
   @applied_can_end(front.size, after_front, swapped.later)
-  @replayed_can_end(0, some(@start), rest)
   @placed_keeps_state(likeness, front, passing)
   @applied_alike(
     likeness,
@@ -229,13 +200,11 @@ proof fn History.all_placed_keeps_state(
   last = restored.last() else return
   front = restored[..restored.size - 1]
   :placed(so_far) = @rules.all_placed(actions, front) else return
-  :placed(whole) = @rules.placed(so_far, last) else return
   reordered = @rules.replayed(some(@start), so_far)
 
   // Each of those states is reachable.
   @replayed_can_end(0, some(@start), so_far)
   @replayed_can_end(0, some(@start), actions)
-  @replayed_can_end(actions.size, present, front)
 
   // The last action still means the same once the others are in place, and then goes to its own.
   @all_placed_keeps_state(likeness, actions, front)
@@ -248,12 +217,6 @@ proof fn History.all_placed_keeps_state(
     expected,
   )
   @placed_keeps_state(likeness, so_far, last)
-  @alike_in_turn(
-    likeness,
-    @rules.replayed(some(@start), whole),
-    @applied(reordered, last.operation),
-    expected,
-  )
 }
 
 proof fn History.restore_meets_goal(
@@ -278,10 +241,6 @@ proof fn History.restore_meets_goal(
     prove count_id(before.withdrawn, action.id)
       == count_id(before.withdrawn[..latest.size], action.id)
         + count_id(before.withdrawn[latest.size..], action.id)
-    prove latest.has(action.id) == has_id(before.withdrawn[..latest.size], action.id)
-    prove if at >= latest.size {
-      before.withdrawn[latest.size..][at - latest.size].id == action.id
-    }
   }
 
   @rules.gathered_in_front(before.withdrawn, ids, latest.size)

@@ -114,10 +114,6 @@ proof fn Rules.all_placed_in_order(self, actions: [Action<Op>], restored: [Actio
 
   last = restored.last() else return
   front = restored[..restored.size - 1]
-  prove every id: ActionId {
-    count_id(restored, id) == count_id(front, id) + if id == last.id { 1 } else { 0 }
-  }
-
   @all_placed_in_order(actions, front)
   prove count_id(front, last.id) == 0
   if @all_placed(actions, front) is :placed(so_far) { @placed_in_order(so_far, last) }
