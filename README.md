@@ -6,7 +6,7 @@ You supply a state type, an operation type and two named functions. `apply` carr
 To use it in a Stet project, run `stet add path/to/this/folder local/unpick`.
 
 ```stet
-import local/unpick { History, Inapplicable, Swapped, check_swaps_strictly }
+import local/unpick { History, Inapplicable, Merged, Swapped, check_merges, check_swaps_strictly }
 
 type Config = Map<Text, Int>
 data Change { key: Text, kind: Kind }
@@ -116,8 +116,6 @@ You can also prove a rule sound, by proving `history.is_sound(:identical)`, or `
 A history from `History.remembering` keeps each action that's withdrawn, dependents included. This carries on from the example above:
 
 ```stet
-import local/unpick { Merged, check_merges }
-
 // The same pairs can be merged, and neither change needs adjusting.
 fn merge(withdrawn: Change, new: Change) -> Merged<Change>? {
   if commute(withdrawn, new) is none { none } else { Merged { withdrawn, new } }
