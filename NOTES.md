@@ -1,8 +1,5 @@
 # Notes
 
-## Open questions
-- **Which reason should `check_merges` give for a rule that exchanges the two operations?** The restoring ticket's case 8 says "an action changed", for withdrawn 1 and new 10. But those two orders end at 1 + 1 and 10 + 10, so the effect changed too, and the ticket says that the effect wins if both did. The check follows that rule: it fails with that same pair, as `:effect_changed`. To get the case's answer, the action would have to win, unlike in `check_swaps_strictly`.
-
 ## Rules that must always hold
 1. What I see is what I'd get by replaying my history from the start.
 2. The actions that I keep have the same ids and order as before, and no id is ever given out twice.

@@ -10,8 +10,7 @@ fn check_totals(totals: [Int], amounts: [Int], merge: fn(Int, Int) -> Merged<Int
 
 fn exchange(withdrawn: Int, new: Int) -> Merged<Int>? { Merged { withdrawn: new, new: withdrawn } }
 
-// Unlike in a swap, exchanging the fields runs one operation twice, so the effect changes too. See
-// the open question in NOTES.md.
+// Unlike in a swap, exchanging the fields runs one operation twice, so the effect changes too.
 test "a rule that exchanges the fields is caught, and the effect wins as the reason" {
   expect check_totals([0], [1, 10, 100], merge_freely) == 9
   expect check_totals([0], [1, 10, 100], exchange) fails :effect_changed(bad)
