@@ -3,7 +3,7 @@
 ## Rules that must always hold
 1. What I see is what I'd get by replaying my history from the start.
 2. The actions that I keep have the same ids and order as before, and no id is ever given out twice.
-3. If I'm refused, nothing has changed, including what I can restore.
+3. If I'm refused, nothing has changed, including what I can restore. So a list that's refused records none of its operations, even those before the one that doesn't apply.
 4. Nothing is withdrawn but the action that I chose and, if I asked for that, the dependents that I'd have been shown.
 5. Every later action that blocks mine, directly or through another, is named, and no other is.
 6. If my rule's swaps preserve each pair's effect, the work that I keep still means what it did: running what was withdrawn after it gives the state that I had.
@@ -18,9 +18,11 @@
 15. Remembering adds no call of my functions to a withdrawal, and one merge for each restorable action to a record without conflicts. Restoring one action that needs no other costs one replay, and at most one swap for each other restorable action and each later action.
 16. A history without a merge rule never has anything to restore.
 17. `check_merges` only passes if, by my two functions, every merge among my examples applies in both orders, ends in the same state and leaves each action itself. When it fails, it shows one of my examples that really is bad, for the reason that it gives.
+18. A list that's accepted leaves my history, and what I can restore, exactly as recording its operations one at a time would, and returns the same ids.
+19. Recording a list makes no more calls of my functions than those separate records would. If it's accepted, it neither replays the history nor copies the state.
 
 ## Other rules
-- Ids count from 1 in each history, and an operation that's refused doesn't use one up.
+- Ids count from 1 in each history, and an operation or a list that's refused doesn't use any up.
 - Dependents and withdrawn actions are listed oldest first.
 - All three checks also pair each operation with itself, and don't ask the rule about a pair that doesn't apply from a state.
 - Both checks of swaps go through the states in order, for each of those the earlier operations, and for each of those the later ones. They stop at the first bad swap.
