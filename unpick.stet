@@ -76,6 +76,13 @@ RestoreRefusal is Shown {
   }
 }
 
+// Why a history refused a list: the first operation that didn't apply, counting from 0.
+pub data ListRefusal { place: Int, problem: Inapplicable }
+
+ListRefusal is Shown {
+  fn text(self) -> Text { "the operation at place {@place} doesn't apply: {@problem}" }
+}
+
 pub type History<State: Owned + Copy, Op: Owned + Copy> {
   pub readonly start: State,
   pub readonly actions: List<Action<Op>>,  // The oldest is first.
@@ -203,6 +210,31 @@ pub fn History.record(edit self, take operation: Op) -> ignorable ActionId fails
   @next_id += 1
   @actions.push(Action { id, operation })
   id
+}
+
+// Records each of these operations in turn, as `record` does, and returns their ids. If one doesn't
+// apply, none of them is recorded.
+pub fn History.record_all(edit self, take operations: List<Op>) -> ignorable List<ActionId>
+    fails ListRefusal {
+  // A merge can't be taken back, so there's none until every operation has applied. Until then only
+  // the state has changed, and a replay mends that, as it does in `record`.
+  for place, operation in operations {
+    @rules.applier.apply(edit @state, operation) catch problem {
+      @state = @start
+      @rules.replay_again(edit @state, @actions)
+      fail ListRefusal { place, problem }
+    }
+  }
+
+  var ids = List<ActionId>()
+  for operation in take operations {
+    @rules.merge_into(edit @withdrawn, operation)
+    ids.push(@next_id)
+    @actions.push(Action { id: @next_id, operation })
+    @next_id += 1
+  }
+
+  ids
 }
 
 // Returns an action's operation, or none if the action isn't in the history.

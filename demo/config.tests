@@ -1,5 +1,5 @@
 import system { FakeLog, FakeStdout }
-import unpick { check_merges, check_swaps_strictly }
+import unpick { ListRefusal, check_merges, check_swaps_strictly }
 
 test "the demo withdraws its mistake" {
   var stdout = FakeStdout.new()
@@ -126,4 +126,25 @@ test "two raises that only overflow together are merged, and the restore is then
   history.withdraw(history.record(raise))
   history.record(raise)
   expect history.restore([2]) fails :replay_failed(3, Inapplicable { reason: "too large" })
+}
+
+test "a change that's listed twice is recorded twice" {
+  var history = History<Config, Change>.new(Map(), apply, commute)
+  raise = Change { key: "workers", kind: :raise(2) }
+  expect history.record_all([Change { key: "workers", kind: :define(4) }, raise, raise])
+    == [1, 2, 3]
+  expect history.state == Map.of_pairs([("workers", 8)])
+  history.withdraw(2)
+  expect history.state == Map.of_pairs([("workers", 6)])
+}
+
+test "a list is refused at the first change that doesn't apply" {
+  var history = History<Config, Change>.new(Map(), apply, commute)
+  changes = [Change { key: "port", kind: :raise(1) }, Change { key: "port", kind: :define(80) }]
+  expect history.record_all(changes) fails ListRefusal {
+    place: 0,
+    problem: Inapplicable { reason: "no such key" },
+  }
+
+  expect history.state == Config()
 }

@@ -1,6 +1,6 @@
 import random
 import system { FakeLog, FakeStdout }
-import unpick { check_merges, check_swaps, check_swaps_strictly }
+import unpick { ListRefusal, check_merges, check_swaps, check_swaps_strictly }
 
 test "the paint stays on the right strokes" {
   var stdout = FakeStdout.new()
@@ -206,6 +206,58 @@ test "an action that's older than the trimmed ones comes back after the start" {
   history.forget_restorable()
   expect history.restore([1]) fails :not_restorable(1)
   expect history.record(draw(0, "bird")) == 6
+}
+
+test "a whole drawing is recorded as one list, and its actions aren't tied together" {
+  var history = History<Drawing, Edit>.remembering([], apply, commute, merge)
+  strokes = [draw(0, "cloud"), draw(1, "house"), draw(2, "tree")]
+  expect history.record_all(strokes + [paint(1, "red"), paint(2, "green")]) == [1, 2, 3, 4, 5]
+  expect listed(history.state) == "black cloud, red house, green tree"
+
+  history.withdraw(1)
+  expect listed(history.state) == "red house, green tree" and ids(history) == [2, 3, 4, 5]
+  expect history.withdraw(2) fails :blocked([4])
+}
+
+test "an empty list returns no ids, and changes nothing" {
+  var history = the_drawing()
+  history.withdraw(4)
+  expect history.record_all([]) == []
+  expect history.restorable() == [4] and history.record(draw(0, "sun")) == 6
+}
+
+test "restored paint finds its own stroke after a list of strokes" {
+  var history = the_drawing()
+  history.withdraw(4)
+  expect history.record_all([draw(0, "sun"), draw(0, "bird")]) == [6, 7]
+  history.restore([4])
+  expect listed(history.state) == "black bird, black sun, black cloud, red house, green tree"
+}
+
+test "each edit of a list meets the restorable ones as the edit before it left them" {
+  var history = the_drawing()
+  history.withdraw(4)
+  history.withdraw(5)
+  expect history.record_all([draw(0, "sun"), paint(2, "blue")]) == [6, 7]
+  expect history.restorable() == [5]
+  history.restore([5])
+  expect listed(history.state) == "black sun, black cloud, blue house, green tree"
+}
+
+test "a list that's refused neither shifts nor loses a restorable edit" {
+  var history = the_drawing()
+  history.withdraw(4)
+  history.withdraw(5)
+  expect history.record_all([
+    draw(0, "sun"),
+    paint(2, "blue"),
+    paint(9, "pink"),
+  ]) fails ListRefusal { place: 2, .. }
+  expect listed(history.state) == "black cloud, black house, black tree"
+  expect ids(history) == [1, 2, 3] and history.restorable() == [4, 5]
+
+  history.restore([4, 5])
+  expect history.actions == the_drawing().actions and history.record(draw(0, "sun")) == 6
 }
 
 // Records any edit that applies, and returns what it meant.

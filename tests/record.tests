@@ -1,4 +1,4 @@
-import unpick { History, Inapplicable, Swapped }
+import unpick { History, Inapplicable, ListRefusal, Swapped }
 import ./letters { history_of, ids }
 
 test "each recorded operation is applied, and gets the next id" {
@@ -27,4 +27,31 @@ test "an operation that fails halfway leaves no trace" {
   expect history.record(8) fails Inapplicable { reason: "overdrawn" }
   expect history.state == 7 and history.actions.size == 1
   expect history.record(7) == 2
+}
+
+test "a list that fails halfway leaves no trace, even of the operations that applied" {
+  var history = History<Int, Int>.new(10, spend, never_swap)
+  history.record(3)
+  expect history.record_all([1, 2, 5, 9]) fails ListRefusal {
+    place: 2,
+    problem: Inapplicable { reason: "overdrawn" },
+  }
+
+  expect history.state == 7 and history.actions.size == 1
+  expect history.record_all([1, 2]) == [2, 3] and history.state == 4
+}
+
+fn spend_unless_zero(edit balance: Int, amount: Int) fails Inapplicable {
+  if amount == 0 { panic("this operation mustn't be tried") }
+  spend(edit balance, amount)
+}
+
+test "the rest of a list isn't tried once it's refused" {
+  var history = History<Int, Int>.new(10, spend_unless_zero, never_swap)
+  expect history.record_all([11, 0]) fails ListRefusal { place: 0, .. }
+}
+
+test "a list's refusal explains itself" {
+  refusal = ListRefusal { place: 2, problem: Inapplicable { reason: "overdrawn" } }
+  expect "{refusal}" == "the operation at place 2 doesn't apply: overdrawn"
 }
