@@ -1,7 +1,9 @@
-// Compares remembering and restoring with a plain version, which swaps neighbors in one list. The
-// rules are random tables, so they adjust almost everything and needn't be right.
+// Compares remembering, restoring and recording lists with a plain version, which swaps neighbors
+// in one list. The rules are random tables, so they adjust almost everything and needn't be right.
 import random
-import unpick { Action, ActionId, History, Inapplicable, Merged, RestoreRefusal, Swapped }
+import unpick {
+  Action, ActionId, History, Inapplicable, ListRefusal, Merged, RestoreRefusal, Swapped,
+}
 
 type Actions = List<Action<Int>>
 
@@ -24,7 +26,13 @@ fn apply(edit state: Int, operation: Int) fails Inapplicable {
   if state == 0 { fail Inapplicable { reason: "{operation} led to 0" } }
 }
 
-data Model { seed: Int, start: Int = 1, actions: Actions = [], withdrawn: Actions = [] }
+data Model {
+  seed: Int,
+  start: Int = 1,
+  actions: Actions = [],
+  withdrawn: Actions = [],
+  last_id: ActionId = 0,
+}
 
 // Swaps the action at a position with the next.
 fn Model.swapped_at(self, take all: Actions, at: Int) -> Actions? {
@@ -54,6 +62,7 @@ fn Model.split(self, take all: Actions, at: Int) -> (Actions, Actions) {
 
 fn Model.record(edit self, action: Action<Int>) {
   @actions.push(action)
+  @last_id = action.id
   var new = action.operation, done = Actions()
   while not @withdrawn.is_empty() {
     if merge(@withdrawn[0].operation, new, @seed) is some(merged) {
@@ -65,6 +74,18 @@ fn Model.record(edit self, action: Action<Int>) {
   }
 
   @withdrawn = done
+}
+
+// Records each in turn on a copy, so a refusal leaves nothing behind.
+fn Model.with_list(self, operations: [Int]) -> Model fails ListRefusal {
+  var model = copy self
+  var state = replayed(@start, @actions) catch _ { panic("the model's history doesn't apply") }
+  for place, operation in operations {
+    apply(edit state, operation) catch problem { fail ListRefusal { place, problem } }
+    model.record(Action { id: model.last_id + 1, operation })
+  }
+
+  model
 }
 
 fn Model.restored(self, ids: [ActionId]) -> Model fails RestoreRefusal {
@@ -109,7 +130,7 @@ fn ids_of(actions: [Action<Int>]) -> List<ActionId> { actions.map(action => acti
 
 // Takes one random step in both, and says how it went.
 fn step(edit history: History<Int, Int>, edit model: Model, edit rng: random.Rng) -> Text {
-  match rng.below(20) {
+  match rng.below(22) {
     0..=6 => {
       operation = rng.below(8)
       id = history.record(operation) catch _ { return "not recorded" }
@@ -142,6 +163,17 @@ fn step(edit history: History<Int, Int>, edit model: Model, edit rng: random.Rng
 
       "trimmed"
     }
+    13 | 14 => {
+      operations = List.filled_by(rng.below(5), _ => rng.below(8))
+      before = copy model
+      model = model.with_list(operations) catch expected {
+        expect history.record_all(operations) fails refusal and refusal == expected
+        return if expected.place > 0 { "list refused partway" } else { "list refused" }
+      }
+
+      expect history.record_all(operations) == ids_of(model.actions[before.actions.size..])
+      if model.withdrawn.size < before.withdrawn.size { "lost to a list" } else { "list recorded" }
+    }
     else => {
       choices = ids_of(model.withdrawn) + [ActionId(rng.below(30))]
       ids = List.filled_by(rng.below(4), _ => choices[rng.below(choices.size)])
@@ -166,7 +198,7 @@ test "a remembering history agrees with the plain version" {
   for seed in 0..200 {
     var history = History<Int, Int>.remembering(1, apply, commute(_, _, seed), merge(_, _, seed))
     var model = Model { seed }
-    for _ in 0..100 {
+    for _ in 0..110 {
       outcomes.add(step(edit history, edit model, edit rng))
       expect history.start == model.start and history.actions == model.actions
       expect history.state == replayed(model.start, model.actions)
@@ -174,5 +206,5 @@ test "a remembering history agrees with the plain version" {
     }
   }
 
-  expect outcomes.size == 12
+  expect outcomes.size == 16
 }
