@@ -1,6 +1,8 @@
-// Withdraws and restores actions in large histories, and tries the rules on many examples. It
-// checks each outcome and how long it took.
-import unpick { History, Inapplicable, Merged, Swapped, check_merges, check_swaps_strictly }
+// Records, withdraws and restores actions in large histories, and tries the rules on many examples.
+// It checks each outcome and how long it took.
+import unpick {
+  ActionId, History, Inapplicable, ListRefusal, Merged, Swapped, check_merges, check_swaps_strictly,
+}
 
 // Each case takes about a second at most, so only work that grows too fast comes near this.
 const time_limit = 10s
@@ -81,6 +83,40 @@ fn restore_in_large_histories() {
   })
 }
 
+fn add(edit total: Int, amount: Int) fails Inapplicable {
+  total += amount
+  if total < 0 { fail Inapplicable { reason: "below 0" } }
+}
+
+fn swap_freely(earlier: Int, later: Int) -> Swapped<Int>? { Swapped { earlier, later } }
+
+fn record_large_lists() {
+  var sum = History<Int, Int>.new(0, add, swap_freely)
+  timed("A list of 1,000,000 operations", () => {
+    sum.record_all(List.filled(1_000_000, 1)) == List.filled_by(1_000_000, at => ActionId(at + 1))
+      and sum.state == 1_000_000
+  })
+
+  timed("Refusing another at its last operation", () => {
+    sum.record_all(List.filled(1_000_001, -1)) catch ListRefusal { place, .. } {
+      return place == 1_000_000 and sum.state == 1_000_000 and sum.actions.size == 1_000_000
+    }
+
+    false
+  })
+
+  // This would be far too slow if each call replayed the history, or copied the state or the
+  // actions.
+  var wide =
+    History<List<Int>, Change>.remembering(List.filled(2_000_000, 0), apply, commute, merge)
+  wide.record_all(List.filled_by(1_000_000, at => Change.bump(at)))
+  wide.withdraw(1)
+  timed("100,000 short lists, after 1,000,000 actions on a state of 16 MB", () => {
+    for at in 0..100_000 { wide.record_all([:bump(at), :bump(at + 1)]) }
+    wide.state.sum() == 999_999 + 200_000 and wide.restorable() == [1]
+  })
+}
+
 fn main() {
   var free = history_of(1_000_000, at => if at == 0 { :reset(0) } else { :bump(1) })
   timed("1,000,000 actions, with no dependents", () => {
@@ -108,6 +144,7 @@ fn main() {
   })
 
   restore_in_large_histories()
+  record_large_lists()
 
   // Of the 16 pairs of these changes, each rule declines four.
   kinds = [Change.reset(0), :reset(1), :bump(0), :bump(1)]
