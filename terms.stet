@@ -58,6 +58,12 @@ spec fn Rules.replayed(self, start: State?, actions: [Action<Op>]) -> State? {
   @applier.applied(@replayed(start, actions[..actions.size - 1]), last.operation)
 }
 
+// The same for operations that aren't actions yet.
+spec fn Rules.all_applied(self, start: State?, operations: [Op]) -> State? {
+  last = operations.last() else return start
+  @applier.applied(@all_applied(start, operations[..operations.size - 1]), last)
+}
+
 // Whether a replay gets as far as this action, and `apply` then fails with just this problem.
 spec fn Rules.stops_at(
   self,
@@ -117,6 +123,37 @@ spec fn Rules.survivors(self, withdrawn: [Action<Op>], new: Op) -> [Action<Op>] 
   } else {
     @survivors(@split(withdrawn, first.id).kept, new)
   }
+}
+
+// The same for several new operations, in turn.
+spec fn Rules.survivors_of_all(self, withdrawn: [Action<Op>], operations: [Op]) -> [Action<Op>] {
+  last = operations.last() else return withdrawn
+  @survivors(@survivors_of_all(withdrawn, operations[..operations.size - 1]), last)
+}
+
+// Whether these actions are the earlier ones, and then each of the operations under the next id.
+spec fn adds_actions<Op: Owned + Copy>(
+  before: [Action<Op>],
+  after: [Action<Op>],
+  first: ActionId,
+  operations: [Op],
+) -> Bool {
+  after.size == before.size + operations.size
+    and identical(after[..before.size], before)
+    and every at, operation in operations {
+      Int(after[before.size + at].id) == Int(first) + at
+        and identical(after[before.size + at].operation, operation)
+    }
+}
+
+// Whether this is what a history becomes when these operations are recorded, and nothing else.
+internal spec fn History.has_recorded(self, before: History<State, Op>, operations: [Op]) -> Bool {
+  identical(@start, before.start)
+    and identical(@rules, before.rules)
+    and identical(some(@state), @rules.all_applied(some(before.state), operations))
+    and adds_actions(before.actions, @actions, before.next_id, operations)
+    and identical(@withdrawn, @rules.survivors_of_all(before.withdrawn, operations))
+    and Int(@next_id) == Int(before.next_id) + operations.size
 }
 
 // Some withdrawn actions and a new operation, each adjusted to run after the other.

@@ -216,10 +216,38 @@ pub fn History.record(edit self, take operation: Op) -> ignorable ActionId fails
 // apply, none of them is recorded.
 pub fn History.record_all(edit self, take operations: List<Op>) -> ignorable List<ActionId>
     fails ListRefusal {
+  claim fails == (@rules.all_applied(some(old @state), old operations) is none)
+  claim if fails ListRefusal { place, problem } {
+    0 <= place < old operations.size
+      and @rules.applier.refuses(
+        @rules.all_applied(some(old @state), (old operations)[..place]),
+        (old operations)[place],
+        problem,
+      )
+  }
+
+  claim if fails { identical(self, old self) }
+  claim if succeeds {
+    @has_recorded(old self, old operations)
+      and result == @actions[old @actions.size..].map(action => action.id)
+  }
+
+  // It's only replayed after a refusal, which tries nothing further and merges nothing.
+  claim if succeeds { Applier.apply.calls.size == old operations.size }
+  claim if fails ListRefusal { place, .. } {
+    Applier.apply.calls.size == place + 1 + old @actions.size
+      and Merger.merge.calls.size == 0
+      and Swapper.swap.calls.size == 0
+  }
+
   // A merge can't be taken back, so there's none until every operation has applied. Until then only
   // the state has changed, and a replay mends that, as it does in `record`.
   for place, operation in operations {
+    invariant identical(@rules.all_applied(some(old @state), operations[..place]), some(@state))
+    invariant Applier.apply.calls.size == place
+
     @rules.applier.apply(edit @state, operation) catch problem {
+      proof @rules.stays_refused(some(old @state), operations, place + 1)
       @state = @start
       @rules.replay_again(edit @state, @actions)
       fail ListRefusal { place, problem }
@@ -227,7 +255,28 @@ pub fn History.record_all(edit self, take operations: List<Op>) -> ignorable Lis
   }
 
   var ids = List<ActionId>()
-  for operation in take operations {
+  for place, operation in take operations {
+    // All but the state is as if the operations so far had been recorded.
+    invariant adds_actions(old @actions, @actions, old @next_id, (old operations)[..place])
+    invariant identical(
+      @withdrawn,
+      @rules.survivors_of_all(old @withdrawn, (old operations)[..place]),
+    )
+    invariant Int(@next_id) == Int(old @next_id) + place
+    invariant ids == @actions[old @actions.size..].map(action => action.id)
+    invariant identical(
+      @rules.replayed(some(@start), @actions),
+      @rules.all_applied(some(old @state), (old operations)[..place]),
+    )
+    invariant in_order(@actions) and every action in @actions { action.id < @next_id }
+    invariant are_distinct(@withdrawn)
+    invariant every id: ActionId {
+      if has_id(@withdrawn, id) { id < @next_id and not has_id(@actions, id) }
+    }
+
+    invariant if @rules.merger is none { @withdrawn.is_empty() }
+
+    proof @rules.survivors_gain_no_ids(@withdrawn, operation)
     @rules.merge_into(edit @withdrawn, operation)
     ids.push(@next_id)
     @actions.push(Action { id: @next_id, operation })
