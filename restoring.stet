@@ -16,6 +16,11 @@ fn Rules.merge_into(self, edit withdrawn: List<Action<Op>>, operation: Op) {
       and Swapper.swap.calls.size == 0
   }
 
+  spec cost = @cost_of(old withdrawn, operation)
+  claim if succeeds {
+    Merger.merge.calls.size == cost.merges and Swapper.swap.calls.size == cost.swaps
+  }
+
   merger = @merger else return
   var passing = copy operation, at = 0
   while at < withdrawn.size {
@@ -37,6 +42,9 @@ fn Rules.merge_into(self, edit withdrawn: List<Action<Op>>, operation: Op) {
         and Merger.merge.calls.size == at
         and Swapper.swap.calls.size == 0
     }
+
+    invariant Merger.merge.calls.size + @cost_of(withdrawn[at..], passing).merges == cost.merges
+    invariant Swapper.swap.calls.size + @cost_of(withdrawn[at..], passing).swaps == cost.swaps
 
     proof if @crossed(old withdrawn, operation) is not none {
       @crosses_front(old withdrawn, operation, at + 1)

@@ -59,6 +59,9 @@ fn Rules.move_first_to_end(self, actions: [Action<Op>]) -> Reordered<Op> {
   // An action without dependents costs one swap for each later action. At worst, it's quadratic.
   claim if result.moved.size == 1 { Swapper.swap.calls.size == actions.size - 1 }
   claim Swapper.swap.calls.size <= (actions.size - 1) * result.moved.size
+  claim if succeeds {
+    Swapper.swap.calls.size == @swaps_to_split(actions, actions[0].id)
+  }
 
   proof first_is_alone(actions)
   var kept = List<Action<Op>>(), moved: List<Action<Op>> = [actions[0]]
@@ -78,6 +81,7 @@ fn Rules.move_first_to_end(self, actions: [Action<Op>]) -> Reordered<Op> {
     // The two lists are just what the definition gives for the actions so far.
     invariant identical(@split(actions[..at], actions[0].id), Split { kept, moved })
     invariant Swapper.swap.calls.size <= (at - 1) * moved.size
+    invariant Swapper.swap.calls.size == @swaps_to_split(actions[..at], actions[0].id)
 
     if @swap_past(edit moved, actions[at]) is some(passed) {
       kept.push(passed)
@@ -109,6 +113,7 @@ fn Rules.swap_past(self, edit group: List<Action<Op>>, action: Action<Op>) -> Ac
 
   claim Swapper.swap.calls.size <= group.size
   claim if result is not none { Swapper.swap.calls.size == group.size }
+  claim if succeeds { Swapper.swap.calls.size == @swaps_to_pass(old group, action) }
 
   var passing = copy action, passed = List<Action<Op>>()
   for at, member in reverse group {
@@ -122,6 +127,9 @@ fn Rules.swap_past(self, edit group: List<Action<Op>>, action: Action<Op>) -> Ac
     } else {
       @passed(group, action) is none
     }
+
+    invariant Swapper.swap.calls.size + @swaps_to_pass(group[..at], passing)
+      == @swaps_to_pass(group, action)
 
     Swapped { earlier, later } = try @swapper.swap(member.operation, passing.operation)
     passed.push(Action { id: member.id, operation: earlier })

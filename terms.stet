@@ -131,6 +131,46 @@ spec fn Rules.survivors_of_all(self, withdrawn: [Action<Op>], operations: [Op]) 
   @survivors(@survivors_of_all(withdrawn, operations[..operations.size - 1]), last)
 }
 
+// How many times the rule is asked, in `passed` and in `split`.
+spec fn Rules.swaps_to_pass(self, group: [Action<Op>], action: Action<Op>) -> Int {
+  last = group.last() else return 0
+  swapped = @swapper.swapped(last.operation, action.operation) else return 1
+  1 + @swaps_to_pass(group[..group.size - 1], Action { id: action.id, operation: swapped.later })
+}
+
+spec fn Rules.swaps_to_split(self, actions: [Action<Op>], chosen: ActionId) -> Int {
+  last = actions.last() else return 0
+  front = actions[..actions.size - 1]
+  @swaps_to_split(front, chosen)
+    + if last.id == chosen { 0 } else { @swaps_to_pass(@split(front, chosen).moved, last) }
+}
+
+// How many times each of the two rules is asked.
+internal spec data Cost { merges: Int, swaps: Int }
+
+// What it costs to find the `survivors` of new work, conflicts included.
+spec fn Rules.cost_of(self, withdrawn: [Action<Op>], new: Op) -> Cost {
+  decreases withdrawn.size
+
+  first = withdrawn.first() else return Cost { merges: 0, swaps: 0 }
+  if @merged(first.operation, new) is some(merged) {
+    rest = @cost_of(withdrawn[1..], merged.new)
+    Cost { ..rest, merges: 1 + rest.merges }
+  } else {
+    rest = @cost_of(@split(withdrawn, first.id).kept, new)
+    Cost { merges: 1 + rest.merges, swaps: @swaps_to_split(withdrawn, first.id) + rest.swaps }
+  }
+}
+
+// What it costs to record each of these operations in turn.
+internal spec fn History.cost_of_all(self, operations: [Op]) -> Cost {
+  last = operations.last() else return Cost { merges: 0, swaps: 0 }
+  front = operations[..operations.size - 1]
+  so_far = @cost_of_all(front)
+  next = @rules.cost_of(@rules.survivors_of_all(@withdrawn, front), last)
+  Cost { merges: so_far.merges + next.merges, swaps: so_far.swaps + next.swaps }
+}
+
 // Whether these actions are the earlier ones, and then each of the operations under the next id.
 spec fn adds_actions<Op: Owned + Copy>(
   before: [Action<Op>],

@@ -190,6 +190,11 @@ pub fn History.record(edit self, take operation: Op) -> ignorable ActionId fails
       and Swapper.swap.calls.size == 0
   }
 
+  spec cost = (old @rules).cost_of(old @withdrawn, old operation)
+  claim if succeeds {
+    Merger.merge.calls.size == cost.merges and Swapper.swap.calls.size == cost.swaps
+  }
+
   claim if fails {
     Merger.merge.calls.size == 0 and Swapper.swap.calls.size == 0
   }
@@ -233,7 +238,13 @@ pub fn History.record_all(edit self, take operations: List<Op>) -> ignorable Lis
   }
 
   // It's only replayed after a refusal, which tries nothing further and merges nothing.
-  claim if succeeds { Applier.apply.calls.size == old operations.size }
+  spec cost = (old self).cost_of_all(old operations)
+  claim if succeeds {
+    Applier.apply.calls.size == old operations.size
+      and Merger.merge.calls.size == cost.merges
+      and Swapper.swap.calls.size == cost.swaps
+  }
+
   claim if fails ListRefusal { place, .. } {
     Applier.apply.calls.size == place + 1 + old @actions.size
       and Merger.merge.calls.size == 0
@@ -275,6 +286,9 @@ pub fn History.record_all(edit self, take operations: List<Op>) -> ignorable Lis
     }
 
     invariant if @rules.merger is none { @withdrawn.is_empty() }
+
+    invariant Merger.merge.calls.size == (old self).cost_of_all((old operations)[..place]).merges
+    invariant Swapper.swap.calls.size == (old self).cost_of_all((old operations)[..place]).swaps
 
     proof @rules.survivors_gain_no_ids(@withdrawn, operation)
     @rules.merge_into(edit @withdrawn, operation)
