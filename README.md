@@ -70,6 +70,7 @@ test "each swap keeps its pair's effect, and leaves each change itself" {
 | `History.new(start, apply, commute)` | Makes an empty history. Read its `state`, `actions` and `start` directly. |
 | `History.remembering(start, apply, commute, merge)` | Makes one that also remembers what's withdrawn. |
 | `record(operation)` | Applies an operation and returns its `ActionId`. It fails with `Inapplicable` if `apply` does. |
+| `record_all(operations)` | Records [a list of operations](#recording-a-list) and returns their ids, or fails with a `ListRefusal` and records none. |
 | `get(id)` | Returns an action's operation as it now stands, or none. |
 | `dependents(id)` | Names the later actions that block it, directly or through one another. |
 | `withdraw(id)` | Withdraws one action, and returns its operation. |
@@ -90,6 +91,25 @@ A request about an action can fail with a `Refusal`:
 Each history counts its ids from 1, and a copy counts on by itself, so use an id only with the history that gave it out.
 
 Without a merge rule, you can still redo a withdrawal: record what it returned before you change anything else. Those operations have been adjusted to run last, and get new ids.
+
+## Recording a list
+`record_all` records each operation in turn, as `record` does, in a history with or without a merge rule. Each starts from the state that the one before it left, and becomes an action of its own under the next id, which you withdraw and restore as usual. An operation that's listed twice is recorded twice, and an empty list returns no ids.
+
+```stet
+test "a list is recorded whole, or not at all" {
+  var history = History<Config, Change>.new(Map(), apply, commute)
+  workers = Change { key: "workers", kind: :define(4) }
+  more = Change { key: "workers", kind: :raise(2) }
+  expect history.record_all([workers, more]) == [1, 2]
+
+  expect history.record_all([more, Change { key: "port", kind: :raise(1) }]) fails refusal
+    and refusal.place == 1
+    and "{refusal}" == "the operation at place 1 doesn't apply: no such key"
+  expect history.state == Map.of_pairs([("workers", 6)])
+}
+```
+
+At the first operation that doesn't apply, it fails with a `ListRefusal`, and doesn't try the rest. Its `place` counts from 0, and its `problem` is what `apply` failed with. **A list that's refused changes nothing:** the operations before that one aren't recorded either, no id is used up, and nothing restorable is adjusted or lost. To keep those operations, record `operations[..refusal.place]`.
 
 ## Writing a rule
 `commute(earlier, later)` returns none if `later` needs `earlier`. Otherwise it returns `Swapped { earlier, later }`, with each adjusted so that running `later` and then `earlier` does what the original pair did. Each field keeps the name of the operation that it came from. If you exchange the fields, the pair's effect is the same, but the wrong action's effect is withdrawn.
@@ -168,9 +188,11 @@ The rule above would fail that check near the largest Int, where two raises can 
 ## Costs
 A withdrawal takes one swap for each later action, one copy of `start` and one replay of the whole history. There are no checkpoints, so use `trim` to keep a replay short. Tracing dependents may swap each later action with each dependent before it, which is quadratic at worst, and a `withdraw` that's blocked pays that too. A `record` that fails costs a replay, which clears away whatever `apply` had half done.
 
+A list that's accepted costs what its separate records would, with no replay and no copy of the state. One that's refused costs the operations that were tried, one copy of `start` and one replay.
+
 Remembering adds no call of your functions to a withdrawal, though it copies the withdrawn actions and moves the other restorable ones up. A `record` takes one merge for each restorable action, so call `forget_restorable` when you're done with them. Each conflict also traces dependents among the restorable actions after it. A restore takes one copy of `start` and of the actions, and one replay. One action that needs no other takes at most one swap for each other restorable action and each later action.
 
-With small operations, withdrawing the first of a million actions took about 20 ms. Withdrawing the first of 10,000, with 4,999 dependents among the rest, took about 40 ms. Restoring the first of a million took about 15 ms, and restoring a million at once about 90 ms. A `record` with 10,000 separate conflicts took about 0.5 s.
+With small operations, withdrawing the first of a million actions took about 20 ms. Withdrawing the first of 10,000, with 4,999 dependents among the rest, took about 40 ms. Restoring the first of a million took about 15 ms, and restoring a million at once about 90 ms. A `record` with 10,000 separate conflicts took about 0.5 s. Recording a list of a million took about 15 ms.
 
 ## What's proved
 **Of every history,** whether or not its rules are right:
@@ -183,6 +205,8 @@ With small operations, withdrawing the first of a million actions took about 20 
 - `dependents` names a later action exactly when the rule won't let it past the chosen action and the dependents before it, as the swaps so far have adjusted them. The operations that stay, and those that are returned, are exactly what those swaps gave. `Rules.split` in [terms.stet](terms.stet) is the definition. For a rule that never adjusts anything, it comes to this: an action is named exactly when the rule won't swap it with the chosen one, or with one that's named before it.
 - A withdrawal that succeeds calls `apply` once for each action that stays. It calls `commute` exactly once for each later action if there are no dependents, and at most that many times again for each dependent. `dependents` and a blocked `withdraw` keep to the same limit, and never call `apply`. A withdrawal whose replay fails keeps to both limits, and an unknown id calls neither function.
 - `record` calls `apply` once, and replays the history only if that fails.
+- A list that `record_all` accepts leaves the history, and what's restorable, exactly as separate records would, and returns the same ids. It calls `apply` once for each operation, and `merge` and `commute` exactly as often as those records would, conflicts included. [proofs/one_at_a_time.stet](proofs/one_at_a_time.stet) compares the two.
+- A list is refused only if one of its operations doesn't apply after those before it, and the refusal gives the first one's place. It has then called `apply` once for each operation up to and including that one, and once for each action of the history, and has called neither rule.
 - Trimming keeps the state, the newest actions and the restorable ones as they were, and applies each of the others to `start` once.
 - With a merge rule, a withdrawal puts just what it withdrew ahead of the other restorable actions, and never calls `merge`. Without one, nothing is ever restorable. `restorable` lists each of them once, oldest first, and none is also in the history. `forget_restorable` forgets them all, and changes nothing else.
 - `record` adds your operation as you gave it. It leaves restorable exactly what the merges gave, less each conflicting action and its dependents (`Rules.survivors`). Without a conflict it loses nothing, calls `merge` once for each restorable action, and never calls `commute`.
@@ -207,4 +231,4 @@ With small operations, withdrawing the first of a million actions took about 20 
 - The costs count calls of `apply`, `commute` and `merge`, and not time, memory or copies. They're counted at three wrappers, which are proved to make one call each for a sample function.
 
 ## What's only tested
-These are tested on examples: which of several bad swaps or merges each check reports, and the refusals' messages. `check_swaps_strictly` and `check_merges` are each also compared with a plain version on 3,000 generated rules. And of all 625 rules for adding one of two amounts, the first passes just those that never withdraw the wrong amount from a history of three. test/large.stet runs histories of a million actions, one with a large state and a check of a million pairs, each within a time limit that's there to catch quadratic work or a copy of the state for each action. Generated histories are also compared with a plain version, which is written apart from the claims. That actions keep their meaning when you restore part of a withdrawal or an earlier one, or restore after a trim, is only tested, on drawings. The cost of a conflict, or of restoring several actions, is only timed. Indexes and counters that aren't proved are checked at run time.
+These are tested on examples: which of several bad swaps or merges each check reports, and the refusals' messages. `check_swaps_strictly` and `check_merges` are each also compared with a plain version on 3,000 generated rules. And of all 625 rules for adding one of two amounts, the first passes just those that never withdraw the wrong amount from a history of three. test/large.stet runs histories of a million actions, one with a large state and a check of a million pairs, each within a time limit that's there to catch quadratic work or a copy of the state for each action. That an accepted list doesn't copy the state is only timed there. Generated histories, which include lists, are also compared with a plain version, which is written apart from the claims. That actions keep their meaning when you restore part of a withdrawal or an earlier one, or restore after a trim, is only tested, on drawings. The cost of a conflict, or of restoring several actions, is only timed. Indexes and counters that aren't proved are checked at run time.

@@ -148,3 +148,16 @@ test "a list is refused at the first change that doesn't apply" {
 
   expect history.state == Config()
 }
+
+// This test is the README's too.
+test "a list is recorded whole, or not at all" {
+  var history = History<Config, Change>.new(Map(), apply, commute)
+  workers = Change { key: "workers", kind: :define(4) }
+  more = Change { key: "workers", kind: :raise(2) }
+  expect history.record_all([workers, more]) == [1, 2]
+
+  expect history.record_all([more, Change { key: "port", kind: :raise(1) }]) fails refusal
+    and refusal.place == 1
+    and "{refusal}" == "the operation at place 1 doesn't apply: no such key"
+  expect history.state == Map.of_pairs([("workers", 6)])
+}
