@@ -237,7 +237,7 @@ pub fn History.record_all(edit self, take operations: List<Op>) -> ignorable Lis
       and result == @actions[old @actions.size..].map(action => action.id)
   }
 
-  // It's only replayed after a refusal, which tries nothing further and merges nothing.
+  // A list that's accepted costs what its separate records would, and no replay.
   spec cost = (old self).cost_of_all(old operations)
   claim if succeeds {
     Applier.apply.calls.size == old operations.size
@@ -245,6 +245,7 @@ pub fn History.record_all(edit self, take operations: List<Op>) -> ignorable Lis
       and Swapper.swap.calls.size == cost.swaps
   }
 
+  // A refusal tries nothing further, merges nothing, and costs one replay.
   claim if fails ListRefusal { place, .. } {
     Applier.apply.calls.size == place + 1 + old @actions.size
       and Merger.merge.calls.size == 0
@@ -255,10 +256,8 @@ pub fn History.record_all(edit self, take operations: List<Op>) -> ignorable Lis
   // the state has changed, and a replay mends that, as it does in `record`.
   for place, operation in operations {
     invariant identical(@rules.all_applied(some(old @state), operations[..place]), some(@state))
-    invariant Applier.apply.calls.size == place
 
     @rules.applier.apply(edit @state, operation) catch problem {
-      proof @rules.stays_refused(some(old @state), operations, place + 1)
       @state = @start
       @rules.replay_again(edit @state, @actions)
       fail ListRefusal { place, problem }
@@ -273,20 +272,12 @@ pub fn History.record_all(edit self, take operations: List<Op>) -> ignorable Lis
       @withdrawn,
       @rules.survivors_of_all(old @withdrawn, (old operations)[..place]),
     )
-    invariant Int(@next_id) == Int(old @next_id) + place
-    invariant ids == @actions[old @actions.size..].map(action => action.id)
     invariant identical(
       @rules.replayed(some(@start), @actions),
       @rules.all_applied(some(old @state), (old operations)[..place]),
     )
-    invariant in_order(@actions) and every action in @actions { action.id < @next_id }
-    invariant are_distinct(@withdrawn)
-    invariant every id: ActionId {
-      if has_id(@withdrawn, id) { id < @next_id and not has_id(@actions, id) }
-    }
 
-    invariant if @rules.merger is none { @withdrawn.is_empty() }
-
+    // They've cost what their separate records would.
     invariant Merger.merge.calls.size == (old self).cost_of_all((old operations)[..place]).merges
     invariant Swapper.swap.calls.size == (old self).cost_of_all((old operations)[..place]).swaps
 

@@ -31,15 +31,7 @@ proof fn Rules.nothing_from_nothing(self, actions: [Action<Op>]) {
   claim @replayed(none, actions) is none
 }
 
-proof fn Rules.stays_refused(self, start: State?, operations: [Op], count: Int) {
-  require 0 <= count <= operations.size, @all_applied(start, operations[..count]) is none
-  claim @all_applied(start, operations) is none
-
-  if count < operations.size {
-    @stays_refused(start, operations[..operations.size - 1], count)
-  }
-}
-
+// If a whole list was recorded, each of its operations applied after those before it.
 internal proof fn History.fronts_apply(
   self,
   before: History<State, Op>,
@@ -48,10 +40,6 @@ internal proof fn History.fronts_apply(
 ) {
   require @has_recorded(before, operations), 0 <= count < operations.size
   claim @rules.all_applied(some(before.state), operations[..count + 1]) is not none
-
-  if @rules.all_applied(some(before.state), operations[..count + 1]) is none {
-    @rules.stays_refused(some(before.state), operations, count + 1)
-  }
 }
 
 proof fn count_after_position<Op: Owned + Copy>(actions: [Action<Op>], at: Int) {

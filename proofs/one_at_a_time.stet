@@ -15,6 +15,7 @@ pub fn list_is_like_separate_records(
 
   var apart = copy before, separate_ids = List<ActionId>()
   for at, operation in operations {
+    // The records so far have done what the front of the list does.
     invariant apart.has_recorded(before, operations[..at])
     invariant separate_ids == ids[..at]
 
@@ -35,6 +36,7 @@ pub fn record_separately(edit history: History<Int, Int>, operations: [Int]) {
   }
 
   for at, operation in operations {
+    // The records so far have cost what the front of the list does.
     invariant history.has_recorded(old history, operations[..at])
     invariant Applier.apply.calls.size == at
     invariant Merger.merge.calls.size == (old history).cost_of_all(operations[..at]).merges
