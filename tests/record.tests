@@ -41,6 +41,13 @@ test "a list that fails halfway leaves no trace, even of the operations that app
   expect history.record_all([1, 2]) == [2, 3] and history.state == 4
 }
 
+test "the operations before a refusal's place can be recorded by themselves" {
+  var history = History<Int, Int>.new(10, spend, never_swap)
+  amounts = [1, 2, 8, 3]
+  kept = history.record_all(amounts) catch refusal { history.record_all(amounts[..refusal.place]) }
+  expect kept == [1, 2] and history.state == 7
+}
+
 fn spend_unless_zero(edit balance: Int, amount: Int) fails Inapplicable {
   if amount == 0 { panic("this operation mustn't be tried") }
   spend(edit balance, amount)
