@@ -195,30 +195,53 @@ Remembering adds no call of your functions to a withdrawal, though it copies the
 With small operations, withdrawing the first of a million actions took about 20 ms. Withdrawing the first of 10,000, with 4,999 dependents among the rest, took about 40 ms. Restoring the first of a million took about 15 ms, and restoring a million at once about 90 ms. A `record` with 10,000 separate conflicts took about 0.5 s. Recording a list of a million took about 15 ms.
 
 ## What's proved
-**Of every history,** whether or not its rules are right:
-- The state always equals a replay of the history's actions from its start.
-- A call that's refused changes nothing, including what's restorable, even if `apply` failed halfway. `record` is refused only if the operation doesn't apply, and a withdrawal only for the reasons listed above.
+These are proved with Int as the state and the operation. See [where the proofs stop](#where-the-proofs-stop) before you rely on one for your own types.
+
+### Whether or not your rules are right
+**Always:**
+- The state equals a replay of the history's actions from its start.
+- A call that's refused changes nothing, including what's restorable, even if `apply` failed halfway.
 - A refusal that comes from `apply` holds the reason that `apply` gave, and `:replay_failed` names the first action that no longer applies.
-- The actions that stay keep their ids and their order, and no id is given out twice.
+- The actions that stay keep their ids and their order, and a history never gives out an id twice.
 - `get` returns that action's own operation, and none only if the action isn't there.
-- `withdraw` removes just the action that you chose, and only if `dependents` names none. `withdraw_with_dependents` removes just that action and the ones that `dependents` names. Both leave `start` and the earlier actions as they were.
-- `dependents` names a later action exactly when the rule won't let it past the chosen action and the dependents before it, as the swaps so far have adjusted them. The operations that stay, and those that are returned, are exactly what those swaps gave. `Rules.split` in [terms.stet](terms.stet) is the definition. For a rule that never adjusts anything, it comes to this: an action is named exactly when the rule won't swap it with the chosen one, or with one that's named before it.
-- A withdrawal that succeeds calls `apply` once for each action that stays. It calls `commute` exactly once for each later action if there are no dependents, and at most that many times again for each dependent. `dependents` and a blocked `withdraw` keep to the same limit, and never call `apply`. A withdrawal whose replay fails keeps to both limits, and an unknown id calls neither function.
-- `record` calls `apply` once, and replays the history only if that fails.
+
+**Recording:**
+- `record` adds your operation as you gave it, and is refused only if it doesn't apply. It calls `apply` once, and replays the history only if that fails.
 - A list that `record_all` accepts leaves the history, and what's restorable, exactly as separate records would, and returns the same ids. It calls `apply` once for each operation, and `merge` and `commute` exactly as often as those records would, conflicts included. [proofs/one_at_a_time.stet](proofs/one_at_a_time.stet) compares the two.
-- A list is refused only if one of its operations doesn't apply after those before it, and the refusal gives the first one's place. It has then called `apply` once for each operation up to and including that one, and once for each action of the history, and has called neither rule.
+- A list is refused only if one of its operations doesn't apply after those before it, and the refusal gives the first such place. That costs one `apply` for each operation up to and including that one, and one replay. Neither rule is called.
+
+**Withdrawing and trimming:**
+- `dependents` names a later action exactly when the rule won't let it past the chosen action and the dependents before it, as the swaps so far have adjusted them. For a rule that never adjusts anything, it comes to this: an action is named exactly when the rule won't swap it with the chosen one, or with one that's named before it.
+- `withdraw` removes just the action that you chose, and only if `dependents` names none. `withdraw_with_dependents` removes just that action and the ones that `dependents` names. Both leave `start` and the earlier actions as they were, and are refused only for the reasons under [Calls](#calls).
+- The operations that stay, and those that are returned, are exactly what the swaps gave. `Rules.split` in [terms.stet](terms.stet) is the definition.
+- A withdrawal that succeeds calls `apply` once for each action that stays. It calls `commute` exactly once for each later action if there are no dependents, and at most that many times again for each dependent. One whose replay fails costs no more.
+- `dependents` and a blocked `withdraw` keep to that limit on `commute`, and never call `apply`. An unknown id calls neither.
 - Trimming keeps the state, the newest actions and the restorable ones as they were, and applies each of the others to `start` once.
-- With a merge rule, a withdrawal puts just what it withdrew ahead of the other restorable actions, and never calls `merge`. Without one, nothing is ever restorable. `restorable` lists each of them once, oldest first, and none is also in the history. `forget_restorable` forgets them all, and changes nothing else.
-- `record` adds your operation as you gave it. It leaves restorable exactly what the merges gave, less each conflicting action and its dependents (`Rules.survivors`). Without a conflict it loses nothing, calls `merge` once for each restorable action, and never calls `commute`.
-- A restore adds exactly the actions that you asked for, in the order of ids, and all the others stay restorable. Giving no ids changes nothing. It's refused exactly for the first of the four reasons that holds, and names what's listed above. The operations are exactly what the swaps gave. `Rules.gathered` defines what's needed, and `Rules.all_placed` the way back.
+
+**Remembering and restoring:**
+- With a merge rule, a withdrawal puts just what it withdrew ahead of the other restorable actions, and never calls `merge`. Without one, nothing is ever restorable.
+- `restorable` lists each restorable action once, oldest first, and none is also in the history. `forget_restorable` forgets them all, and changes nothing else.
+- `record` leaves restorable exactly what the merges gave, less each conflicting action and its dependents (`Rules.survivors`). Without a conflict it loses nothing, calls `merge` once for each restorable action, and never calls `commute`.
+- A restore adds exactly the actions that you asked for, in the order of ids, and all the others stay restorable. Their operations are exactly what the swaps gave (`Rules.gathered` and `Rules.all_placed`). Giving no ids changes nothing.
+- A restore is refused exactly when one of the four reasons under [Restoring](#restoring) holds, and gives the first that does.
 - A restore replays at most once, and never calls `merge`. For one action that needs no other, it calls `commute` at most as many times as there are other restorable actions and later actions.
 
-**If the rule is sound,** later actions keep their meaning: running what was withdrawn after the actions that stay gives the state from before the withdrawal. An action that's in the history is then only ever refused by `withdraw`, for having dependents. A rule is sound if each swap preserves its pair's effect, from every state that a history of this length could reach from its start. The two orders may end in identical states, and then so does the withdrawal. Or they may end in states that are only `==`, such as Maps with their keys in different orders, and then the withdrawal's is `==` too. That also takes an `apply` that does the same to equal states, and an `==` that's transitive.
+### If your rules are sound
+A commutation rule is *sound* if each swapped pair ends in the same state as the original pair (`history.is_sound`). A merge rule is sound if each merged pair applies in both orders and ends in the same state (`history.merges_soundly`). Both are only asked of pairs that apply, from the states that a history of this length could reach.
 
-**If both rules are sound,** restoring the whole of the latest withdrawal, when that succeeds, gives the state from before it. After any amount of new work that doesn't conflict with it, it gives that state with the new work applied, as merged. [proofs/round_trip.stet](proofs/round_trip.stet) states this, for identical states and for equal ones. A merge rule is sound if each pair that it merges applies in both orders and ends alike, from every reachable state where each applies alone (`history.merges_soundly`). Soundness doesn't promise that a restore succeeds.
+"The same state" can mean identical, or only `==`, as for Maps with their keys in different orders. If it's only `==`, so are the states promised below. That also takes an `apply` that does the same to equal states, and an `==` that's transitive.
 
-**The commutation rules of both demos are sound,** which includes the first example above, as long as the start's size plus the number of actions is less than a List or a Map can hold. Soundness doesn't say which of a pair gets which part of their effect. The configuration's rule is also proved to leave both as they were. That each drawing edit stays with its own stroke is only tested. The drawing's merge rule is sound too, while its List has room for the restorable actions and a new one. The configuration's is only tested, and isn't sound where two raises overflow.
+- **With a sound commutation rule,** running what was withdrawn after the actions that stay gives the state from before the withdrawal. A withdrawal never fails with `:replay_failed`.
+- **With both rules sound,** restoring the whole of a withdrawal straight away, when that succeeds, gives the state from before it. If you've only recorded work in between, and none of it conflicts with that withdrawal, it gives that state with the new work applied, as merged. [proofs/round_trip.stet](proofs/round_trip.stet) states this.
 
+**Soundness is only about where a pair ends, so it leaves three things open:**
+- Which action has which effect. A rule that exchanges the fields of `Swapped` can be sound, and withdraw the wrong effect. So run `check_swaps_strictly` as well.
+- Whether a restore succeeds.
+- What other mixes of withdrawing and restoring give. The same actions can end in a different state than they did before. In the drawing demo, draw a hill and then a house in front of it, withdraw the house, erase the hill, withdraw the erase and restore the house. The house is now behind the hill.
+
+**The commutation rules of both demos are sound,** which includes the first example above, and so is the drawing's merge rule. That's as long as the history is too short to fill a List or a Map. The configuration's commutation rule is also proved to leave both changes as they were. Its merge rule is only tested, and isn't sound where two raises overflow.
+
+### The three checks
 **`check_swaps_strictly`** passes only if, by your two functions, every swap among your examples ends in the same state and leaves both actions themselves. It fails only with one of your examples that really is bad, for the reason that it gives, and that's the effect if both changed. Each of your functions is given the original first. Its `BadSwap` and its count are as for `check_swaps`. None of this says anything about examples that you didn't give it.
 
 **`check_swaps`** passes only if each pair of the operations that applies from one of the states, and is swapped, then ends in a state that's `==`. It fails only with one of those examples that doesn't. A `BadSwap` shows what the rule made of the pair and where each order ended. The count is exactly the number of pairs that applied and were swapped.
@@ -226,9 +249,14 @@ With small operations, withdrawing the first of a million actions took about 20 
 **`check_merges`** passes only if, by your two functions, every merge among your examples applies in both orders, ends in the same state and leaves both actions themselves. It fails only with one of your examples that really is bad, for the reason that it gives, and that's the effect if both changed. A `BadMerge` shows what the rule made of the pair and where each order ended. The count is exactly the number of pairs that each applied and were merged.
 
 ### Where the proofs stop
-- They cover the calls that return. If one of your functions panics or never ends, so does the call.
 - They were checked for any `apply`, `commute`, `merge` and pair of comparisons with Int as the state and the operation, but not for every type. To rely on one for your own types, put a claim on your function that calls the package, as each demo's `undo` does.
+- They cover the calls that return. If one of your functions panics or never ends, so does the call. That the package's own code always returns is only tested, and some of its indexes and counters are checked at run time.
 - The costs count calls of `apply`, `commute` and `merge`, and not time, memory or copies. They're counted at three wrappers, which are proved to make one call each for a sample function.
 
 ## What's only tested
-These are tested on examples: which of several bad swaps or merges each check reports, and the refusals' messages. `check_swaps_strictly` and `check_merges` are each also compared with a plain version on 3,000 generated rules. And of all 625 rules for adding one of two amounts, the first passes just those that never withdraw the wrong amount from a history of three. test/large.stet runs histories of a million actions, one with a large state and a check of a million pairs, each within a time limit that's there to catch quadratic work or a copy of the state for each action. That an accepted list doesn't copy the state is only timed there. Generated histories, which include lists, are also compared with a plain version, which is written apart from the claims. That actions keep their meaning when you restore part of a withdrawal or an earlier one, or restore after a trim, is only tested, on drawings. The cost of a conflict, or of restoring several actions, is only timed. Indexes and counters that aren't proved are checked at run time.
+- The refusals' messages, and which of several bad swaps or merges each check reports.
+- That each drawing edit stays with its own stroke, including when you restore part of a withdrawal or an earlier one, or restore after a trim. The strokes' order isn't always kept, as shown above.
+- Time and copies, including that an accepted list doesn't copy the state. test/large.stet runs histories of a million actions, one with a large state, and a check of a million pairs. Its time limit is there to catch quadratic work, or a copy of the state for each action.
+- The cost of a conflict, or of restoring several actions. Both can be quadratic: each restored action is swapped past every later one.
+
+Generated histories, which include lists, are also compared with a plain version that's written apart from the claims. So are `check_swaps_strictly` and `check_merges`, each on 3,000 generated rules. And of all 625 rules for adding one of two amounts, `check_swaps_strictly` passes just those that never withdraw the wrong amount from a history of three.
