@@ -9,6 +9,7 @@ part rules
 part restoring
 part rule_check
 part merge_check
+part swap_back_check
 part terms
 part proofs/lemmas
 part proofs/restoring

@@ -1,5 +1,5 @@
 import system { FakeLog, FakeStdout }
-import unpick { ListRefusal, check_merges, check_swaps_strictly }
+import unpick { ListRefusal, check_merges, check_swapping_back, check_swaps_strictly }
 
 test "the demo withdraws its mistake" {
   var stdout = FakeStdout.new()
@@ -77,7 +77,7 @@ test "the README's check catches a rule that exchanges the fields" {
     and bad.later == Change { key: "b", kind: :define(1) }
 }
 
-// The next two tests are the README's too.
+// The next three tests are the README's too.
 test "a withdrawn change is restored after more work" {
   var history = History<Config, Change>.remembering(Map(), apply, commute, merge)
   history.record(Change { key: "workers", kind: :define(4) })
@@ -98,6 +98,16 @@ test "each merge ends the same in both orders, and leaves each change itself" {
   }
 
   expect check_merges(configs, changes, apply, merge, is_same_config, is_same_change) == 26
+}
+
+test "each swap and each merge swaps back exactly" {
+  configs: List<Config> = [Map.of_pairs([("a", 5), ("b", 6)])]
+  var changes = List<Change>()
+  for key in ["a", "b"] {
+    for kind in [Kind.define(1), :raise(2), :raise(3)] { changes.push(Change { key, kind }) }
+  }
+
+  expect check_swapping_back(configs, changes, apply, commute, merge, (a, b) => a == b) == 52
 }
 
 test "a conflicting change loses a withdrawn one and its dependent, but not the others" {
