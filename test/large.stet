@@ -1,7 +1,8 @@
 // Records, withdraws and restores actions in large histories, and tries the rules on many examples.
 // It checks each outcome and how long it took.
 import unpick {
-  ActionId, History, Inapplicable, ListRefusal, Merged, Swapped, check_merges, check_swaps_strictly,
+  ActionId, History, Inapplicable, ListRefusal, Merged, Swapped, check_merges, check_swapping_back,
+  check_swaps_strictly,
 }
 
 // Each case takes about a second at most, so only work that grows too fast comes near this.
@@ -157,5 +158,9 @@ fn main() {
 
   timed("1,000,000 pairs in the check of merges", () => {
     check_merges(states, changes, apply, merge, (a, b) => a == b, (a, b) => a == b) == 750_000
+  })
+
+  timed("1,000,000 pairs in the check of swapping back", () => {
+    check_swapping_back(states, changes, apply, commute, merge, (a, b) => a == b) == 1_500_000
   })
 }
