@@ -31,9 +31,81 @@ pub fn check_swapping_back<State: Owned + Copy, Op: Owned + Copy>(
   merge: fn(Op, Op) -> Merged<Op>?,
   is_exactly_same: fn(Op, Op) -> Bool,
 ) -> Int fails SwapBackFault<State, Op> {
+  // It only passes if every swap and merge among the examples swaps back exactly.
+  claim if succeeds {
+    every state in states {
+      every first in operations {
+        every second in operations {
+          swaps_back(state, first, second, apply, commute, merge, is_exactly_same)
+        }
+      }
+    }
+  }
+
+  // It counts the swaps and the merges that were put to the test.
+  claim if succeeds {
+    result == states.sum(state => operations.sum(first => operations.sum(second => {
+      Int(is_swap(state, first, second, apply, commute))
+        + Int(is_merge(state, first, second, apply, merge))
+    })))
+  }
+
+  // It only fails with one of the examples.
+  claim if fails :after_swap(bad) | :after_merge(bad) {
+    (any state in states { identical(state, bad.state) })
+      and (any first in operations { identical(first, bad.first) })
+      and (any second in operations { identical(second, bad.second) })
+  }
+
+  // That example really doesn't swap back, and it's only the merge if the swap was good.
+  claim if fails :after_swap(bad) {
+    is_one_way_swap(bad.state, bad.first, bad.second, apply, commute, is_exactly_same)
+  }
+
+  claim if fails :after_merge(bad) {
+    is_one_way_merge(bad.state, bad.first, bad.second, apply, commute, merge, is_exactly_same)
+      and not is_one_way_swap(bad.state, bad.first, bad.second, apply, commute, is_exactly_same)
+  }
+
+  // It shows what the rule made of that pair, what should have come back, and what did.
+  claim if fails :after_swap(bad) {
+    commute(bad.first, bad.second) is some(swapped)
+      and identical(bad.reordered, (swapped.later, swapped.earlier))
+      and identical(bad.expected, (bad.first, bad.second))
+  }
+
+  claim if fails :after_merge(bad) {
+    merge(bad.first, bad.second) is some(merged)
+      and identical(bad.reordered, (bad.second, merged.withdrawn))
+      and identical(bad.expected, (bad.first, merged.new))
+  }
+
+  claim if fails :after_swap(bad) | :after_merge(bad) {
+    if commute(bad.reordered.0, bad.reordered.1) is some(back) {
+      identical(bad.actual, some((back.later, back.earlier)))
+    } else {
+      bad.actual is none
+    }
+  }
+
   var checked = 0
-  for state in states {
-    for first in operations {
+  for i, state in states {
+    // All of the examples so far swapped back.
+    invariant every tried in states[..i] {
+      every first in operations {
+        every second in operations {
+          swaps_back(tried, first, second, apply, commute, merge, is_exactly_same)
+        }
+      }
+    }
+
+    for j, first in operations {
+      invariant every tried in operations[..j] {
+        every second in operations {
+          swaps_back(state, tried, second, apply, commute, merge, is_exactly_same)
+        }
+      }
+
       for second in operations {
         if after_pair(state, first, second, apply) is not none
             and commute(first, second) is some(swapped) {

@@ -474,6 +474,52 @@ spec fn merge_flaw<State: Owned + Copy, Op: Owned + Copy>(
   none
 }
 
+// Whether a pair applies from a state and is swapped, but swapping again doesn't give it back.
+spec fn is_one_way_swap<State: Owned + Copy, Op: Owned + Copy>(
+  state: State,
+  earlier: Op,
+  later: Op,
+  apply: fn(edit State, Op) fails Inapplicable,
+  commute: fn(Op, Op) -> Swapped<Op>?,
+  is_exactly_same: fn(Op, Op) -> Bool,
+) -> Bool {
+  if after_two(state, earlier, later, apply) is none { return false }
+  swapped = commute(earlier, later) else return false
+  back = commute(swapped.later, swapped.earlier) else return true
+  not (is_exactly_same(earlier, back.later) and is_exactly_same(later, back.earlier))
+}
+
+// Whether two operations each apply from a state and are merged, but swapping "new, then adjusted
+// withdrawn" doesn't give "withdrawn, then adjusted new".
+spec fn is_one_way_merge<State: Owned + Copy, Op: Owned + Copy>(
+  state: State,
+  withdrawn: Op,
+  new: Op,
+  apply: fn(edit State, Op) fails Inapplicable,
+  commute: fn(Op, Op) -> Swapped<Op>?,
+  merge: fn(Op, Op) -> Merged<Op>?,
+  is_exactly_same: fn(Op, Op) -> Bool,
+) -> Bool {
+  if not is_merge(state, withdrawn, new, apply, merge) { return false }
+  merged = merge(withdrawn, new) else return false
+  back = commute(new, merged.withdrawn) else return true
+  not (is_exactly_same(withdrawn, back.later) and is_exactly_same(merged.new, back.earlier))
+}
+
+// Whether neither is the case.
+spec fn swaps_back<State: Owned + Copy, Op: Owned + Copy>(
+  state: State,
+  first: Op,
+  second: Op,
+  apply: fn(edit State, Op) fails Inapplicable,
+  commute: fn(Op, Op) -> Swapped<Op>?,
+  merge: fn(Op, Op) -> Merged<Op>?,
+  is_exactly_same: fn(Op, Op) -> Bool,
+) -> Bool {
+  not is_one_way_swap(state, first, second, apply, commute, is_exactly_same)
+    and not is_one_way_merge(state, first, second, apply, commute, merge, is_exactly_same)
+}
+
 spec fn after_two<State: Owned + Copy, Op: Owned + Copy>(
   state: State,
   first: Op,
