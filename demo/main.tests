@@ -332,16 +332,37 @@ test "restoring a whole withdrawal straight away gives the drawing from before" 
   }
 }
 
-// The README warns of this. Once a stroke is erased, the positions on its two sides are the same.
-test "a restored stroke may come back on the other side of an erased neighbor" {
-  var history = History<Drawing, Edit>.remembering([], apply, commute, merge)
-  for step in [draw(0, "hill"), draw(1, "house"), Edit { at: 0, change: :erase }] {
-    history.record(step)
-  }
+fn erase(at: Int) -> Edit { Edit { at, change: :erase } }
 
+fn history_of(steps: [Edit]) -> History<Drawing, Edit> {
+  var history = History<Drawing, Edit>.remembering([], apply, commute, merge)
+  for step in steps { history.record(step) }
+  history
+}
+
+test "a stroke comes back in front of one that was erased while it was withdrawn" {
+  var history = history_of([draw(0, "hill"), draw(1, "house")])
+  history.withdraw(2)
+  history.record(erase(0))
+  history.withdraw(3)
+  history.restore([2])
+  expect listed(history.state) == "black hill, black house"
+}
+
+test "restoring an erase and withdrawing it again leaves its stroke behind a newer one" {
+  var history = history_of([draw(0, "hill"), erase(0)])
+  history.withdraw(2)
+  history.record(draw(1, "house"))
+  history.restore([2])
+  history.withdraw(2)
+  expect listed(history.state) == "black hill, black house"
+}
+
+test "a restored stroke comes back on its own side of an erased neighbor" {
+  var history = history_of([draw(0, "hill"), draw(1, "house"), erase(0)])
   history.withdraw(2)
   history.restore([2])
   expect listed(history.state) == "black house"
   history.withdraw(3)
-  expect listed(history.state) == "black house, black hill"
+  expect listed(history.state) == "black hill, black house"
 }
