@@ -1,4 +1,4 @@
-// Why the drawing editor's rules are sound.
+// Why the drawing editor's rules are sound, and can take back what they reorder.
 
 part of main
 
@@ -141,5 +141,16 @@ pub proof fn merge_rule_is_sound(history: History<Drawing, Edit>) {
   } by {
     grows_by_one_stroke(history, steps, drawing)
     merge_is_sound(history, drawing, withdrawn, new)
+  }
+}
+
+// No swap or merge forgets where an edit was, so it comes back to the very same place.
+pub proof fn edits_swap_back(first: Edit, second: Edit) {
+  claim if commute(first, second) returns some(swapped) {
+    commute(swapped.later, swapped.earlier) == some(Swapped { earlier: second, later: first })
+  }
+
+  claim if merge(first, second) returns some(merged) {
+    commute(second, merged.withdrawn) == some(Swapped { earlier: merged.new, later: first })
   }
 }

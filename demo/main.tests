@@ -1,6 +1,6 @@
 import random
 import system { FakeLog, FakeStdout }
-import unpick { ListRefusal, check_merges, check_swaps, check_swaps_strictly }
+import unpick { ListRefusal, check_merges, check_swapping_back, check_swaps, check_swaps_strictly }
 
 test "the paint stays on the right strokes" {
   var stdout = FakeStdout.new()
@@ -34,7 +34,7 @@ fn examples() -> (List<Drawing>, List<Edit>) {
   (drawings, edits)
 }
 
-// Write tests like these two for your own rules.
+// Write tests like these three for your own rules.
 test "each swap keeps its pair's effect, and leaves each edit itself" {
   (drawings, edits) = examples()
   checked = check_swaps_strictly(drawings, edits, apply, commute, is_same_drawing, is_same_edit)
@@ -47,6 +47,14 @@ test "each merge ends the same in both orders, and leaves each edit itself" {
   (drawings, edits) = examples()
   expect check_merges(drawings, edits, apply, merge, is_same_drawing, is_same_edit)
     == 2 * 2 + 12 * 12 - 2 * 3 * 3
+}
+
+test "each swap and each merge swaps back exactly" {
+  (drawings, edits) = examples()
+  swaps = check_swaps_strictly(drawings, edits, apply, commute, is_same_drawing, is_same_edit)
+  merges = check_merges(drawings, edits, apply, merge, is_same_drawing, is_same_edit)
+  expect check_swapping_back(drawings, edits, apply, commute, merge, (a, b) => a == b)
+    == swaps + merges
 }
 
 fn draw(at: Int, shape: Str) -> Edit { Edit { at, change: :draw(shape) } }
@@ -365,4 +373,38 @@ test "a restored stroke comes back on its own side of an erased neighbor" {
   expect listed(history.state) == "black house"
   history.withdraw(3)
   expect listed(history.state) == "black hill, black house"
+}
+
+// Takes any step that an editor could. A position that's drawn at random may not apply.
+fn act_at_random(edit history: History<Drawing, Edit>, edit rng: random.Rng, turn: Int) {
+  match rng.below(20) {
+    0..=3 => history.record(draw(rng.below(history.state.size + 1), "shape {turn}"))
+    4..=8 => {
+      change: Change = if rng.below(4) == 0 { :paint("color {turn}") } else { :erase }
+      _ = history.record(Edit { at: rng.below(history.state.size + 1), change }) catch _ {}
+    }
+    9..=13 if rng.choice(ids(history)) is some(id) => history.withdraw_with_dependents(id)
+    14..=18 if rng.choice(history.restorable()) is some(id) => history.restore([
+      id,
+    ]) catch :needs(needed) {
+      history.restore(needed + [id])
+    }
+    else => history.trim(rng.below(20))
+  }
+}
+
+// This remembers every drawing of a session, since a stroke can move while it's out of sight.
+test "a stroke that was ever seen behind another is never seen in front of it" {
+  var rng = random.new(each(0..200))
+  var history = history_of([]), seen_behind = Set<(Text, Text)>()
+  for turn in 0..80 {
+    act_at_random(edit history, edit rng, turn)
+    shapes = history.state.map(stroke => stroke.shape)
+    for at, front in shapes {
+      for back in shapes[..at] {
+        expect not seen_behind.has((front, back))
+        seen_behind.add((back, front))
+      }
+    }
+  }
 }
