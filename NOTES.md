@@ -23,6 +23,7 @@
 20. `check_swapping_back` passes only if every swap and merge among my examples swaps back exactly, and fails only with one that doesn't.
 21. Where withdrawing each of some actions alone, newest first, would succeed, withdrawing them together leaves exactly the same history and restorable actions. It takes one replay, and no more swaps than those single withdrawals.
 22. Of the actions that I withdraw together, all go or none does. I'm refused for the first of these that holds: an id isn't in the history, other actions depend on them, or what stays doesn't replay.
+23. In the drawing demo, two strokes never change order, whatever I withdraw or restore. An edit depends on, or conflicts with, only edits of its own stroke.
 
 ## Other rules
 - Ids count from 1 in each history, and an operation or a list that's refused doesn't use any up.

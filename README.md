@@ -62,7 +62,7 @@ test "each swap keeps its pair's effect, and leaves each change itself" {
 }
 ```
 
-[demo/config.stet](demo/config.stet) is this example as a program. [demo/main.stet](demo/main.stet) is a drawing editor whose rule also adjusts positions as it swaps. Run one with `stet run demo/main.stet`.
+[demo/config.stet](demo/config.stet) is this example as a program. [demo/main.stet](demo/main.stet) is a drawing editor whose rule also adjusts positions as it swaps. An erased stroke keeps its place there, out of sight, so positions count it, and it can't be painted or erased again. Run one with `stet run demo/main.stet`.
 
 ## Calls
 | Call | What it does |
@@ -177,7 +177,7 @@ The restorable actions stand as a sequence that would run after the present stat
 ### Writing a merge rule
 `merge(withdrawn, new)` is given two operations that start from the same state, and returns none if they conflict. Otherwise it returns `Merged { withdrawn, new }`, with each adjusted to run after the other. So `withdrawn` followed by the adjusted `new` has to do what `new` followed by the adjusted `withdrawn` does. Each field keeps the name of the operation that it came from. In [demo/main.stet](demo/main.stet), the edit that's further back shifts the other: "paint 1 red" and "draw a sun at 0" become "paint 2 red" and "draw a sun at 0".
 
-**Restoring needs a commutation rule that can swap back what it swapped.** An action returns past the actions that it was withdrawn past, and past the new work that it was merged with. If `commute` declines one of those pairs, the restore is `:stuck`. A swap back needn't give the very same operations. In the drawing demo, a stroke can come back on the other side of an erased neighbor, which shows if that erase is then withdrawn.
+**Restoring needs a commutation rule that can swap back what it swapped.** An action returns past the actions that it was withdrawn past, and past the new work that it was merged with. If `commute` declines one of those pairs, the restore is `:stuck`.
 
 Test your rule with `check_merges`, which takes the same two comparisons as `check_swaps_strictly` and depends on your examples just as much. It tries each state, then each withdrawn operation, then each new one. It skips a pair that's declined, or if either doesn't apply from that state. `is_same_state` is given where the pair ended with the withdrawn one first, and then with the new one first. It fails with a `MergeFault`, whose `BadMerge` holds the state, the pair, what the rule made of it, and where each order ended:
 - `:effect_changed(bad)`: the two orders didn't both apply, or didn't end in the same state. Exchanging the fields usually shows up here, since each order then runs one operation twice.
@@ -237,7 +237,7 @@ A commutation rule is *sound* if each swapped pair ends in the same state as the
 **Soundness is only about where a pair ends, so it leaves three things open:**
 - Which action has which effect. A rule that exchanges the fields of `Swapped` can be sound, and withdraw the wrong effect. So run `check_swaps_strictly` as well.
 - Whether a restore succeeds.
-- What other mixes of withdrawing and restoring give. The same actions can end in a different state than they did before. In the drawing demo, draw a hill and then a house in front of it, withdraw the house, erase the hill, withdraw the erase and restore the house. The house is now behind the hill.
+- What other mixes of withdrawing and restoring give. The same actions can end in a different state than they did before.
 
 **The commutation rules of both demos are sound,** which includes the first example above, and so is the drawing's merge rule. That's as long as the history is too short to fill a List or a Map. The configuration's commutation rule is also proved to leave both changes as they were. Its merge rule is only tested, and isn't sound where two raises overflow.
 
@@ -255,7 +255,7 @@ A commutation rule is *sound* if each swapped pair ends in the same state as the
 
 ## What's only tested
 - The refusals' messages, and which of several bad swaps or merges each check reports.
-- That each drawing edit stays with its own stroke, including when you restore part of a withdrawal or an earlier one, or restore after a trim. The strokes' order isn't always kept, as shown above.
+- That each drawing edit stays with its own stroke, including when you restore part of a withdrawal or an earlier one, or restore after a trim.
 - Time and copies, including that an accepted list doesn't copy the state. test/large.stet runs histories of a million actions, one with a large state, and a check of a million pairs. Its time limit is there to catch quadratic work, or a copy of the state for each action.
 - The cost of a conflict, or of restoring several actions. Both can be quadratic: each restored action is swapped past every later one.
 

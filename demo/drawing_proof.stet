@@ -14,9 +14,10 @@ spec fn edited(drawing: [Stroke], step: Edit) -> [Stroke]? {
   at = step.at
   match step.change {
     :draw(shape) if 0 <= at <= drawing.size => drawing[..at] + [Stroke { shape }] + drawing[at..]
-    :paint(color) if 0 <= at < drawing.size =>
+    :paint(color) if 0 <= at < drawing.size and not drawing[at].is_erased =>
       drawing.with_item_at(at, Stroke { ..drawing[at], color })
-    :erase if 0 <= at < drawing.size => drawing.without(at)
+    :erase if 0 <= at < drawing.size and not drawing[at].is_erased =>
+      drawing.with_item_at(at, Stroke { ..drawing[at], is_erased: true })
     else => none
   }
 }

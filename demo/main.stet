@@ -4,17 +4,25 @@ import unpick { ActionId, History, Inapplicable, Merged, Swapped, has_id }
 
 part drawing_proof
 
-data Stroke { shape: Text, color: Text = "black" }
+// An erased stroke keeps its place, and positions count it. If the gap were closed, its two sides
+// would be one position, and a restore could put a stroke back on the wrong one.
+data Stroke { shape: Text, color: Text = "black", is_erased: Bool = false }
 type Drawing = List<Stroke>  // From the back to the front.
 
 type Change = draw(Text) | paint(Text) | erase
 data Edit { at: Int, change: Change }
 
+fn is_visible(drawing: Drawing, at: Int) -> Bool {
+  drawing.get(at) is some(stroke) and not stroke.is_erased
+}
+
+fn visible(drawing: Drawing) -> List<Stroke> { drawing.filter(stroke => not stroke.is_erased) }
+
 fn apply(edit drawing: Drawing, step: Edit) fails Inapplicable {
   match step.change {
     :draw(shape) if 0 <= step.at <= drawing.size => drawing.insert(step.at, Stroke { shape })
-    :paint(color) if 0 <= step.at < drawing.size => drawing[step.at].color = color
-    :erase if 0 <= step.at < drawing.size => drawing.remove(step.at)
+    :paint(color) if is_visible(drawing, step.at) => drawing[step.at].color = color
+    :erase if is_visible(drawing, step.at) => drawing[step.at].is_erased = true
     else => fail Inapplicable { reason: "there's no such position" }
   }
 }
@@ -23,7 +31,7 @@ fn apply(edit drawing: Drawing, step: Edit) fails Inapplicable {
 table shift(change: Change) -> Int {
   :draw(_)  => 1
   :paint(_) => 0
-  :erase    => -1
+  :erase    => 0
 }
 
 // Two edits of one stroke can't be swapped. Otherwise the edit that's further back shifts the
@@ -31,7 +39,7 @@ table shift(change: Change) -> Int {
 fn commute(earlier: Edit, later: Edit) -> Swapped<Edit>? {
   if later.at < earlier.at or (later.at == earlier.at and later.change is :draw(_)) {
     Swapped { earlier: Edit { ..earlier, at: earlier.at + shift(later.change) }, later }
-  } else if later.at > earlier.at or earlier.change is :erase {
+  } else if later.at > earlier.at {
     Swapped { earlier, later: Edit { ..later, at: later.at - shift(earlier.change) } }
   } else {
     none
@@ -51,7 +59,8 @@ fn merge(withdrawn: Edit, new: Edit) -> Merged<Edit>? {
 }
 
 fn show(title: Str, drawing: Drawing) {
-  Console.print("{title}: {drawing.map(stroke => "{stroke.color} {stroke.shape}").join(", ")}")
+  strokes = visible(drawing).map(stroke => "{stroke.color} {stroke.shape}")
+  Console.print("{title}: {strokes.join(", ")}")
 }
 
 // An editor would ask its user before it took the dependents too.

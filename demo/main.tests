@@ -23,9 +23,10 @@ fn is_same_drawing(expected: Drawing, actual: Drawing) -> Bool { expected == act
 fn is_same_edit(original: Edit, adjusted: Edit) -> Bool { original.change == adjusted.change }
 
 fn examples() -> (List<Drawing>, List<Edit>) {
-  drawings: List<Drawing> = [[], [Stroke { shape: "sun" }, Stroke { shape: "hill" }]]
+  erased = Stroke { shape: "moon", is_erased: true }
+  drawings: List<Drawing> = [[], [Stroke { shape: "sun" }, erased, Stroke { shape: "hill" }]]
   var edits = List<Edit>()
-  for at in 0..4 {
+  for at in 0..5 {
     for change in [Change.draw("bird"), :draw("boat"), :paint("red"), :paint("blue"), :erase] {
       edits.push(Edit { at, change })
     }
@@ -42,11 +43,11 @@ test "each swap keeps its pair's effect, and leaves each edit itself" {
 }
 
 test "each merge ends the same in both orders, and leaves each edit itself" {
-  // Two of the edits apply to the first drawing and 12 to the second, where each stroke has three
-  // that conflict.
+  // Two of the edits apply to the first drawing and 14 to the second, where each visible stroke has
+  // three that conflict.
   (drawings, edits) = examples()
   expect check_merges(drawings, edits, apply, merge, is_same_drawing, is_same_edit)
-    == 2 * 2 + 12 * 12 - 2 * 3 * 3
+    == 2 * 2 + 14 * 14 - 2 * 3 * 3
 }
 
 test "each swap and each merge swaps back exactly" {
@@ -101,6 +102,14 @@ fn intended_colors(intents: [Intent]) -> Map<Text, Text> {
   colors
 }
 
+fn visible_colors(drawing: Drawing) -> Map<Text, Text> {
+  Map.of(visible(drawing), stroke => (stroke.shape, stroke.color))
+}
+
+fn visible_positions(drawing: Drawing) -> List<Int> {
+  List.filled_by(drawing.size, at => at).filter(at => is_visible(drawing, at))
+}
+
 fn shapes_also_in(drawing: Drawing, other: Drawing) -> List<Text> {
   drawing.map(stroke => stroke.shape).filter(shape => other.any(stroke => stroke.shape == shape))
 }
@@ -115,8 +124,7 @@ test "each edit that stays still does what it did, to the same stroke" {
       chosen = intents[rng.below(intents.size)]
       history.withdraw_with_dependents(chosen.id)
       intents.retain(intent => intent.id < chosen.id or intent.shape != chosen.shape)
-    } else if before.size > 0 and rng.below(5) < 3 {
-      at = rng.below(before.size)
+    } else if rng.below(5) < 3 and rng.choice(visible_positions(before)) is some(at) {
       change: Change = if rng.below(2) == 0 { :paint("color {turn}") } else { :erase }
       id = history.record(Edit { at, change })
       intents.push(Intent { id, shape: before[at].shape, change })
@@ -128,7 +136,7 @@ test "each edit that stays still does what it did, to the same stroke" {
 
     expect history.actions.map(action => (action.id, action.operation.change))
       == intents.map(intent => (intent.id, intent.change))
-    expect Map.of(history.state, stroke => (stroke.shape, stroke.color)) == intended_colors(intents)
+    expect visible_colors(history.state) == intended_colors(intents)
     expect shapes_also_in(history.state, before) == shapes_also_in(before, history.state)
   }
 }
@@ -145,7 +153,7 @@ fn the_drawing() -> History<Drawing, Edit> {
 }
 
 fn listed(drawing: Drawing) -> Text {
-  drawing.map(stroke => "{stroke.color} {stroke.shape}").join(", ")
+  visible(drawing).map(stroke => "{stroke.color} {stroke.shape}").join(", ")
 }
 
 fn ids(history: History<Drawing, Edit>) -> List<ActionId> {
@@ -274,17 +282,17 @@ fn record_at_random(
   edit rng: random.Rng,
   turn: Int,
 ) -> Intent {
-  size = history.state.size
-  if size == 0 or rng.below(5) < 2 {
+  positions = visible_positions(history.state)
+  if positions.is_empty() or rng.below(5) < 2 {
     shape = "shape {turn}"
     return Intent {
-      id: history.record(draw(rng.below(size + 1), shape)),
+      id: history.record(draw(rng.below(history.state.size + 1), shape)),
       shape,
       change: :draw(shape),
     }
   }
 
-  at = rng.below(size)
+  at = positions[rng.below(positions.size)]
   shape = copy history.state[at].shape
   change: Change = if rng.below(3) > 0 { :paint("color {turn}") } else { :erase }
   Intent { id: history.record(Edit { at, change }), shape, change }
@@ -322,7 +330,7 @@ test "each edit that's restored does what it did, to the same stroke" {
     expect history.restorable() == withdrawn.map(intent => intent.id)
     expect history.actions.map(action => (action.id, action.operation.change))
       == intents.map(intent => (intent.id, intent.change))
-    expect Map.of(history.state, stroke => (stroke.shape, stroke.color)) == intended_colors(intents)
+    expect visible_colors(history.state) == intended_colors(intents)
     expect shapes_also_in(history.state, before) == shapes_also_in(before, history.state)
   }
 }
@@ -375,6 +383,58 @@ test "a restored stroke comes back on its own side of an erased neighbor" {
   expect listed(history.state) == "black hill, black house"
 }
 
+test "an erased stroke keeps its position, and can't be painted or erased again" {
+  var history = history_of([draw(0, "hill"), draw(1, "house"), erase(0), paint(1, "red")])
+  expect listed(history.state) == "red house" and history.dependents(1) == [3]
+  expect history.record(each(paint(0, "green"), erase(0))) fails Inapplicable { .. }
+}
+
+// A wrong design, in which an erase closes the gap.
+fn apply_closing(edit drawing: Drawing, step: Edit) fails Inapplicable {
+  apply(edit drawing, step)
+  drawing = visible(drawing)
+}
+
+fn moved_by(step: Edit, other: Edit, direction: Int) -> Edit {
+  distance = if other.change is :erase { -1 } else { shift(other.change) }
+  Edit { ..step, at: step.at + direction * distance }
+}
+
+fn commute_closing(earlier: Edit, later: Edit) -> Swapped<Edit>? {
+  if later.at < earlier.at or (later.at == earlier.at and later.change is :draw(_)) {
+    Swapped { earlier: moved_by(earlier, later, 1), later }
+  } else if later.at > earlier.at or earlier.change is :erase {
+    Swapped { earlier, later: moved_by(later, earlier, -1) }
+  } else {
+    none
+  }
+}
+
+fn merge_closing(withdrawn: Edit, new: Edit) -> Merged<Edit>? {
+  if withdrawn.at < new.at or (withdrawn.at == new.at and withdrawn.change is :draw(_)) {
+    Merged { withdrawn, new: moved_by(new, withdrawn, 1) }
+  } else if new.at < withdrawn.at or new.change is :draw(_) {
+    Merged { withdrawn: moved_by(withdrawn, new, 1), new }
+  } else {
+    none
+  }
+}
+
+test "rules that close an erased stroke's gap are caught" {
+  drawings: List<Drawing> = [[Stroke { shape: "hill" }]]
+  edits = [draw(1, "house"), erase(0)]
+  expect check_swapping_back(
+    drawings,
+    edits,
+    apply_closing,
+    commute_closing,
+    merge_closing,
+    (a, b) => a == b,
+  ) fails :after_swap(bad)
+    and [bad.first, bad.second] == edits
+    and bad.actual == (draw(0, "house"), erase(1))
+}
+
 // Takes any step that an editor could. A position that's drawn at random may not apply.
 fn act_at_random(edit history: History<Drawing, Edit>, edit rng: random.Rng, turn: Int) {
   match rng.below(20) {
@@ -399,7 +459,7 @@ test "a stroke that was ever seen behind another is never seen in front of it" {
   var history = history_of([]), seen_behind = Set<(Text, Text)>()
   for turn in 0..80 {
     act_at_random(edit history, edit rng, turn)
-    shapes = history.state.map(stroke => stroke.shape)
+    shapes = visible(history.state).map(stroke => stroke.shape)
     for at, front in shapes {
       for back in shapes[..at] {
         expect not seen_behind.has((front, back))
