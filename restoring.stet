@@ -55,8 +55,8 @@ fn Rules.merge_into(self, edit withdrawn: List<Action<Op>>, operation: Op) {
       passing = merged.new
       at += 1
     } else {
-      proof @split_keeps_ids(withdrawn[at..], withdrawn[at].id)
-      Reordered { kept, .. } = @move_first_to_end(withdrawn[at..])
+      proof @split_keeps_ids(withdrawn[at..], [withdrawn[at].id])
+      Reordered { kept, .. } = @move_to_end(withdrawn[at..], [withdrawn[at].id])
       withdrawn.truncate(at)
       withdrawn.append(kept)
     }
@@ -66,7 +66,7 @@ fn Rules.merge_into(self, edit withdrawn: List<Action<Op>>, operation: Op) {
 // Withdrawn actions in a new order, in which all of `front` run before all of `rest`.
 data Gathered<Op: Owned + Copy> { front: List<Action<Op>>, rest: List<Action<Op>> }
 
-// Brings the wanted actions ahead of the others. It's the mirror image of `move_first_to_end`: an
+// Brings the wanted actions ahead of the others. It's the mirror image of `move_to_end`: an
 // action that can't get behind all of those being moved joins them, so it can need others too.
 fn Rules.move_to_front(self, actions: [Action<Op>], ids: [ActionId]) -> Gathered<Op> {
   claim identical(@gathered(actions, ids), Gathering { front: result.front, rest: result.rest })

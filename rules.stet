@@ -37,56 +37,33 @@ fn Rules.replay_again(self, edit state: State, actions: [Action<Op>]) {
   @replay(edit state, actions) catch _ { panic("these actions have applied before") }
 }
 
-// Some actions in a new order, in which all of `kept` run before all of `moved`. The first of
-// `moved` is the action that was chosen, and the rest are its dependents.
+// Some actions in a new order, in which all of `kept` run before all of `moved`. Those are the
+// chosen actions and their dependents.
 data Reordered<Op: Owned + Copy> { kept: List<Action<Op>>, moved: List<Action<Op>> }
 
+// If just one action was chosen, it's the first that was moved.
 fn Reordered.dependents(self) -> List<ActionId> { @moved[1..].map(action => action.id) }
 
-// An action that can't get past all of those being moved joins them, so it can block others too.
-fn Rules.move_first_to_end(self, actions: [Action<Op>]) -> Reordered<Op> {
-  proved require actions.size > 0 and are_distinct(actions)
-  claim result.moved.size > 0 and result.moved[0].id == actions[0].id
+// Swaps the chosen actions to the end. One that can't get past all of those being moved joins them,
+// so it can block others too.
+fn Rules.move_to_end(self, actions: [Action<Op>], ids: [ActionId]) -> Reordered<Op> {
+  proved require are_distinct(actions)
   claim is_divided(actions, result.kept, result.moved)
-  claim if in_order(actions) {
-    in_order(result.kept)
-      and in_order(result.moved)
-      and every action in result.kept { actions[0].id < action.id <= actions[actions.size - 1].id }
-  }
+  claim if in_order(actions) { in_order(result.kept) and in_order(result.moved) }
+  claim identical(@split(actions, ids), Split { kept: result.kept, moved: result.moved })
+  claim if succeeds { Swapper.swap.calls.size == @swaps_to_split(actions, ids) }
 
-  claim identical(@split(actions, actions[0].id), Split { kept: result.kept, moved: result.moved })
-
-  // An action without dependents costs one swap for each later action. At worst, it's quadratic.
-  claim if result.moved.size == 1 { Swapper.swap.calls.size == actions.size - 1 }
-  claim Swapper.swap.calls.size <= (actions.size - 1) * result.moved.size
-  claim if succeeds {
-    Swapper.swap.calls.size == @swaps_to_split(actions, actions[0].id)
-  }
-
-  proof first_is_alone(actions)
-  var kept = List<Action<Op>>(), moved: List<Action<Op>> = [actions[0]]
-  for at in 1..actions.size {
-    // The actions that have been seen are shared out between the two lists.
-    invariant is_divided(actions[..at], kept, moved)
-    invariant moved.size > 0 and moved[0].id == actions[0].id
-
-    // In a history, their ids are all below the next action's, so it can go at the end of either.
-    invariant if in_order(actions) {
-      in_order(kept)
-        and in_order(moved)
-        and (every action in kept { actions[0].id < action.id <= actions[at - 1].id })
-        and (every action in moved { action.id <= actions[at - 1].id })
-    }
-
+  chosen = Set.of(ids)
+  var kept = List<Action<Op>>(), moved = List<Action<Op>>()
+  for at, action in actions {
     // The two lists are just what the definition gives for the actions so far.
-    invariant identical(@split(actions[..at], actions[0].id), Split { kept, moved })
-    invariant Swapper.swap.calls.size <= (at - 1) * moved.size
-    invariant Swapper.swap.calls.size == @swaps_to_split(actions[..at], actions[0].id)
+    invariant identical(@split(actions[..at], ids), Split { kept, moved })
+    invariant Swapper.swap.calls.size == @swaps_to_split(actions[..at], ids)
 
-    if @swap_past(edit moved, actions[at]) is some(passed) {
+    if not chosen.has(action.id) and @swap_past(edit moved, action) is some(passed) {
       kept.push(passed)
     } else {
-      moved.push(actions[at])
+      moved.push(action)
     }
   }
 

@@ -80,15 +80,15 @@ spec fn Rules.stops_at(
 // A history in a new order, in which all of `kept` run before all of `moved`.
 spec data Split<Op: Owned + Copy> { kept: List<Action<Op>>, moved: List<Action<Op>> }
 
-// What it means to swap an action to the end. Each later action stays if the rule lets it past all
-// that are being moved, and otherwise is moved too.
-spec fn Rules.split(self, actions: [Action<Op>], chosen: ActionId) -> Split<Op> {
+// What it means to swap some actions to the end. Each other action stays if the rule lets it past
+// all that are being moved, and otherwise is moved too.
+spec fn Rules.split(self, actions: [Action<Op>], chosen: [ActionId]) -> Split<Op> {
   claim result.kept.size + result.moved.size == actions.size
-  claim if actions.size > 0 and actions[0].id == chosen { result.moved.size > 0 }
+  claim if actions.size > 0 and chosen.has(actions[0].id) { result.moved.size > 0 }
 
   last = actions.last() else return Split { kept: [], moved: [] }
   Split { kept, moved } = @split(actions[..actions.size - 1], chosen)
-  if last.id != chosen and @passed(moved, last) is some(passage) {
+  if not chosen.has(last.id) and @passed(moved, last) is some(passage) {
     Split { kept: kept + [passage.action], moved: passage.group }
   } else {
     Split { kept, moved: moved + [last] }
@@ -121,7 +121,7 @@ spec fn Rules.survivors(self, withdrawn: [Action<Op>], new: Op) -> [Action<Op>] 
   if @merged(first.operation, new) is some(merged) {
     [Action { id: first.id, operation: merged.withdrawn }] + @survivors(withdrawn[1..], merged.new)
   } else {
-    @survivors(@split(withdrawn, first.id).kept, new)
+    @survivors(@split(withdrawn, [first.id]).kept, new)
   }
 }
 
@@ -138,11 +138,11 @@ spec fn Rules.swaps_to_pass(self, group: [Action<Op>], action: Action<Op>) -> In
   1 + @swaps_to_pass(group[..group.size - 1], Action { id: action.id, operation: swapped.later })
 }
 
-spec fn Rules.swaps_to_split(self, actions: [Action<Op>], chosen: ActionId) -> Int {
+spec fn Rules.swaps_to_split(self, actions: [Action<Op>], chosen: [ActionId]) -> Int {
   last = actions.last() else return 0
   front = actions[..actions.size - 1]
   @swaps_to_split(front, chosen)
-    + if last.id == chosen { 0 } else { @swaps_to_pass(@split(front, chosen).moved, last) }
+    + if chosen.has(last.id) { 0 } else { @swaps_to_pass(@split(front, chosen).moved, last) }
 }
 
 // How many times each of the two rules is asked.
@@ -157,8 +157,8 @@ spec fn Rules.cost_of(self, withdrawn: [Action<Op>], new: Op) -> Cost {
     rest = @cost_of(withdrawn[1..], merged.new)
     Cost { ..rest, merges: 1 + rest.merges }
   } else {
-    rest = @cost_of(@split(withdrawn, first.id).kept, new)
-    Cost { merges: 1 + rest.merges, swaps: @swaps_to_split(withdrawn, first.id) + rest.swaps }
+    rest = @cost_of(@split(withdrawn, [first.id]).kept, new)
+    Cost { merges: 1 + rest.merges, swaps: @swaps_to_split(withdrawn, [first.id]) + rest.swaps }
   }
 }
 

@@ -306,7 +306,7 @@ pub fn History.get(self, id: ActionId) -> read Op? {
 pub fn History.dependents(self, id: ActionId) -> List<ActionId> fails Refusal {
   claim if has_id(@actions, id) { succeeds } else { fails :unknown(named) and named == id }
   claim if succeeds {
-    result == @rules.split(@actions, id).moved[1..].map(action => action.id)
+    result == @rules.split(@actions, [id]).moved[1..].map(action => action.id)
   }
 
   // Whatever the rule, only later actions are named, each once and in order.
@@ -337,8 +337,8 @@ pub fn History.dependents(self, id: ActionId) -> List<ActionId> fails Refusal {
   claim Applier.apply.calls.size == 0
 
   at = @position(id) else fail :unknown(id)
-  proof if @rules.never_adjusts() { @rules.split_unadjusted(@actions, id) }
-  reordered = @reordered_from(at)
+  proof if @rules.never_adjusts() { @rules.split_unadjusted(@actions, [id]) }
+  reordered = @reordered_from(at, [id])
   prove every other: ActionId {
     has_id(reordered.moved, other)
       == (other == id or reordered.moved[1..].map(action => action.id).has(other))
@@ -364,7 +364,7 @@ pub fn History.withdraw(edit self, id: ActionId) -> ignorable Op fails Refusal {
   claim if succeeds { (old self).dependents(id) == [] }
 
   // The operations are adjusted just as the rule says.
-  spec split = (old @rules).split(old @actions, id)
+  spec split = (old @rules).split(old @actions, [id])
   claim if succeeds {
     identical(@actions, split.kept) and identical([Action { id, operation: result }], split.moved)
   }
@@ -398,7 +398,7 @@ pub fn History.withdraw(edit self, id: ActionId) -> ignorable Op fails Refusal {
       @leads_to(likeness, [id], some(old @state))
     }
   } by {
-    (old self).withdrawal_leads_back(self, likeness, id, [id])
+    (old self).withdrawal_leads_back(self, likeness, [id], [id])
   }
 
   // It costs one swap for each later action, and one replay of the actions that stay.
@@ -419,10 +419,10 @@ pub fn History.withdraw(edit self, id: ActionId) -> ignorable Op fails Refusal {
     Swapper.swap.calls.size == later and Applier.apply.calls.size <= split.kept.size
   }
 
-  proof if not has_id(@actions, id) { @rules.split_without(@actions, id) }
-  proof @split_keeps_meaning(id)
+  proof if not has_id(@actions, id) { @rules.split_without(@actions, [id]) }
+  proof @split_keeps_meaning([id])
   at = @position(id) else fail :unknown(id)
-  reordered = @reordered_from(at)
+  reordered = @reordered_from(at, [id])
   if reordered.moved.size > 1 { fail :blocked(reordered.dependents()) }
 
   @replace_from(at, reordered.kept)
@@ -448,7 +448,7 @@ pub fn History.withdraw_with_dependents(edit self, id: ActionId) -> ignorable Li
   claim if fails :unknown(named) { named == id }
 
   // The operations are adjusted just as the rule says.
-  spec split = (old @rules).split(old @actions, id)
+  spec split = (old @rules).split(old @actions, [id])
   claim if succeeds {
     identical(@actions, split.kept) and identical(result, split.moved)
   }
@@ -482,7 +482,7 @@ pub fn History.withdraw_with_dependents(edit self, id: ActionId) -> ignorable Li
       @leads_to(likeness, result.map(action => action.id), some(old @state))
     }
   } by {
-    (old self).withdrawal_leads_back(self, likeness, id, result.map(action => action.id))
+    (old self).withdrawal_leads_back(self, likeness, [id], result.map(action => action.id))
   }
 
   // Without dependents it costs what `withdraw` does, and each adds at most as many swaps again.
@@ -501,9 +501,9 @@ pub fn History.withdraw_with_dependents(edit self, id: ActionId) -> ignorable Li
       and Applier.apply.calls.size <= split.kept.size
   }
 
-  proof @split_keeps_meaning(id)
+  proof @split_keeps_meaning([id])
   at = @position(id) else fail :unknown(id)
-  Reordered { kept, moved } = @reordered_from(at)
+  Reordered { kept, moved } = @reordered_from(at, [id])
   @replace_from(at, kept)
   @remember(moved)
   moved
@@ -645,17 +645,18 @@ pub fn History.trim(edit self, keep: Size) {
   @actions.remove_range(0, count)
 }
 
-// Works out the order that would bring the action at a position to the end.
-fn History.reordered_from(self, at: Int) -> Reordered<Op> {
+// Works out the order that would bring some actions to the end, given the oldest's position.
+fn History.reordered_from(self, at: Int, ids: [ActionId]) -> Reordered<Op> {
   proved require 0 <= at < @actions.size
-  claim identical(@rules.split(@actions, @actions[at].id), Split {
+  proved require ids.has(@actions[at].id) and every id in ids { @actions[at].id <= id }
+  claim identical(@rules.split(@actions, ids), Split {
     kept: @actions[..at] + result.kept,
     moved: result.moved,
   })
 
-  proof @rules.split_from(@actions, at)
+  proof @rules.split_from(@actions, ids, at)
   proof distinct_if_in_order(@actions[at..])
-  @rules.move_first_to_end(@actions[at..])
+  @rules.move_to_end(@actions[at..], ids)
 }
 
 // Replaces the actions from a position on. The replay comes first, so a failure changes nothing.

@@ -47,28 +47,25 @@ proof fn count_after_position<Op: Owned + Copy>(actions: [Action<Op>], at: Int) 
   claim count_later(actions, actions[at].id) == actions.size - 1 - at
 }
 
-proof fn Rules.split_without(self, actions: [Action<Op>], chosen: ActionId) {
-  require not has_id(actions, chosen)
+proof fn Rules.split_without(self, actions: [Action<Op>], chosen: [ActionId]) {
+  require every action in actions { not chosen.has(action.id) }
   claim identical(@split(actions, chosen), Split { kept: actions, moved: [] })
 
   if actions.size > 0 { @split_without(actions[..actions.size - 1], chosen) }
 }
 
-// The actions before the chosen one play no part.
-proof fn Rules.split_from(self, actions: [Action<Op>], at: Int) {
-  spec later = @split(actions[at..], actions[at].id)
+// The actions before the first chosen one play no part.
+proof fn Rules.split_from(self, actions: [Action<Op>], chosen: [ActionId], at: Int) {
+  spec later = @split(actions[at..], chosen)
 
-  require in_order(actions), 0 <= at < actions.size
+  require 0 <= at <= actions.size, every action in actions[..at] { not chosen.has(action.id) }
 
-  claim identical(@split(actions, actions[at].id), Split {
-    ..later,
-    kept: actions[..at] + later.kept,
-  })
+  claim identical(@split(actions, chosen), Split { ..later, kept: actions[..at] + later.kept })
 
-  if at == actions.size - 1 {
-    @split_without(actions[..at], actions[at].id)
+  if at == actions.size {
+    @split_without(actions, chosen)
   } else {
-    @split_from(actions[..actions.size - 1], at)
+    @split_from(actions[..actions.size - 1], chosen, at)
   }
 }
 
@@ -81,7 +78,7 @@ proof fn Rules.passed_unadjusted(self, group: [Action<Op>], action: Action<Op>) 
   if group.size > 0 { @passed_unadjusted(group[..group.size - 1], action) }
 }
 
-proof fn Rules.split_unadjusted(self, actions: [Action<Op>], chosen: ActionId) {
+proof fn Rules.split_unadjusted(self, actions: [Action<Op>], chosen: [ActionId]) {
   spec moved = @split(actions, chosen).moved
 
   require @never_adjusts(), in_order(actions)
@@ -92,7 +89,7 @@ proof fn Rules.split_unadjusted(self, actions: [Action<Op>], chosen: ActionId) {
 
   claim every later in actions {
     has_id(moved, later.id)
-      == (later.id == chosen or any earlier in moved { @is_blocked_by(earlier, later) })
+      == (chosen.has(later.id) or any earlier in moved { @is_blocked_by(earlier, later) })
   }
 
   if actions.last() is some(last) {

@@ -106,7 +106,7 @@ proof fn History.split_keeps_state(
   self,
   likeness: Likeness,
   actions: [Action<Op>],
-  chosen: ActionId,
+  chosen: [ActionId],
 ) {
   spec split = @rules.split(actions, chosen)
   spec expected = @rules.replayed(some(@start), actions)
@@ -145,7 +145,7 @@ proof fn History.split_keeps_state(
   @alike_in_turn(likeness, actual, @applied(after_moved, last.operation), expected)
 }
 
-proof fn History.split_keeps_meaning(self, chosen: ActionId) {
+proof fn History.split_keeps_meaning(self, chosen: [ActionId]) {
   spec split = @rules.split(@actions, chosen)
   spec after_kept = @rules.replayed(some(@start), split.kept)
 

@@ -20,7 +20,7 @@ proof fn History.withdrawal_leads_back(
   self,
   after: History<State, Op>,
   likeness: Likeness,
-  chosen: ActionId,
+  chosen: [ActionId],
   latest: [ActionId],
 ) {
   spec split = @rules.split(@actions, chosen)

@@ -34,7 +34,7 @@ proof fn Rules.passed_keeps_ids(self, group: [Action<Op>], action: Action<Op>) {
   @passed_keeps_ids(group[..group.size - 1], Action { id: action.id, operation: swapped.later })
 }
 
-proof fn Rules.split_keeps_ids(self, actions: [Action<Op>], chosen: ActionId) {
+proof fn Rules.split_keeps_ids(self, actions: [Action<Op>], chosen: [ActionId]) {
   spec split = @split(actions, chosen)
 
   claim every id: ActionId {
@@ -56,8 +56,8 @@ proof fn Rules.survivors_gain_no_ids(self, withdrawn: [Action<Op>], new: Op) {
   if @merged(first.operation, new) is some(merged) {
     @survivors_gain_no_ids(withdrawn[1..], merged.new)
   } else {
-    @split_keeps_ids(withdrawn, first.id)
-    @survivors_gain_no_ids(@split(withdrawn, first.id).kept, new)
+    @split_keeps_ids(withdrawn, [first.id])
+    @survivors_gain_no_ids(@split(withdrawn, [first.id]).kept, new)
   }
 }
 
