@@ -37,10 +37,10 @@ pub data Swapped<Op: Owned + Copy> { earlier: Op, later: Op }
 // `Swapped`, the fields are named for where each operation came from.
 pub data Merged<Op: Owned + Copy> { withdrawn: Op, new: Op }
 
-// Why a history refused a request about one of its actions.
+// Why a history refused a request about its actions.
 pub type Refusal =
   | unknown(ActionId)
-  // These later actions depend on it. The oldest is first.
+  // These later actions depend on what was chosen. The oldest is first.
   | blocked(List<ActionId>)
   // The rule allowed every swap, but then this action didn't apply. That's a fault in the rule.
   | replay_failed(ActionId, Inapplicable)
@@ -505,6 +505,27 @@ pub fn History.withdraw_with_dependents(edit self, id: ActionId) -> ignorable Li
   at = @position(id) else fail :unknown(id)
   Reordered { kept, moved } = @reordered_from(at, [id])
   @replace_from(at, kept)
+  @remember(moved)
+  moved
+}
+
+// Withdraws all of these actions with one replay, or none of them. Returns them oldest first, as
+// they were when they reached the end.
+pub fn History.withdraw_all(edit self, ids: [ActionId]) -> ignorable List<Action<Op>>
+    fails Refusal {
+  if ids.is_empty() { return [] }
+
+  var oldest = @actions.size
+  for id in ids {
+    at = @position(id) else fail :unknown(id)
+    oldest = min(oldest, at)
+  }
+
+  Reordered { kept, moved } = @reordered_from(oldest, ids)
+  dependents = other_ids(moved, ids)
+  if not dependents.is_empty() { fail :blocked(dependents) }
+
+  @replace_from(oldest, kept)
   @remember(moved)
   moved
 }

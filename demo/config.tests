@@ -159,7 +159,7 @@ test "a list is refused at the first change that doesn't apply" {
   expect history.state == Config()
 }
 
-// This test is the README's too.
+// The next two tests are the README's too.
 test "a list is recorded whole, or not at all" {
   var history = History<Config, Change>.new(Map(), apply, commute)
   workers = Change { key: "workers", kind: :define(4) }
@@ -170,4 +170,15 @@ test "a list is recorded whole, or not at all" {
     and refusal.place == 1
     and "{refusal}" == "the operation at place 1 doesn't apply: no such key"
   expect history.state == Map.of_pairs([("workers", 6)])
+}
+
+test "an import is undone in one call" {
+  var history = History<Config, Change>.new(Map(), apply, commute)
+  imported = history.record_all(["a", "b", "c"].map(key => Change { key, kind: :define(1) }))
+  history.record(Change { key: "port", kind: :define(80) })
+  raised = history.record(Change { key: "b", kind: :raise(2) })
+
+  expect history.withdraw_all(imported) fails :blocked(dependents) and dependents == [raised]
+  history.withdraw_all(imported + [raised])
+  expect history.state == Map.of_pairs([("port", 80)])
 }

@@ -276,6 +276,26 @@ test "a list that's refused neither shifts nor loses a restorable edit" {
   expect history.actions == the_drawing().actions and history.record(draw(0, "sun")) == 6
 }
 
+test "a stroke and its paint are withdrawn together, and restored as they were" {
+  var history = the_drawing()
+  expect history.withdraw_all([4, 2, 4]).map(action => action.id) == [2, 4]
+  expect listed(history.state) == "black cloud, green tree" and ids(history) == [1, 3, 5]
+  history.restore([2, 4])
+  expect history.actions == the_drawing().actions
+}
+
+test "strokes aren't withdrawn together without their paints, or with an unknown id" {
+  var history = the_drawing()
+  expect history.withdraw_all([3, 2]) fails :blocked([4, 5])
+  expect history.withdraw_all([2, 9, 8]) fails :unknown(9)
+  expect history.withdraw_all([]) == []
+  expect history.actions == the_drawing().actions and history.state == the_drawing().state
+  expect history.restorable() == []
+
+  history.withdraw_all([3, 2, 4, 5])
+  expect listed(history.state) == "black cloud"
+}
+
 // Records any edit that applies, and returns what it meant.
 fn record_at_random(
   edit history: History<Drawing, Edit>,
@@ -443,7 +463,13 @@ fn act_at_random(edit history: History<Drawing, Edit>, edit rng: random.Rng, tur
       change: Change = if rng.below(4) == 0 { :paint("color {turn}") } else { :erase }
       _ = history.record(Edit { at: rng.below(history.state.size + 1), change }) catch _ {}
     }
-    9..=13 if rng.choice(ids(history)) is some(id) => history.withdraw_with_dependents(id)
+    9..=12 if rng.choice(ids(history)) is some(id) => history.withdraw_with_dependents(id)
+    13 => {
+      chosen = ids(history).filter(_ => rng.below(4) == 0)
+      _ = history.withdraw_all(chosen) catch :blocked(others) {
+        history.withdraw_all(chosen + others)
+      }
+    }
     14..=18 if rng.choice(history.restorable()) is some(id) => history.restore([
       id,
     ]) catch :needs(needed) {
