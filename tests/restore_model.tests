@@ -1,8 +1,9 @@
-// Compares remembering, restoring and recording lists with a plain version, which swaps neighbors
-// in one list. The rules are random tables, so they adjust almost everything and needn't be right.
+// Compares remembering, restoring, recording lists and withdrawing several actions with a plain
+// version, which swaps neighbors in one list. The rules are random tables, so they adjust almost
+// everything and needn't be right.
 import random
 import unpick {
-  Action, ActionId, History, Inapplicable, ListRefusal, Merged, RestoreRefusal, Swapped,
+  Action, ActionId, History, Inapplicable, ListRefusal, Merged, Refusal, RestoreRefusal, Swapped,
 }
 
 type Actions = List<Action<Int>>
@@ -88,6 +89,29 @@ fn Model.with_list(self, operations: [Int]) -> Model fails ListRefusal {
   model
 }
 
+fn Model.without(self, ids: [ActionId]) -> Model fails Refusal {
+  for id in ids {
+    if not ids_of(@actions).has(id) { fail :unknown(id) }
+  }
+
+  var all = copy @actions, boundary = 0
+  for next in 0..all.size {
+    if ids.has(all[next].id) { continue }
+    all = @moved(all, next, boundary) else continue
+    boundary += 1
+  }
+
+  dependents = ids_of(all[boundary..]).filter(id => not ids.has(id))
+  if dependents.size > 0 { fail :blocked(dependents.sorted()) }
+
+  var state = @start
+  for action in all[..boundary] {
+    apply(edit state, action.operation) catch problem { fail :replay_failed(action.id, problem) }
+  }
+
+  Model { ..self, actions: all[..boundary], withdrawn: all[boundary..] + @withdrawn }
+}
+
 fn Model.restored(self, ids: [ActionId]) -> Model fails RestoreRefusal {
   for id in ids {
     if not ids_of(@withdrawn).has(id) { fail :not_restorable(id) }
@@ -130,7 +154,7 @@ fn ids_of(actions: [Action<Int>]) -> List<ActionId> { actions.map(action => acti
 
 // Takes one random step in both, and says how it went.
 fn step(edit history: History<Int, Int>, edit model: Model, edit rng: random.Rng) -> Text {
-  match rng.below(22) {
+  match rng.below(25) {
     0..=6 => {
       operation = rng.below(8)
       id = history.record(operation) catch _ { return "not recorded" }
@@ -174,6 +198,21 @@ fn step(edit history: History<Int, Int>, edit model: Model, edit rng: random.Rng
       expect history.record_all(operations) == ids_of(model.actions[before.actions.size..])
       if model.withdrawn.size < before.withdrawn.size { "lost to a list" } else { "list recorded" }
     }
+    15..=17 => {
+      choices = ids_of(model.actions) + [ActionId(rng.below(30))]
+      ids = List.filled_by(rng.below(4), _ => choices[rng.below(choices.size)])
+      model = model.without(ids) catch expected {
+        expect history.withdraw_all(ids) fails refusal and refusal == expected
+        return match expected {
+          :unknown(_) => "some unknown"
+          :blocked(_) => "some blocked"
+          :replay_failed(_, _) => "none withdrawn"
+        }
+      }
+
+      expect history.withdraw_all(ids) == model.withdrawn[..Set.of(ids).size]
+      if Set.of(ids).size > 1 { "withdrawn together" } else { "withdrawn" }
+    }
     else => {
       choices = ids_of(model.withdrawn) + [ActionId(rng.below(30))]
       ids = List.filled_by(rng.below(4), _ => choices[rng.below(choices.size)])
@@ -198,7 +237,7 @@ test "a remembering history agrees with the plain version" {
   for seed in 0..200 {
     var history = History<Int, Int>.remembering(1, apply, commute(_, _, seed), merge(_, _, seed))
     var model = Model { seed }
-    for _ in 0..110 {
+    for _ in 0..125 {
       outcomes.add(step(edit history, edit model, edit rng))
       expect history.start == model.start and history.actions == model.actions
       expect history.state == replayed(model.start, model.actions)
@@ -206,5 +245,41 @@ test "a remembering history agrees with the plain version" {
     }
   }
 
-  expect outcomes.size == 16
+  expect outcomes.size == 20
+}
+
+// Returns the history after withdrawing each alone, newest first, or none if one is refused.
+fn withdrawn_singly(take history: History<Int, Int>, ids: [ActionId]) -> History<Int, Int>? {
+  for id in reverse Set.of(ids).keys().sorted() {
+    _ = history.withdraw(id) catch _ { return none }
+  }
+
+  history
+}
+
+test "withdrawing together does what withdrawing each alone does, newest first" {
+  var rng = random.new(1), compared = 0
+  for seed in 0..1500 {
+    var history = History<Int, Int>.remembering(1, apply, commute(_, _, seed), merge(_, _, seed))
+    var model = Model { seed }
+    for _ in 0..20 { _ = step(edit history, edit model, edit rng) }
+
+    var ids = ids_of(history.actions).filter(_ => rng.below(2) == 0)
+    rng.shuffle(edit ids)
+    var apart = withdrawn_singly(history, ids) else continue
+    history.withdraw_all(ids)
+    expect history.actions == apart.actions and history.state == apart.state
+    expect history.restorable() == apart.restorable()
+
+    // The restorable operations and their order only show when they come back.
+    expect after_restoring(edit history) == after_restoring(edit apart)
+    if ids.size > 1 { compared += 1 }
+  }
+
+  expect compared > 200
+}
+
+fn after_restoring(edit history: History<Int, Int>) -> (Actions, RestoreRefusal?) {
+  history.restore(history.restorable()) catch refusal { return (history.actions, refusal) }
+  (history.actions, none)
 }
