@@ -182,3 +182,13 @@ test "an import is undone in one call" {
   history.withdraw_all(imported + [raised])
   expect history.state == Map.of_pairs([("port", 80)])
 }
+
+// test/large.stet counts its swaps, and times it.
+test "an import of 100,000 keys is undone, and stays restorable" {
+  var history = History<Config, Change>.remembering(Map(), apply, commute, merge)
+  keys = List.filled_by(100_000, at => Change { key: "key {at}", kind: :define(at) })
+  imported = history.record_all(keys)
+  history.record(Change { key: "port", kind: :define(80) })
+  history.withdraw_all(imported)
+  expect history.state == Map.of_pairs([("port", 80)]) and history.restorable() == imported
+}

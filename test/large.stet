@@ -118,6 +118,53 @@ fn record_large_lists() {
   })
 }
 
+// Defines a key of a configuration. Each counts the swaps that it has been in.
+data Definition { key: Text, value: Int, swaps: Int = 0 }
+
+fn define(edit config: Map<Text, Int>, definition: Definition) fails Inapplicable {
+  config[definition.key] = definition.value
+}
+
+fn swap_counting(earlier: Definition, later: Definition) -> Swapped<Definition>? {
+  if earlier.key == later.key { return none }
+  Swapped {
+    earlier: Definition { ..earlier, swaps: earlier.swaps + 1 },
+    later: Definition { ..later, swaps: later.swaps + 1 },
+  }
+}
+
+fn merge_keys(withdrawn: Definition, new: Definition) -> Merged<Definition>? {
+  if withdrawn.key == new.key { none } else { Merged { withdrawn, new } }
+}
+
+// This would be far too slow with a replay for each key, or if the keys were swapped with each
+// other.
+fn undo_an_import(size: Int) {
+  var history =
+    History<Map<Text, Int>, Definition>.remembering(Map(), define, swap_counting, merge_keys)
+  ids = history.record_all(List.filled_by(size, at => Definition { key: "key {at}", value: at }))
+  listening = history.record(Definition { key: "port", value: 80 })
+  timed("Undoing an import of {size.with_commas()} keys", () => {
+    history.withdraw_all(ids).all(action => action.operation.swaps == 1)
+      and history.get(listening)?.swaps == size
+      and history.state == Map.of_pairs([("port", 80)])
+      and history.restorable() == ids
+  })
+}
+
+fn withdraw_many_together() {
+  for size in [100_000, 1_000_000] { undo_an_import(size) }
+
+  var chain = history_of(1_000_000, at => if at % 2 == 0 { :reset(0) } else { :bump(0) })
+  timed("Naming the 500,000 that depend on 500,000", () => {
+    _ = chain.withdraw_all(List.filled_by(500_000, at => ActionId(2 * at + 1))) catch refusal {
+      return refusal == :blocked(List.filled_by(500_000, at => ActionId(2 * at + 2)))
+    }
+
+    false
+  })
+}
+
 fn main() {
   var free = history_of(1_000_000, at => if at == 0 { :reset(0) } else { :bump(1) })
   timed("1,000,000 actions, with no dependents", () => {
@@ -146,6 +193,7 @@ fn main() {
 
   restore_in_large_histories()
   record_large_lists()
+  withdraw_many_together()
 
   // Of the 16 pairs of these changes, each rule declines four.
   kinds = [Change.reset(0), :reset(1), :bump(0), :bump(1)]
