@@ -48,16 +48,40 @@ fn Reordered.dependents(self) -> List<ActionId> { @moved[1..].map(action => acti
 // so it can block others too.
 fn Rules.move_to_end(self, actions: [Action<Op>], ids: [ActionId]) -> Reordered<Op> {
   proved require are_distinct(actions)
+  proved require actions.size > 0 and ids.has(actions[0].id)
+  claim result.moved.size > 0 and result.moved[0].id == actions[0].id
   claim is_divided(actions, result.kept, result.moved)
-  claim if in_order(actions) { in_order(result.kept) and in_order(result.moved) }
+  claim if in_order(actions) {
+    in_order(result.kept)
+      and in_order(result.moved)
+      and every action in result.kept { actions[0].id < action.id <= actions[actions.size - 1].id }
+  }
+
   claim identical(@split(actions, ids), Split { kept: result.kept, moved: result.moved })
+
+  // An action without dependents costs one swap for each later action. At worst, it's quadratic.
+  claim if result.moved.size == 1 { Swapper.swap.calls.size == actions.size - 1 }
+  claim Swapper.swap.calls.size <= (actions.size - 1) * result.moved.size
   claim if succeeds { Swapper.swap.calls.size == @swaps_to_split(actions, ids) }
 
+  proof @split_keeps_ids(actions, ids)
   chosen = Set.of(ids)
   var kept = List<Action<Op>>(), moved = List<Action<Op>>()
   for at, action in actions {
+    invariant if at > 0 { moved.size > 0 and moved[0].id == actions[0].id }
+
+    // In a history, their ids are all below the next action's, so it can go at the end of either.
+    invariant if in_order(actions) {
+      in_order(kept)
+        and in_order(moved)
+        and (every seen in kept { actions[0].id < seen.id <= actions[at - 1].id })
+        and (every seen in moved { seen.id <= actions[at - 1].id })
+    }
+
     // The two lists are just what the definition gives for the actions so far.
     invariant identical(@split(actions[..at], ids), Split { kept, moved })
+    invariant Swapper.swap.calls.size <= (at - 1) * moved.size
+    invariant if moved.size == 1 { Swapper.swap.calls.size == at - 1 }
     invariant Swapper.swap.calls.size == @swaps_to_split(actions[..at], ids)
 
     if not chosen.has(action.id) and @swap_past(edit moved, action) is some(passed) {

@@ -41,6 +41,17 @@ pub spec fn count_later<Op: Owned + Copy>(actions: [Action<Op>], id: ActionId) -
   actions.count(action => action.id > id)
 }
 
+spec fn count_chosen<Op: Owned + Copy>(actions: [Action<Op>], chosen: [ActionId]) -> Int {
+  actions.count(action => chosen.has(action.id))
+}
+
+// How many pairs there are of a chosen action and a later one that isn't chosen.
+pub spec fn count_passings<Op: Owned + Copy>(actions: [Action<Op>], chosen: [ActionId]) -> Int {
+  last = actions.last() else return 0
+  front = actions[..actions.size - 1]
+  count_passings(front, chosen) + if chosen.has(last.id) { 0 } else { count_chosen(front, chosen) }
+}
+
 // Whether every action that's older than `id` is still in its place, with the same operation.
 pub spec fn keeps_earlier<Op: Owned + Copy>(
   before: [Action<Op>],
@@ -92,6 +103,13 @@ spec fn Rules.split(self, actions: [Action<Op>], chosen: [ActionId]) -> Split<Op
     Split { kept: kept + [passage.action], moved: passage.group }
   } else {
     Split { kept, moved: moved + [last] }
+  }
+}
+
+// Whether no other action depends on the chosen ones.
+spec fn Rules.are_free(self, actions: [Action<Op>], chosen: [ActionId]) -> Bool {
+  every id: ActionId {
+    if has_id(@split(actions, chosen).moved, id) { chosen.has(id) }
   }
 }
 

@@ -513,18 +513,123 @@ pub fn History.withdraw_with_dependents(edit self, id: ActionId) -> ignorable Li
 // they were when they reached the end.
 pub fn History.withdraw_all(edit self, ids: [ActionId]) -> ignorable List<Action<Op>>
     fails Refusal {
+  claim if fails or ids.is_empty() { identical(self, old self) }
+  claim @next_id == old @next_id
+  claim every id: ActionId {
+    if (every chosen in ids { id <= chosen }) { keeps_earlier(old @actions, @actions, id) }
+  }
+
+  // Just these actions go, and each is returned once.
+  claim if succeeds {
+    is_divided(old @actions, @actions, result)
+      and in_order(result)
+      and every id: ActionId { has_id(result, id) == ids.has(id) }
+  }
+
+  // It's refused for the first reason that holds.
+  spec split = (old @rules).split(old @actions, ids)
+  spec are_known = every id in ids { has_id(old @actions, id) }
+  spec are_enough = (old @rules).are_free(old @actions, ids)
+  claim (fails :unknown(_)) == not are_known
+  claim if fails :unknown(named) {
+    ids.first_where(id => not has_id(old @actions, id)) == some(named)
+  }
+
+  claim (fails :blocked(_)) == (are_known and not are_enough)
+  claim if fails :blocked(named) {
+    named.is_sorted() and every id: ActionId {
+      named.count_of(id) == if has_id(split.moved, id) and not ids.has(id) { 1 } else { 0 }
+    }
+  }
+
+  // If the rule never adjusts anything, another action is named exactly when the rule won't swap it
+  // with one of these, or with one that's named before it.
+  claim if fails :blocked(named) and @rules.never_adjusts() {
+    every later in @actions {
+      named.has(later.id)
+        == (not ids.has(later.id) and any earlier in @actions {
+          (ids.has(earlier.id) or named.has(earlier.id)) and @rules.is_blocked_by(earlier, later)
+        })
+    }
+  } by {
+    @rules.split_unadjusted(@actions, ids)
+  }
+
+  // Otherwise the operations are adjusted just as the rule says.
+  claim if are_known and are_enough {
+    if @rules.replayed(some(@start), split.kept) is none {
+      fails :replay_failed(named, problem)
+        and @rules.stops_at(some(@start), split.kept, named, problem)
+    } else {
+      succeeds and identical(@actions, split.kept) and identical(result, split.moved)
+    }
+  }
+
+  // What's withdrawn is remembered ahead of the rest, with no merging.
+  claim if succeeds and @remembers() { identical(@withdrawn, split.moved + old @withdrawn) }
+
+  claim Merger.merge.calls.size == 0
+
+  // With a sound rule, the state lacks just the effect of the actions that are returned.
+  claim every likeness: Likeness {
+    if (old self).is_sound(likeness) and are_known and are_enough {
+      succeeds and are_alike(likeness, @rules.replayed(some(@state), result), some(old @state))
+    }
+  }
+
+  claim every likeness: Likeness {
+    if succeeds and @remembers() and (old self).is_sound(likeness) {
+      @leads_to(likeness, result.map(action => action.id), some(old @state))
+    }
+  } by {
+    (old self).withdrawal_leads_back(self, likeness, ids, result.map(action => action.id))
+  }
+
+  // It costs one replay, and one swap for each of these actions with each later one that stays.
+  claim if succeeds and ids.size > 0 { Applier.apply.calls.size == @actions.size }
+  claim if succeeds { Swapper.swap.calls.size == count_passings(old @actions, ids) }
+  claim if fails :unknown(_) {
+    Swapper.swap.calls.size == 0 and Applier.apply.calls.size == 0
+  }
+
+  claim if fails :blocked(_) {
+    Swapper.swap.calls.size <= @actions.size * split.moved.size and Applier.apply.calls.size == 0
+  }
+
+  claim if fails :replay_failed(_, _) {
+    Swapper.swap.calls.size == count_passings(old @actions, ids)
+      and Applier.apply.calls.size <= split.kept.size
+  }
+
+  proof @split_keeps_meaning(ids)
+  proof @rules.split_keeps_ids(@actions, ids)
+  proof @rules.swaps_without_dependents(@actions, ids)
+  proof distinct_if_in_order(@actions)
+  proof if ids.is_empty() { @rules.split_without(@actions, ids) }
   if ids.is_empty() { return [] }
 
   var oldest = @actions.size
-  for id in ids {
+  for count, id in ids {
+    // The ids so far are in the history, and `oldest` is the position of the least.
+    invariant 0 <= oldest <= @actions.size
+    invariant if count > 0 { oldest < @actions.size and ids.has(@actions[oldest].id) }
+    invariant every seen in ids[..count] { has_id(@actions, seen) and @actions[oldest].id <= seen }
+
     at = @position(id) else fail :unknown(id)
     oldest = min(oldest, at)
   }
 
   Reordered { kept, moved } = @reordered_from(oldest, ids)
   dependents = other_ids(moved, ids)
+  prove if dependents.first() is some(id) {
+    dependents.count_of(id) > 0 and has_id(moved, id) and not ids.has(id)
+  }
+
+  prove every id: ActionId { dependents.has(id) == (dependents.count_of(id) > 0) }
+  prove every id: ActionId { has_id(moved, id) == (ids.has(id) or dependents.has(id)) }
   if not dependents.is_empty() { fail :blocked(dependents) }
 
+  prove every id: ActionId { has_id(moved, id) == ids.has(id) }
   @replace_from(oldest, kept)
   @remember(moved)
   moved
@@ -674,6 +779,13 @@ fn History.reordered_from(self, at: Int, ids: [ActionId]) -> Reordered<Op> {
     kept: @actions[..at] + result.kept,
     moved: result.moved,
   })
+
+  claim in_order(result.kept) and in_order(result.moved)
+  claim is_divided(@actions[at..], result.kept, result.moved)
+  claim every action in result.kept { @actions[at].id < action.id < @next_id }
+  claim if succeeds {
+    Swapper.swap.calls.size == @rules.swaps_to_split(@actions, ids)
+  }
 
   proof @rules.split_from(@actions, ids, at)
   proof distinct_if_in_order(@actions[at..])

@@ -50,6 +50,7 @@ proof fn count_after_position<Op: Owned + Copy>(actions: [Action<Op>], at: Int) 
 proof fn Rules.split_without(self, actions: [Action<Op>], chosen: [ActionId]) {
   require every action in actions { not chosen.has(action.id) }
   claim identical(@split(actions, chosen), Split { kept: actions, moved: [] })
+  claim @swaps_to_split(actions, chosen) == 0
 
   if actions.size > 0 { @split_without(actions[..actions.size - 1], chosen) }
 }
@@ -61,12 +62,46 @@ proof fn Rules.split_from(self, actions: [Action<Op>], chosen: [ActionId], at: I
   require 0 <= at <= actions.size, every action in actions[..at] { not chosen.has(action.id) }
 
   claim identical(@split(actions, chosen), Split { ..later, kept: actions[..at] + later.kept })
+  claim @swaps_to_split(actions, chosen) == @swaps_to_split(actions[at..], chosen)
 
   if at == actions.size {
     @split_without(actions, chosen)
   } else {
     @split_from(actions[..actions.size - 1], chosen, at)
   }
+}
+
+proof fn Rules.swaps_to_pass_all(self, group: [Action<Op>], action: Action<Op>) {
+  claim if @passed(group, action) is not none { @swaps_to_pass(group, action) == group.size }
+
+  last = group.last() else return
+  swapped = @swapper.swapped(last.operation, action.operation) else return
+  @swaps_to_pass_all(group[..group.size - 1], Action { id: action.id, operation: swapped.later })
+}
+
+proof fn Rules.swaps_without_dependents(self, actions: [Action<Op>], chosen: [ActionId]) {
+  claim if @are_free(actions, chosen) {
+    @split(actions, chosen).moved.size == count_chosen(actions, chosen)
+      and @swaps_to_split(actions, chosen) == count_passings(actions, chosen)
+  }
+
+  last = actions.last() else return
+  front = actions[..actions.size - 1]
+  @front_is_free(actions, chosen)
+  @swaps_without_dependents(front, chosen)
+  @swaps_to_pass_all(@split(front, chosen).moved, last)
+}
+
+proof fn Rules.front_is_free(self, actions: [Action<Op>], chosen: [ActionId]) {
+  require actions.size > 0
+
+  spec front = actions[..actions.size - 1]
+  spec last = actions[actions.size - 1]
+  claim @are_free(actions, chosen)
+    == (@are_free(front, chosen)
+      and (chosen.has(last.id) or @passed(@split(front, chosen).moved, last) is not none))
+
+  @passed_keeps_ids(@split(front, chosen).moved, last)
 }
 
 proof fn Rules.passed_unadjusted(self, group: [Action<Op>], action: Action<Op>) {

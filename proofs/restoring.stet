@@ -16,13 +16,6 @@ proof fn distinct_if_in_order<Op: Owned + Copy>(actions: [Action<Op>]) {
   if actions.size > 0 { distinct_if_in_order(actions[..actions.size - 1]) }
 }
 
-proof fn first_is_alone<Op: Owned + Copy>(actions: [Action<Op>]) {
-  require actions.size > 0, are_distinct(actions)
-  claim every at in 1..actions.size { actions[at].id != actions[0].id }
-
-  prove count_id(actions, actions[0].id) == 1 + count_id(actions[1..], actions[0].id)
-}
-
 proof fn Rules.passed_keeps_ids(self, group: [Action<Op>], action: Action<Op>) {
   claim if @passed(group, action) is some(passage) {
     passage.action.id == action.id
@@ -39,6 +32,7 @@ proof fn Rules.split_keeps_ids(self, actions: [Action<Op>], chosen: [ActionId]) 
 
   claim every id: ActionId {
     count_id(split.kept, id) + count_id(split.moved, id) == count_id(actions, id)
+      and if chosen.has(id) { count_id(split.kept, id) == 0 }
   }
 
   last = actions.last() else return
