@@ -214,6 +214,18 @@ internal spec fn History.has_recorded(self, before: History<State, Op>, operatio
     and Int(@next_id) == Int(before.next_id) + operations.size
 }
 
+// Whether this is what a history becomes when these actions are withdrawn, and nothing else.
+internal spec fn History.has_withdrawn(self, before: History<State, Op>, ids: [ActionId]) -> Bool {
+  split = @rules.split(before.actions, ids)
+  identical(@start, before.start)
+    and identical(@rules, before.rules)
+    and @next_id == before.next_id
+    and (every id in ids { has_id(before.actions, id) })
+    and @rules.are_free(before.actions, ids)
+    and identical(@actions, split.kept)
+    and identical(@withdrawn, if @remembers() { split.moved + before.withdrawn } else { [] })
+}
+
 // Some withdrawn actions and a new operation, each adjusted to run after the other.
 spec data Crossing<Op: Owned + Copy> { withdrawn: List<Action<Op>>, new: Op }
 

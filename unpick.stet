@@ -13,6 +13,7 @@ part swap_back_check
 part terms
 part proofs/lemmas
 part proofs/restoring
+part proofs/in_turn
 part proofs/meaning, proofs/restored_meaning
 
 // Names an action for as long as it's in its history, however its operation is adjusted. Each
@@ -786,6 +787,8 @@ fn History.reordered_from(self, at: Int, ids: [ActionId]) -> Reordered<Op> {
   claim if succeeds {
     Swapper.swap.calls.size == @rules.swaps_to_split(@actions, ids)
   }
+
+  claim Swapper.swap.calls.size <= @actions.size * result.moved.size
 
   proof @rules.split_from(@actions, ids, at)
   proof distinct_if_in_order(@actions[at..])

@@ -1,0 +1,129 @@
+// Why withdrawing actions in turn, newest first, makes the same swaps as withdrawing them together.
+
+part of unpick
+
+proof fn Rules.passed_in_two(self, older: [Action<Op>], newer: [Action<Op>], action: Action<Op>) {
+  claim if @passed(newer, action) is some(first) and @passed(older, first.action) is some(second) {
+    identical(
+      @passed(older + newer, action),
+      some(Passage { action: second.action, group: second.group + first.group }),
+    )
+  }
+
+  last = newer.last() else return
+  swapped = @swapper.swapped(last.operation, action.operation) else return
+  passing = Action { id: action.id, operation: swapped.later }
+  @passed_in_two(older, newer[..newer.size - 1], passing)
+}
+
+proof fn Rules.split_in_turn(
+  self,
+  actions: [Action<Op>],
+  newer: [ActionId],
+  oldest: ActionId,
+  all: [ActionId],
+) {
+  spec first = @split(actions, newer)
+  spec second = @split(first.kept, [oldest])
+
+  require in_order(actions), every id in newer { oldest < id }
+  require every id: ActionId { all.has(id) == (id == oldest or newer.has(id)) }
+  require @are_free(actions, newer), @are_free(first.kept, [oldest])
+
+  claim identical(@split(actions, all), Split { ..second, moved: second.moved + first.moved })
+  claim @are_free(actions, all)
+
+  last = actions.last() else return
+  front = actions[..actions.size - 1]
+  before = @split(front, newer)
+  @front_is_free(actions, newer)
+  if not newer.has(last.id) { @front_is_free(first.kept, [oldest]) }
+  @passed_keeps_ids(before.moved, last)
+  @split_in_turn(front, newer, oldest, all)
+
+  // None of the newer actions comes before the oldest, and any other action passes them all.
+  if last.id == oldest { @split_without(front, newer) }
+  @passed_in_two(@split(before.kept, [oldest]).moved, before.moved, last)
+}
+
+proof fn Rules.passings_in_turn(
+  self,
+  actions: [Action<Op>],
+  newer: [ActionId],
+  oldest: ActionId,
+  all: [ActionId],
+) {
+  require in_order(actions), every id in newer { oldest < id }
+  require every id: ActionId { all.has(id) == (id == oldest or newer.has(id)) }
+  require @are_free(actions, newer)
+
+  claim count_chosen(actions, all)
+    == count_chosen(actions, newer) + if has_id(actions, oldest) { 1 } else { 0 }
+  claim count_passings(actions, all)
+    == count_passings(actions, newer)
+      + if has_id(actions, oldest) { count_later(@split(actions, newer).kept, oldest) } else { 0 }
+  claim if (every action in actions { action.id <= oldest }) {
+    count_later(@split(actions, newer).kept, oldest) == 0
+  }
+
+  last = actions.last() else return
+  front = actions[..actions.size - 1]
+  @front_is_free(actions, newer)
+  @passed_keeps_ids(@split(front, newer).moved, last)
+  @passings_in_turn(front, newer, oldest, all)
+}
+
+// Only which ids are given matters, and not their order or how often each is.
+proof fn Rules.split_by_members(
+  self,
+  actions: [Action<Op>],
+  some_ids: [ActionId],
+  ids: [ActionId],
+) {
+  require every id: ActionId { some_ids.has(id) == ids.has(id) }
+  claim identical(@split(actions, some_ids), @split(actions, ids))
+  claim count_chosen(actions, some_ids) == count_chosen(actions, ids)
+  claim count_passings(actions, some_ids) == count_passings(actions, ids)
+
+  if actions.size > 0 {
+    @split_by_members(actions[..actions.size - 1], some_ids, ids)
+  }
+}
+
+internal proof fn History.has_withdrawn_in_any_order(
+  self,
+  before: History<State, Op>,
+  sorted: [ActionId],
+  ids: [ActionId],
+) {
+  require @has_withdrawn(before, sorted), every id: ActionId { sorted.has(id) == ids.has(id) }
+  claim @has_withdrawn(before, ids)
+  claim count_passings(before.actions, sorted) == count_passings(before.actions, ids)
+
+  @rules.split_by_members(before.actions, sorted, ids)
+}
+
+internal proof fn History.has_withdrawn_none(self) {
+  claim @has_withdrawn(self, []) and count_passings(@actions, []) == 0
+
+  @rules.split_without(@actions, [])
+  @rules.swaps_without_dependents(@actions, [])
+}
+
+internal proof fn History.has_withdrawn_one_more(
+  self,
+  middle: History<State, Op>,
+  before: History<State, Op>,
+  ids: [ActionId],
+) {
+  require ids.size > 0, every id in ids[1..] { ids[0] < id }
+  require middle.has_withdrawn(before, ids[1..]), @has_withdrawn(middle, [ids[0]])
+  claim @has_withdrawn(before, ids)
+  claim count_passings(before.actions, ids)
+    == count_passings(before.actions, ids[1..]) + count_later(middle.actions, ids[0])
+
+  @rules.split_keeps_ids(before.actions, ids[1..])
+  prove has_id(before.actions, ids[0])
+  @rules.split_in_turn(before.actions, ids[1..], ids[0], ids)
+  @rules.passings_in_turn(before.actions, ids[1..], ids[0], ids)
+}
