@@ -165,6 +165,20 @@ fn withdraw_many_together() {
   })
 }
 
+// This is the README's way to trim. Trimming after each record would take many minutes.
+fn trim_in_batches() {
+  keep = 1_000_000
+  var history = history_of(keep, _ => :bump(0))
+  timed("2,000,000 records, keeping 1,000,000 and trimming in batches", () => {
+    for _ in 0..2_000_000 {
+      history.record(:bump(1))
+      if history.actions.size >= 2 * keep { history.trim(keep) }
+    }
+
+    history.actions.size == keep and history.start == [100 + keep, 100 + keep]
+  })
+}
+
 fn main() {
   var free = history_of(1_000_000, at => if at == 0 { :reset(0) } else { :bump(1) })
   timed("1,000,000 actions, with no dependents", () => {
@@ -194,6 +208,7 @@ fn main() {
   restore_in_large_histories()
   record_large_lists()
   withdraw_many_together()
+  trim_in_batches()
 
   // Of the 16 pairs of these changes, each rule declines four.
   kinds = [Change.reset(0), :reset(1), :bump(0), :bump(1)]

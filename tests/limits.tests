@@ -1,6 +1,7 @@
-// What `check_swaps` and a history can't notice. The README warns of each, and strict_check.tests
+// What the checks and a history can't notice. The README warns of each, and strict_check.tests
 // shows that `check_swaps_strictly` gets the first three right.
-import unpick { Action, History, Swapped, check_swaps }
+import unpick { Action, History, Merged, Swapped, check_swapping_back, check_swaps }
+import ./totals { merge_freely }
 
 fn add(edit total: Int, amount: Int) { total += amount }
 fn add_to_last(edit readings: [F64; 2], amount: Int) { readings[1] += F64(amount) }
@@ -44,4 +45,56 @@ test "an id from a copy of a history names whichever action has its number" {
   drafted = draft.record(1)
   history.record(10)
   expect history.withdraw(drafted) == 10
+}
+
+fn merge_nothing<Op: Owned + Copy>(_withdrawn: Op, _new: Op) -> Merged<Op>? { none }
+
+test "a rule that exchanges the fields swaps back exactly" {
+  expect check_swapping_back([0], [1, 10], add, exchange, merge_nothing, (a, b) => a == b) == 4
+}
+
+// Passing a 0 changes the sign of a 1, and a 1 can't pass a 2 in either direction. A -1 can.
+fn swap_by_route(earlier: Int, later: Int) -> Swapped<Int>? {
+  match (earlier, later) {
+    (1, 2) | (2, 1) => none
+    (1 | -1, 0) => Swapped { earlier: -earlier, later }
+    (0, 1 | -1) => Swapped { earlier, later: -later }
+    else => Swapped { earlier, later }
+  }
+}
+
+fn add_size(edit total: Int, amount: Int) { total += amount.abs() }
+
+test "every pair can swap back, and a restore that takes another route still be stuck" {
+  expect check_swapping_back(
+    [0],
+    [-1, 0, 1, 2],
+    add_size,
+    swap_by_route,
+    merge_nothing,
+    (a, b) => a == b,
+  ) == 14
+
+  var history = History<Int, Int>.remembering(0, add_size, swap_by_route, merge_nothing)
+  for id in history.record_all([1, 0, 2])[..2] { history.withdraw(id) }
+  expect history.restore([1]) fails :stuck(1, 3)
+}
+
+fn swap_nothing(_earlier: Int, _later: Int) -> Swapped<Int>? { none }
+
+fn merge_if_different(withdrawn: Int, new: Int) -> Merged<Int>? {
+  if withdrawn == new { none } else { merge_freely(withdrawn, new) }
+}
+
+// The new 1 conflicts with the first action, and not with the second.
+fn with_a_conflict(take commute: fn(Int, Int) -> Swapped<Int>?) -> History<Int, Int> {
+  var history = History<Int, Int>.remembering(0, add, commute, merge_if_different)
+  history.withdraw_all(history.record_all([1, 10]))
+  history.record(1)
+  history
+}
+
+test "declining a swap can lose an action that doesn't conflict" {
+  expect with_a_conflict(swap_freely).restorable() == [2]
+  expect with_a_conflict(swap_nothing).restorable() == []
 }
