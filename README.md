@@ -6,7 +6,9 @@ You supply a state type, an operation type and two named functions. `apply` carr
 To use it in a Stet project, run `stet add path/to/this/folder local/unpick`.
 
 ```stet
-import local/unpick { History, Inapplicable, Merged, Swapped, check_merges, check_swaps_strictly }
+import local/unpick {
+  History, Inapplicable, Merged, Swapped, check_merges, check_swapping_back, check_swaps_strictly,
+}
 
 type Config = Map<Text, Int>
 data Change { key: Text, kind: Kind }
@@ -75,6 +77,7 @@ test "each swap keeps its pair's effect, and leaves each change itself" {
 | `dependents(id)` | Names the later actions that block it, directly or through one another. |
 | `withdraw(id)` | Withdraws one action, and returns its operation. |
 | `withdraw_with_dependents(id)` | Withdraws it and its dependents, and returns those actions. |
+| `withdraw_all(ids)` | Withdraws [several actions](#withdrawing-several-actions) with one replay and returns them, or fails and withdraws none. |
 | `restorable()` | Lists the ids of the withdrawn actions that are remembered, oldest first. |
 | `restore(ids)` | Brings all of those actions back, or fails with a `RestoreRefusal` and changes nothing. |
 | `forget_restorable()` | Forgets every restorable action, for good. |
@@ -82,10 +85,11 @@ test "each swap keeps its pair's effect, and leaves each change itself" {
 | `check_swaps_strictly(states, operations, apply, commute, is_same_state, is_same_action)` | Tries every ordered pair from every state. It returns how many swaps it checked, or fails with a `SwapFault` for the first bad one. |
 | `check_swaps(states, operations, apply, commute)` | A weaker check of the same pairs, which only compares their effects, by `==`. It fails with a `BadSwap`. |
 | `check_merges(states, operations, apply, merge, is_same_state, is_same_action)` | Tries a merge rule in the same way. It returns how many merges it checked, or fails with a `MergeFault` for the first bad one. |
+| `check_swapping_back(states, operations, apply, commute, merge, is_exactly_same)` | Tries [both rules together](#checking-both-rules-together). It returns how many swaps and merges it checked, or fails with a `SwapBackFault` for the first that doesn't swap back. |
 
 A request about an action can fail with a `Refusal`:
 - `:unknown(id)`: it was never in this history, or has been withdrawn or trimmed.
-- `:blocked(dependents)`: `withdraw` found that these later actions depend on it.
+- `:blocked(dependents)`: `withdraw` or `withdraw_all` found that these later actions depend on what you chose.
 - `:replay_failed(id, problem)`: your rule allowed a swap after which this action doesn't apply.
 
 Each history counts its ids from 1, and a copy counts on by itself, so use an id only with the history that gave it out.
@@ -110,6 +114,29 @@ test "a list is recorded whole, or not at all" {
 ```
 
 At the first operation that doesn't apply, it fails with a `ListRefusal`, and doesn't try the rest. Its `place` counts from 0, and its `problem` is what `apply` failed with. **A list that's refused changes nothing:** the operations before that one aren't recorded either, no id is used up, and nothing restorable is adjusted or lost. To keep those operations, record `operations[..refusal.place]`.
+
+## Withdrawing several actions
+Each withdrawal replays the history, so undo a list with `withdraw_all`, which replays once. It takes ids in any order, counts repeats once, and returns the withdrawn actions oldest first. Giving it none changes nothing.
+
+```stet
+test "an import is undone in one call" {
+  var history = History<Config, Change>.new(Map(), apply, commute)
+  imported = history.record_all(["a", "b", "c"].map(key => Change { key, kind: :define(1) }))
+  history.record(Change { key: "port", kind: :define(80) })
+  raised = history.record(Change { key: "b", kind: :raise(2) })
+
+  expect history.withdraw_all(imported) fails :blocked(dependents) and dependents == [raised]
+  history.withdraw_all(imported + [raised])
+  expect history.state == Map.of_pairs([("port", 80)])
+}
+```
+
+**All of them go, or none does.** Its `Refusal` is the first of these that holds:
+- `:unknown(id)`: this is the first id that you gave that isn't in the history.
+- `:blocked(dependents)`: these other actions depend on them, directly or through one another. The oldest is first.
+- `:replay_failed(id, problem)`: this is the first action that stays and no longer applies.
+
+Where withdrawing each alone, newest first, would succeed, it leaves exactly the same history and restorable actions. It can also succeed where those wouldn't, since only what stays at the end has to replay.
 
 ## Writing a rule
 `commute(earlier, later)` returns none if `later` needs `earlier`. Otherwise it returns `Swapped { earlier, later }`, with each adjusted so that running `later` and then `earlier` does what the original pair did. Each field keeps the name of the operation that it came from. If you exchange the fields, the pair's effect is the same, but the wrong action's effect is withdrawn.
@@ -177,7 +204,7 @@ The restorable actions stand as a sequence that would run after the present stat
 ### Writing a merge rule
 `merge(withdrawn, new)` is given two operations that start from the same state, and returns none if they conflict. Otherwise it returns `Merged { withdrawn, new }`, with each adjusted to run after the other. So `withdrawn` followed by the adjusted `new` has to do what `new` followed by the adjusted `withdrawn` does. Each field keeps the name of the operation that it came from. In [demo/main.stet](demo/main.stet), the edit that's further back shifts the other: "paint 1 red" and "draw a sun at 0" become "paint 2 red" and "draw a sun at 0".
 
-**Restoring needs a commutation rule that can swap back what it swapped.** An action returns past the actions that it was withdrawn past, and past the new work that it was merged with. If `commute` declines one of those pairs, the restore is `:stuck`.
+**Restoring needs a commutation rule that can swap back what it swapped.** An action returns past the actions that it was withdrawn past, and past the new work that it was merged with. If `commute` declines one of those pairs, the restore is `:stuck`. If it gives other operations than it started with, undo and redo can change what your actions do. So [check both rules together](#checking-both-rules-together) too.
 
 Test your rule with `check_merges`, which takes the same two comparisons as `check_swaps_strictly` and depends on your examples just as much. It tries each state, then each withdrawn operation, then each new one. It skips a pair that's declined, or if either doesn't apply from that state. `is_same_state` is given where the pair ended with the withdrawn one first, and then with the new one first. It fails with a `MergeFault`, whose `BadMerge` holds the state, the pair, what the rule made of it, and where each order ended:
 - `:effect_changed(bad)`: the two orders didn't both apply, or didn't end in the same state. Exchanging the fields usually shows up here, since each order then runs one operation twice.
@@ -185,8 +212,41 @@ Test your rule with `check_merges`, which takes the same two comparisons as `che
 
 The rule above would fail that check near the largest Int, where two raises can each apply alone and overflow together. Such a restore is refused with `:replay_failed`.
 
+### Checking both rules together
+Two rules can pass both checks above, and still fail to restore. **If you have a merge rule, run `check_swapping_back` as well,** as both demos do:
+
+```stet
+test "each swap and each merge swaps back exactly" {
+  configs: List<Config> = [Map.of_pairs([("a", 5), ("b", 6)])]
+  var changes = List<Change>()
+  for key in ["a", "b"] {
+    for kind in [Kind.define(1), :raise(2), :raise(3)] { changes.push(Change { key, kind }) }
+  }
+
+  expect check_swapping_back(configs, changes, apply, commute, merge, (a, b) => a == b) == 52
+}
+```
+
+Its last argument, `is_exactly_same(expected, actual)`, compares two operations. Unlike `is_same_action`, it mustn't ignore a position or anything else. The check tries each state, then each first operation, then each second, and asks two things in this order:
+1. If the pair applies in turn and is swapped, swapping again gives back exactly that pair.
+2. If each applies from that state and they're merged, with the first as withdrawn, swapping "new, then adjusted withdrawn" gives exactly "withdrawn, then adjusted new".
+
+It returns the total of swaps and merges, or fails with a `SwapBackFault`, which is `:after_swap(bad)` or `:after_merge(bad)`. The `BadSwapBack` holds the `state`, the `first` and `second` operations, and three pairs, each in the order in which it would run:
+- `reordered` is what the swap or the merge left.
+- `expected` is what swapping that should have given.
+- `actual` is what it gave, or none if `commute` declined.
+
+If it was declined, have `commute` allow that pair, or decline the swap or the merge that led to it. If it gave another pair, your operations may be losing information. Deleting an item by closing its gap does, since the positions on its two sides become one. That's why the drawing demo keeps an erased stroke's place.
+
+The check has limits:
+- It only sees your examples, and only the differences that your comparison does. Look at the count, since 0 means that nothing was checked.
+- It doesn't look at effects, and passes a rule that exchanges the fields. So keep `check_swaps_strictly` and `check_merges`.
+- It only tries pairs. A restore can pass several actions by another route than its withdrawal took. If your rule's answers depend on that route, the restore can still be stuck, or give other operations. [tests/limits.tests](tests/limits.tests) has such a rule.
+
 ## Costs
 A withdrawal takes one swap for each later action, one copy of `start` and one replay of the whole history. There are no checkpoints, so use `trim` to keep a replay short. Tracing dependents may swap each later action with each dependent before it, which is quadratic at worst, and a `withdraw` that's blocked pays that too. A `record` that fails costs a replay, which clears away whatever `apply` had half done.
+
+`withdraw_all` takes one swap for each of its actions with each later action that stays, which is what single withdrawals would take, but just one copy of `start` and one replay. Undoing an import of 100,000 keys, with one action after it, took about 20 ms.
 
 A list that's accepted costs what its separate records would, with no replay and no copy of the state. One that's refused costs the operations that were tried, one copy of `start` and one replay.
 
@@ -216,6 +276,9 @@ These are proved with Int as the state and the operation. See [where the proofs 
 - The operations that stay, and those that are returned, are exactly what the swaps gave. `Rules.split` in [terms.stet](terms.stet) is the definition.
 - A withdrawal that succeeds calls `apply` once for each action that stays. It calls `commute` exactly once for each later action if there are no dependents, and at most that many times again for each dependent. One whose replay fails costs no more.
 - `dependents` and a blocked `withdraw` keep to that limit on `commute`, and never call `apply`. An unknown id calls neither.
+- `withdraw_all` removes and returns just the actions that you chose, and leaves `start` and the actions before the oldest as they were. Giving no ids changes nothing. It's refused exactly when one of its [three reasons](#withdrawing-several-actions) holds, and gives the first that does. Its dependents and its operations are those of `Rules.split` too, with all of your actions being moved.
+- Where withdrawing each alone, newest first, succeeds, so does `withdraw_all`. It leaves exactly the same history and restorable actions, and calls `commute` exactly as often. [proofs/newest_first.stet](proofs/newest_first.stet) compares the two.
+- A `withdraw_all` that withdraws something calls `apply` once for each action that stays, and `commute` once for each withdrawn action with each later one that stays. One whose replay fails costs no more, and one that's blocked never calls `apply`.
 - Trimming keeps the state, the newest actions and the restorable ones as they were, and applies each of the others to `start` once.
 
 **Remembering and restoring:**
@@ -236,17 +299,19 @@ A commutation rule is *sound* if each swapped pair ends in the same state as the
 
 **Soundness is only about where a pair ends, so it leaves three things open:**
 - Which action has which effect. A rule that exchanges the fields of `Swapped` can be sound, and withdraw the wrong effect. So run `check_swaps_strictly` as well.
-- Whether a restore succeeds.
+- Whether a restore succeeds. `check_swapping_back` looks for the usual cause of one that's stuck.
 - What other mixes of withdrawing and restoring give. The same actions can end in a different state than they did before.
 
-**The commutation rules of both demos are sound,** which includes the first example above, and so is the drawing's merge rule. That's as long as the history is too short to fill a List or a Map. The configuration's commutation rule is also proved to leave both changes as they were. Its merge rule is only tested, and isn't sound where two raises overflow.
+**The commutation rules of both demos are sound,** which includes the first example above, and so is the drawing's merge rule. That's as long as the history is too short to fill a List or a Map. Every swap and merge of two drawing edits also swaps back exactly. The configuration's commutation rule is also proved to leave both changes as they were. Its merge rule is only tested, and isn't sound where two raises overflow.
 
-### The three checks
+### The four checks
 **`check_swaps_strictly`** passes only if, by your two functions, every swap among your examples ends in the same state and leaves both actions themselves. It fails only with one of your examples that really is bad, for the reason that it gives, and that's the effect if both changed. Each of your functions is given the original first. Its `BadSwap` and its count are as for `check_swaps`. None of this says anything about examples that you didn't give it.
 
 **`check_swaps`** passes only if each pair of the operations that applies from one of the states, and is swapped, then ends in a state that's `==`. It fails only with one of those examples that doesn't. A `BadSwap` shows what the rule made of the pair and where each order ended. The count is exactly the number of pairs that applied and were swapped.
 
 **`check_merges`** passes only if, by your two functions, every merge among your examples applies in both orders, ends in the same state and leaves both actions themselves. It fails only with one of your examples that really is bad, for the reason that it gives, and that's the effect if both changed. A `BadMerge` shows what the rule made of the pair and where each order ended. The count is exactly the number of pairs that each applied and were merged.
+
+**`check_swapping_back`** passes only if, by your comparison, every swap and merge among your examples swaps back exactly. It fails only with one of your examples that really doesn't, and blames the merge only if that pair has no bad swap. A `BadSwapBack` shows what the rule made of the pair, what should have come back, and what did. The count is exactly the number of swaps and merges.
 
 ### Where the proofs stop
 - They were checked for any `apply`, `commute`, `merge` and pair of comparisons with Int as the state and the operation, but not for every type. To rely on one for your own types, put a claim on your function that calls the package, as each demo's `undo` does.
@@ -256,7 +321,8 @@ A commutation rule is *sound* if each swapped pair ends in the same state as the
 ## What's only tested
 - The refusals' messages, and which of several bad swaps or merges each check reports.
 - That each drawing edit stays with its own stroke, including when you restore part of a withdrawal or an earlier one, or restore after a trim.
-- Time and copies, including that an accepted list doesn't copy the state. test/large.stet runs histories of a million actions, one with a large state, and a check of a million pairs. Its time limit is there to catch quadratic work, or a copy of the state for each action.
+- That two strokes never change order, whatever you withdraw or restore. Random sessions compare each drawing with every earlier one.
+- Time and copies, including that an accepted list doesn't copy the state. test/large.stet runs histories of a million actions, one with a large state, and checks of a million pairs. Its time limit is there to catch quadratic work, or a copy of the state for each action.
 - The cost of a conflict, or of restoring several actions. Both can be quadratic: each restored action is swapped past every later one.
 
-Generated histories, which include lists, are also compared with a plain version that's written apart from the claims. So are `check_swaps_strictly` and `check_merges`, each on 3,000 generated rules. And of all 625 rules for adding one of two amounts, `check_swaps_strictly` passes just those that never withdraw the wrong amount from a history of three.
+Generated histories, which include lists and `withdraw_all`, are also compared with a plain version that's written apart from the claims. So are `check_swaps_strictly`, `check_merges` and `check_swapping_back`, each on 3,000 generated rules. And of all 625 rules for adding one of two amounts, `check_swaps_strictly` passes just those that never withdraw the wrong amount from a history of three.
