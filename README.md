@@ -141,7 +141,11 @@ Where withdrawing each alone, newest first, would succeed, it leaves exactly the
 ## Writing a rule
 `commute(earlier, later)` returns none if `later` needs `earlier`. Otherwise it returns `Swapped { earlier, later }`, with each adjusted so that running `later` and then `earlier` does what the original pair did. Each field keeps the name of the operation that it came from. If you exchange the fields, the pair's effect is the same, but the wrong action's effect is withdrawn.
 
-Declining is always safe, and only makes more dependents. A wrong swap whose operations still apply goes unnoticed in a withdrawal, so test your rule with `check_swaps_strictly`. Include extreme values: if a raise above could be negative, swapping two of them could overflow.
+Without a merge rule, declining only makes more dependents. **With one, declining isn't always safe,** so decline only a pair that really can't be swapped:
+- It can leave a redo [stuck](#restoring), if the rule declines to swap back a pair that was swapped or merged. [`check_swapping_back`](#checking-both-rules-together) looks for that.
+- It can lose an action for good. A withdrawn action that then depends on one that conflicts with new work is forgotten with it, though it has no conflict of its own. No check looks for that.
+
+A wrong swap whose operations still apply goes unnoticed in a withdrawal, so test your rule with `check_swaps_strictly`. Include extreme values: if a raise above could be negative, swapping two of them could overflow.
 
 The check takes two more functions from you:
 - `is_same_state(expected, actual)` is given where the pair ended, and then where the swapped pair did. Your state's type needs no `==`. Don't use `==` here if the order of a Map or a Set matters to you, since it ignores that, or if a state can hold a NaN, which isn't equal to itself.
@@ -244,7 +248,7 @@ The check has limits:
 - It only tries pairs. A restore can pass several actions by another route than its withdrawal took. If your rule's answers depend on that route, the restore can still be stuck, or give other operations. [tests/limits.tests](tests/limits.tests) has such a rule.
 
 ## Costs
-A withdrawal takes one swap for each later action, one copy of `start` and one replay of the whole history. There are no checkpoints, so use `trim` to keep a replay short. Tracing dependents may swap each later action with each dependent before it, which is quadratic at worst, and a `withdraw` that's blocked pays that too. A `record` that fails costs a replay, which clears away whatever `apply` had half done.
+A withdrawal takes one swap for each later action, one copy of `start` and one replay of the whole history. There are no checkpoints, so [trim](#trimming) to keep a replay short. Tracing dependents may swap each later action with each dependent before it, which is quadratic at worst, and a `withdraw` that's blocked pays that too. A `record` that fails costs a replay, which clears away whatever `apply` had half done. After a million actions, 1,000 refused records can take minutes.
 
 `withdraw_all` takes one swap for each of its actions with each later action that stays, which is what single withdrawals would take, but just one copy of `start` and one replay. Undoing an import of 100,000 keys, with one action after it, took about 20 ms.
 
@@ -252,7 +256,18 @@ A list that's accepted costs what its separate records would, with no replay and
 
 Remembering adds no call of your functions to a withdrawal, though it copies the withdrawn actions and moves the other restorable ones up. A `record` takes one merge for each restorable action, so call `forget_restorable` when you're done with them. Each conflict also traces dependents among the restorable actions after it. A restore takes one copy of `start` and of the actions, and one replay. One action that needs no other takes at most one swap for each other restorable action and each later action.
 
-With small operations, withdrawing the first of a million actions took about 20 ms. Withdrawing the first of 10,000, with 4,999 dependents among the rest, took about 40 ms. Restoring the first of a million took about 15 ms, and restoring a million at once about 90 ms. A `record` with 10,000 separate conflicts took about 0.5 s. Recording a list of a million took about 15 ms.
+**Conflicts and restoring several actions can be quadratic.** Each conflict goes through all the restorable actions after it, and each restored action is swapped past every later one. Restoring 20,000 actions past 20,000 later ones takes seconds.
+
+With small operations, withdrawing the first of a million actions took about 20 ms. Withdrawing the first of 10,000, with 4,999 dependents among the rest, took about 40 ms. Restoring the first of a million took about 15 ms, and restoring a million at once, past just one later action, about 90 ms. A `record` with 10,000 separate conflicts took about 0.5 s. Recording a list of a million took about 15 ms.
+
+### Trimming
+`trim` applies each action that it drops to `start`, and **moves every action that it keeps,** even if it drops just one. So don't trim after each record: with a million kept, 10,000 of those took about 10 s. Let the history grow, and trim it in batches:
+
+```stet
+if history.actions.size >= 2 * keep { history.trim(keep) }
+```
+
+That moves one action for each record on average, and holds up to twice as many actions. With a million kept, 2,000,000 records took about 40 ms in all.
 
 ## What's proved
 These are proved with Int as the state and the operation. See [where the proofs stop](#where-the-proofs-stop) before you rely on one for your own types.
@@ -323,6 +338,6 @@ A commutation rule is *sound* if each swapped pair ends in the same state as the
 - That each drawing edit stays with its own stroke, including when you restore part of a withdrawal or an earlier one, or restore after a trim.
 - That two strokes never change order, whatever you withdraw or restore. Random sessions compare each drawing with every earlier one.
 - Time and copies, including that an accepted list doesn't copy the state. test/large.stet runs histories of a million actions, one with a large state, and checks of a million pairs. Its time limit is there to catch quadratic work, or a copy of the state for each action.
-- The cost of a conflict, or of restoring several actions. Both can be quadratic: each restored action is swapped past every later one.
+- The cost of a conflict, or of restoring several actions. Both can be [quadratic](#costs).
 
 Generated histories, which include lists and `withdraw_all`, are also compared with a plain version that's written apart from the claims. So are `check_swaps_strictly`, `check_merges` and `check_swapping_back`, each on 3,000 generated rules. And of all 625 rules for adding one of two amounts, `check_swaps_strictly` passes just those that never withdraw the wrong amount from a history of three.

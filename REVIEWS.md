@@ -42,3 +42,6 @@ All of it was from separate projects that added the package.
    - Withdraw 2 and then 1, and change a to Z. If `commute` declines everything, 2 is **forgotten for good,** though it doesn't conflict. If it swaps the two, 2 stays restorable.
 7. **Undoing a whole list is quadratic.** Import a configuration of 100,000 keys as one list, and withdraw its ids, newest first. That takes **226 s,** where restoring them all in one call takes 34 ms. With 10,000 keys it takes 1.7 s. Each withdrawal pays the replay that SPEC.md allows, but undoing a paste is a likely next step after `record_all`. Should there be a call that withdraws several actions with one replay?
 8. **`trim` takes time for each action that it keeps,** even if it drops just one, and the README's costs don't say so. An editor that limits its undo by trimming after each record pays that every time. 10,000 such records took 9 ms when keeping 1,000 actions, 2.3 s when keeping 100,000, and 24 s when keeping a million. Trimming after every 1,000th record brought the last down to 28 ms. Should the README advise that, or should `trim` be cheaper?
+
+## The owner's decisions on gaps 1 to 8
+The ticket "Undo and redo reorder my strokes, get stuck, and take minutes" settled them all. Gap 1 is mended, gap 5 has `check_swapping_back`, and gap 7 has `withdraw_all`. The behavior behind the others stays, and the README gives their limits.
