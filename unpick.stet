@@ -784,12 +784,15 @@ fn History.reordered_from(self, at: Int, ids: [ActionId]) -> Reordered<Op> {
   claim in_order(result.kept) and in_order(result.moved)
   claim is_divided(@actions[at..], result.kept, result.moved)
   claim every action in result.kept { @actions[at].id < action.id < @next_id }
+  claim every action in result.kept { has_id(@actions, action.id) }
   claim if succeeds {
     Swapper.swap.calls.size == @rules.swaps_to_split(@actions, ids)
   }
 
   claim Swapper.swap.calls.size <= @actions.size * result.moved.size
+  claim Swapper.swap.calls.size <= count_later(@actions, @actions[at].id) * result.moved.size
 
+  proof count_after_position(@actions, at)
   proof @rules.split_from(@actions, ids, at)
   proof distinct_if_in_order(@actions[at..])
   @rules.move_to_end(@actions[at..], ids)

@@ -102,8 +102,6 @@ proof fn edits_merge(drawing: Drawing, withdrawn: Edit, new: Edit) {
       and edited(drawing, new) is some(other) {
     edited(one, merged.new) is some(expected)
       and identical(edited(other, merged.withdrawn), some(expected))
-  } by {
-    cases withdrawn.change, new.change
   }
 }
 

@@ -74,22 +74,6 @@ proof fn Rules.passings_in_turn(
 }
 
 // Only which ids are given matters, and not their order or how often each is.
-proof fn Rules.split_by_members(
-  self,
-  actions: [Action<Op>],
-  some_ids: [ActionId],
-  ids: [ActionId],
-) {
-  require every id: ActionId { some_ids.has(id) == ids.has(id) }
-  claim identical(@split(actions, some_ids), @split(actions, ids))
-  claim count_chosen(actions, some_ids) == count_chosen(actions, ids)
-  claim count_passings(actions, some_ids) == count_passings(actions, ids)
-
-  if actions.size > 0 {
-    @split_by_members(actions[..actions.size - 1], some_ids, ids)
-  }
-}
-
 internal proof fn History.has_withdrawn_in_any_order(
   self,
   before: History<State, Op>,
@@ -99,8 +83,6 @@ internal proof fn History.has_withdrawn_in_any_order(
   require @has_withdrawn(before, sorted), every id: ActionId { sorted.has(id) == ids.has(id) }
   claim @has_withdrawn(before, ids)
   claim count_passings(before.actions, sorted) == count_passings(before.actions, ids)
-
-  @rules.split_by_members(before.actions, sorted, ids)
 }
 
 internal proof fn History.has_withdrawn_none(self) {

@@ -64,6 +64,7 @@ proof fn Rules.split_from(self, actions: [Action<Op>], chosen: [ActionId], at: I
   claim identical(@split(actions, chosen), Split { ..later, kept: actions[..at] + later.kept })
   claim @swaps_to_split(actions, chosen) == @swaps_to_split(actions[at..], chosen)
 
+  // None of the actions before `at` is moved, and each later one does the same in both.
   if at == actions.size {
     @split_without(actions, chosen)
   } else {
