@@ -250,7 +250,7 @@ The check has limits:
 ## Costs
 A withdrawal takes one swap for each later action, one copy of `start` and one replay of the whole history. There are no checkpoints, so [trim](#trimming) to keep a replay short. Tracing dependents may swap each later action with each dependent before it, which is quadratic at worst, and a `withdraw` that's blocked pays that too. A `record` that fails costs a replay, which clears away whatever `apply` had half done. After a million actions, 1,000 refused records can take minutes.
 
-`withdraw_all` takes one swap for each of its actions with each later action that stays, which is what single withdrawals would take, but just one copy of `start` and one replay. Undoing an import of 100,000 keys, with one action after it, took about 20 ms.
+`withdraw_all` takes one swap for each of its actions with each later action that stays, which is what single withdrawals would take, but just one copy of `start` and one replay. So many actions with many after them still take long, and a call that's blocked pays for tracing its dependents too. Undoing an import of 100,000 keys, with one action after it, took about 20 ms.
 
 A list that's accepted costs what its separate records would, with no replay and no copy of the state. One that's refused costs the operations that were tried, one copy of `start` and one replay.
 
