@@ -192,3 +192,27 @@ test "an import of 100,000 keys is undone, and stays restorable" {
   history.withdraw_all(imported)
   expect history.state == Map.of_pairs([("port", 80)]) and history.restorable() == imported
 }
+
+test "recording what was withdrawn is new work, and leaves the original restorable" {
+  var history = History<Config, Change>.remembering(Map(), apply, commute, merge)
+  history.record(Change { key: "workers", kind: :define(4) })
+  history.record(Change { key: "workers", kind: :raise(2) })
+  expect history.record(history.withdraw(2)) == 3
+  expect history.state == Map.of_pairs([("workers", 6)]) and history.restorable() == [2]
+
+  history.restore([2])
+  expect history.state == Map.of_pairs([("workers", 8)])
+}
+
+test "only the check of merges catches two raises that overflow together" {
+  configs: List<Config> = [Map.of_pairs([("a", Int.max_value() - 1)])]
+  changes = [Change { key: "a", kind: :raise(1) }]
+  expect check_merges(
+    configs, changes, apply, merge, is_same_config, is_same_change,
+  ) fails :effect_changed(bad)
+    and bad.withdrawn_first is none
+    and bad.new_first is none
+
+  expect check_swaps_strictly(configs, changes, apply, commute, is_same_config, is_same_change) == 0
+  expect check_swapping_back(configs, changes, apply, commute, merge, (a, b) => a == b) == 1
+}

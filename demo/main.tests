@@ -494,3 +494,49 @@ test "a stroke that was ever seen behind another is never seen in front of it" {
     }
   }
 }
+
+test "new paint loses only its own stroke's part of what was withdrawn together" {
+  var history = the_drawing()
+  history.withdraw_all([5, 1, 4])
+  expect listed(history.state) == "black house, black tree"
+  expect history.record(paint(0, "blue")) == 6 and history.restorable() == [1, 5]
+
+  history.restore([1, 5])
+  expect listed(history.state) == "black cloud, blue house, green tree"
+  expect ids(history) == [1, 2, 3, 5, 6] and history.get(6) == paint(1, "blue")
+}
+
+test "an erased stroke keeps its position even after a trim" {
+  var history = history_of([draw(0, "hill"), draw(1, "house"), draw(2, "tree"), erase(0)])
+  history.withdraw(2)
+  history.trim(0)
+  history.restore([2])
+  expect listed(history.state) == "black house, black tree"
+  expect ids(history) == [2] and history.get(2) == draw(1, "house")
+  expect history.record(paint(0, "red")) fails Inapplicable { reason: "there's no such position" }
+}
+
+test "one stroke and its paint are restored after the whole drawing was withdrawn" {
+  var history = the_drawing()
+  expect history.withdraw_all([3, 2]) fails blocked
+    and "{blocked}" == "later actions depend on it: 4, 5"
+  history.withdraw_all([1, 2, 3, 4, 5])
+  expect history.state == []
+
+  expect history.restore([5, 4]) fails needs
+    and "{needs}" == "other withdrawn actions are needed: 2, 3"
+  history.restore([5, 3])
+  expect listed(history.state) == "green tree" and history.restorable() == [1, 2, 4]
+}
+
+test "a copy of a history forgets and restores apart from the original" {
+  var history = the_drawing()
+  history.withdraw(4)
+  var draft = copy history
+  draft.forget_restorable()
+  expect draft.restore([4]) fails :not_restorable(4)
+
+  history.restore([4])
+  expect listed(history.state) == "black cloud, red house, green tree"
+  expect listed(draft.state) == "black cloud, black house, green tree"
+}
