@@ -8,11 +8,12 @@ type Rules<State: Owned + Copy, Op: Owned + Copy> {
   merger: Merger<Op>?,  // Only a history that remembers what's withdrawn has one.
 }
 
-fn Rules.replay(self, edit state: State, actions: [Action<Op>]) fails Refusal {
+// The first action of a replay that didn't apply.
+data ReplayFailure { id: ActionId, problem: Inapplicable }
+
+fn Rules.replay(self, edit state: State, actions: [Action<Op>]) fails ReplayFailure {
   claim identical(@replayed(some(old state), actions), if succeeds { some(state) } else { none })
-  claim if fails {
-    fails :replay_failed(id, problem) and @stops_at(some(old state), actions, id, problem)
-  }
+  claim if fails ReplayFailure { id, problem } { @stops_at(some(old state), actions, id, problem) }
 
   claim Applier.apply.calls.size <= actions.size
   claim if succeeds { Applier.apply.calls.size == actions.size }
@@ -23,7 +24,7 @@ fn Rules.replay(self, edit state: State, actions: [Action<Op>]) fails Refusal {
     invariant Applier.apply.calls.size == at
 
     @applier.apply(edit state, action.operation) catch problem {
-      fail :replay_failed(action.id, problem)
+      fail ReplayFailure { id: action.id, problem }
     }
   }
 }

@@ -736,10 +736,7 @@ pub fn History.restore(edit self, ids: [ActionId]) fails RestoreRefusal {
   prove every action in actions { has_id(actions, action.id) and action.id < @next_id }
 
   var state = @start
-  @rules.replay(edit state, actions) catch refusal {
-    :replay_failed(id, problem) = refusal else panic("a replay fails in no other way")
-    fail :replay_failed(id, problem)
-  }
+  @rules.replay(edit state, actions) catch stop { fail :replay_failed(stop.id, stop.problem) }
 
   @actions = actions
   @state = state
@@ -822,8 +819,12 @@ fn History.replace_from(edit self, at: Int, take later: List<Action<Op>>) fails 
   proof @rules.nothing_from_nothing(later)
   proof @rules.stops_in_either(some(@start), @actions[..at], later)
   var state = copy @start
-  @rules.replay(edit state, @actions[..at])
-  @rules.replay(edit state, later)
+  {
+    @rules.replay(edit state, @actions[..at])
+    @rules.replay(edit state, later)
+  } catch stop {
+    fail :replay_failed(stop.id, stop.problem)
+  }
 
   @actions.truncate(at)
   @actions.append(later)
