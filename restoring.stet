@@ -1,67 +1,7 @@
-// What's done with the user's functions to keep withdrawn actions restorable, and to restore them.
+// The steps of a restore: bringing actions ahead of the other restorable ones, and then swapping
+// them back to their places.
 
 part of unpick
-
-// Adjusts the withdrawn actions to run after a new operation that starts where they do. One that
-// conflicts with it is swapped to the end and dropped, along with its dependents.
-fn Rules.merge_into(self, edit withdrawn: List<Action<Op>>, operation: Op) {
-  proved require are_distinct(withdrawn)
-  proved require @merger is not none or withdrawn.is_empty()
-  claim identical(withdrawn, @survivors(old withdrawn, operation))
-
-  // Without a conflict nothing is lost, and it costs one merge for each action.
-  claim if @crossed(old withdrawn, operation) is some(crossing) {
-    identical(withdrawn, crossing.withdrawn)
-      and Merger.merge.calls.size == withdrawn.size
-      and Swapper.swap.calls.size == 0
-  }
-
-  spec cost = @cost_of(old withdrawn, operation)
-  claim if succeeds {
-    Merger.merge.calls.size == cost.merges and Swapper.swap.calls.size == cost.swaps
-  }
-
-  merger = @merger else return
-  var passing = copy operation, at = 0
-  while at < withdrawn.size {
-    // The actions before `at` are done, and `passing` starts where the others do.
-    invariant 0 <= at <= withdrawn.size
-    invariant identical(
-      withdrawn[..at] + @survivors(withdrawn[at..], passing),
-      @survivors(old withdrawn, operation),
-    )
-
-    invariant are_distinct(withdrawn[at..])
-    invariant if @crossed(old withdrawn, operation) is not none {
-      withdrawn.size == old withdrawn.size
-        and identical(withdrawn[at..], (old withdrawn)[at..])
-        and identical(
-          @crossed((old withdrawn)[..at], operation),
-          some(Crossing { withdrawn: withdrawn[..at], new: passing }),
-        )
-        and Merger.merge.calls.size == at
-        and Swapper.swap.calls.size == 0
-    }
-
-    invariant Merger.merge.calls.size + @cost_of(withdrawn[at..], passing).merges == cost.merges
-    invariant Swapper.swap.calls.size + @cost_of(withdrawn[at..], passing).swaps == cost.swaps
-
-    proof if @crossed(old withdrawn, operation) is not none {
-      @crosses_front(old withdrawn, operation, at + 1)
-    }
-
-    if merger.merge(withdrawn[at].operation, passing) is some(merged) {
-      withdrawn[at].operation = merged.withdrawn
-      passing = merged.new
-      at += 1
-    } else {
-      proof @split_keeps_ids(withdrawn[at..], [withdrawn[at].id])
-      Reordered { kept, .. } = @move_to_end(withdrawn[at..], [withdrawn[at].id])
-      withdrawn.truncate(at)
-      withdrawn.append(kept)
-    }
-  }
-}
 
 // Withdrawn actions in a new order, in which all of `front` run before all of `rest`.
 data Gathered<Op: Owned + Copy> { front: List<Action<Op>>, rest: List<Action<Op>> }

@@ -6,6 +6,7 @@ pub module
 import ./callbacks { Applier, Merger, Swapper }
 
 part rules
+part recording
 part restoring
 part rule_check
 part merge_check
@@ -203,20 +204,8 @@ pub fn History.record(edit self, take operation: Op) -> ignorable ActionId fails
 
   claim Applier.apply.calls.size == if succeeds { 1 } else { 1 + old @actions.size }
 
-  @rules.applier.apply(edit @state, operation) catch problem {
-    // `apply` may have changed the state before it failed. A replay mends that, and spares the
-    // calls that succeed from copying the state.
-    @state = @start
-    @rules.replay_again(edit @state, @actions)
-    fail problem
-  }
-
-  proof @rules.survivors_gain_no_ids(@withdrawn, operation)
-  @rules.merge_into(edit @withdrawn, operation)
-  id = @next_id
-  @next_id += 1
-  @actions.push(Action { id, operation })
-  id
+  @rules.apply_or_roll_back(edit @state, operation, @start, @actions)
+  @rules.add_action(edit @actions, edit @withdrawn, edit @next_id, operation)
 }
 
 // Records each of these operations in turn, as `record` does, and returns their ids. If one doesn't
@@ -255,13 +244,11 @@ pub fn History.record_all(edit self, take operations: List<Op>) -> ignorable Lis
   }
 
   // A merge can't be taken back, so there's none until every operation has applied. Until then only
-  // the state has changed, and a replay mends that, as it does in `record`.
+  // the state has changed, so rolling that back undoes the whole list.
   for place, operation in operations {
     invariant identical(@rules.all_applied(some(old @state), operations[..place]), some(@state))
 
-    @rules.applier.apply(edit @state, operation) catch problem {
-      @state = @start
-      @rules.replay_again(edit @state, @actions)
+    @rules.apply_or_roll_back(edit @state, operation, @start, @actions) catch problem {
       fail ListRefusal { place, problem }
     }
   }
@@ -283,11 +270,7 @@ pub fn History.record_all(edit self, take operations: List<Op>) -> ignorable Lis
     invariant Merger.merge.calls.size == (old self).cost_of_all((old operations)[..place]).merges
     invariant Swapper.swap.calls.size == (old self).cost_of_all((old operations)[..place]).swaps
 
-    proof @rules.survivors_gain_no_ids(@withdrawn, operation)
-    @rules.merge_into(edit @withdrawn, operation)
-    ids.push(@next_id)
-    @actions.push(Action { id: @next_id, operation })
-    @next_id += 1
+    ids.push(@rules.add_action(edit @actions, edit @withdrawn, edit @next_id, operation))
   }
 
   ids

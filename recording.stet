@@ -1,0 +1,103 @@
+// The steps of recording new work. A history's claims don't hold between them, so each is given
+// just the fields that it needs.
+
+part of unpick
+
+// Applies an operation. If that fails, the state goes back to where these actions left it.
+fn Rules.apply_or_roll_back(
+  self,
+  edit state: State,
+  operation: Op,
+  start: State,
+  actions: [Action<Op>],
+) fails Inapplicable {
+  proved require @replayed(some(start), actions) is not none
+
+  @applier.apply(edit state, operation) catch problem {
+    // `apply` may have changed the state before it failed. A replay mends that, and spares the
+    // calls that succeed from copying the state.
+    state = start
+    @replay_again(edit state, actions)
+    fail problem
+  }
+}
+
+// Makes an action of an operation that has been applied, and merges it with the restorable ones.
+fn Rules.add_action(
+  self,
+  edit actions: List<Action<Op>>,
+  edit withdrawn: List<Action<Op>>,
+  edit next_id: ActionId,
+  take operation: Op,
+) -> ActionId {
+  proved require are_distinct(withdrawn)
+  proved require @merger is not none or withdrawn.is_empty()
+
+  proof @survivors_gain_no_ids(withdrawn, operation)
+  @merge_into(edit withdrawn, operation)
+  id = next_id
+  next_id += 1
+  actions.push(Action { id, operation })
+  id
+}
+
+// Adjusts the withdrawn actions to run after a new operation that starts where they do. One that
+// conflicts with it is swapped to the end and dropped, along with its dependents.
+fn Rules.merge_into(self, edit withdrawn: List<Action<Op>>, operation: Op) {
+  proved require are_distinct(withdrawn)
+  proved require @merger is not none or withdrawn.is_empty()
+  claim identical(withdrawn, @survivors(old withdrawn, operation))
+
+  // Without a conflict nothing is lost, and it costs one merge for each action.
+  claim if @crossed(old withdrawn, operation) is some(crossing) {
+    identical(withdrawn, crossing.withdrawn)
+      and Merger.merge.calls.size == withdrawn.size
+      and Swapper.swap.calls.size == 0
+  }
+
+  spec cost = @cost_of(old withdrawn, operation)
+  claim if succeeds {
+    Merger.merge.calls.size == cost.merges and Swapper.swap.calls.size == cost.swaps
+  }
+
+  merger = @merger else return
+  var passing = copy operation, at = 0
+  while at < withdrawn.size {
+    // The actions before `at` are done, and `passing` starts where the others do.
+    invariant 0 <= at <= withdrawn.size
+    invariant identical(
+      withdrawn[..at] + @survivors(withdrawn[at..], passing),
+      @survivors(old withdrawn, operation),
+    )
+
+    invariant are_distinct(withdrawn[at..])
+    invariant if @crossed(old withdrawn, operation) is not none {
+      withdrawn.size == old withdrawn.size
+        and identical(withdrawn[at..], (old withdrawn)[at..])
+        and identical(
+          @crossed((old withdrawn)[..at], operation),
+          some(Crossing { withdrawn: withdrawn[..at], new: passing }),
+        )
+        and Merger.merge.calls.size == at
+        and Swapper.swap.calls.size == 0
+    }
+
+    invariant Merger.merge.calls.size + @cost_of(withdrawn[at..], passing).merges == cost.merges
+    invariant Swapper.swap.calls.size + @cost_of(withdrawn[at..], passing).swaps == cost.swaps
+
+    proof if @crossed(old withdrawn, operation) is not none {
+      @crosses_front(old withdrawn, operation, at + 1)
+    }
+
+    if merger.merge(withdrawn[at].operation, passing) is some(merged) {
+      withdrawn[at].operation = merged.withdrawn
+      passing = merged.new
+      at += 1
+    } else {
+      proof @split_keeps_ids(withdrawn[at..], [withdrawn[at].id])
+      Reordered { kept, .. } = @move_to_end(withdrawn[at..], [withdrawn[at].id])
+      withdrawn.truncate(at)
+      withdrawn.append(kept)
+    }
+  }
+}
