@@ -1,10 +1,10 @@
 // The steps of recording new work. A history's claims don't hold between them, so each is given
-// just the fields that it needs.
+// just the fields that it needs. The first two are inline, since calling them slows `record` down.
 
 part of unpick
 
 // Applies an operation. If that fails, the state goes back to where these actions left it.
-fn Rules.apply_or_roll_back(
+inline fn Rules.apply_or_roll_back(
   self,
   edit state: State,
   operation: Op,
@@ -23,22 +23,20 @@ fn Rules.apply_or_roll_back(
 }
 
 // Makes an action of an operation that has been applied, and merges it with the restorable ones.
-fn Rules.add_action(
+inline fn Rules.add_action(
   self,
   edit actions: List<Action<Op>>,
   edit withdrawn: List<Action<Op>>,
   edit next_id: ActionId,
   take operation: Op,
-) -> ActionId {
+) {
   proved require are_distinct(withdrawn)
   proved require @merger is not none or withdrawn.is_empty()
 
   proof @survivors_gain_no_ids(withdrawn, operation)
   @merge_into(edit withdrawn, operation)
-  id = next_id
+  actions.push(Action { id: next_id, operation })
   next_id += 1
-  actions.push(Action { id, operation })
-  id
 }
 
 // Adjusts the withdrawn actions to run after a new operation that starts where they do. One that

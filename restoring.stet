@@ -12,7 +12,7 @@ fn Rules.move_to_front(self, actions: [Action<Op>], ids: [ActionId]) -> Gathered
   claim identical(@gathered(actions, ids), Gathering { front: result.front, rest: result.rest })
   claim if result.front.size == 1 { Swapper.swap.calls.size <= result.rest.size }
 
-  wanted = Set.of(ids)
+  wanted = ChosenIds.of(ids)
 
   // Both lists grow toward the front, so they're built backward.
   var front = List<Action<Op>>(), rest = List<Action<Op>>()
@@ -35,27 +35,6 @@ fn Rules.move_to_front(self, actions: [Action<Op>], ids: [ActionId]) -> Gathered
   front.reverse()
   rest.reverse()
   Gathered { front, rest }
-}
-
-// Returns the actions' ids that aren't among these, oldest first.
-fn other_ids<Op: Owned + Copy>(actions: [Action<Op>], ids: [ActionId]) -> List<ActionId> {
-  claim result.is_sorted()
-  claim every id: ActionId {
-    result.count_of(id) == if ids.has(id) { 0 } else { count_id(actions, id) }
-  }
-
-  given = Set.of(ids)
-  var others = List<ActionId>()
-  for at, action in actions {
-    invariant every id: ActionId {
-      others.count_of(id) == if ids.has(id) { 0 } else { count_id(actions[..at], id) }
-    }
-
-    if not given.has(action.id) { others.push(action.id) }
-  }
-
-  others.sort()
-  others
 }
 
 // Swaps an action with each member of the group that follows it, which is listed backward. Adjusts

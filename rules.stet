@@ -42,9 +42,6 @@ fn Rules.replay_again(self, edit state: State, actions: [Action<Op>]) {
 // chosen actions and their dependents.
 data Reordered<Op: Owned + Copy> { kept: List<Action<Op>>, moved: List<Action<Op>> }
 
-// If just one action was chosen, it's the first that was moved.
-fn Reordered.dependents(self) -> List<ActionId> { @moved[1..].map(action => action.id) }
-
 // Swaps the chosen actions to the end. One that can't get past all of those being moved joins them,
 // so it can block others too.
 fn Rules.move_to_end(self, actions: [Action<Op>], ids: [ActionId]) -> Reordered<Op> {
@@ -66,7 +63,7 @@ fn Rules.move_to_end(self, actions: [Action<Op>], ids: [ActionId]) -> Reordered<
   claim if succeeds { Swapper.swap.calls.size == @swaps_to_split(actions, ids) }
 
   proof @split_keeps_ids(actions, ids)
-  chosen = Set.of(ids)
+  chosen = ChosenIds.of(ids)
   var kept = List<Action<Op>>(), moved = List<Action<Op>>()
   for at, action in actions {
     invariant if at > 0 { moved.size > 0 and moved[0].id == actions[0].id }

@@ -25,6 +25,17 @@ spec fn count_id<Op: Owned + Copy>(actions: [Action<Op>], id: ActionId) -> Int {
   actions.count(action => action.id == id)
 }
 
+// The ids of the actions that aren't chosen, in the same order.
+spec fn ids_except<Op: Owned + Copy>(actions: [Action<Op>], chosen: [ActionId]) -> [ActionId] {
+  claim every id: ActionId {
+    result.count_of(id) == if chosen.has(id) { 0 } else { count_id(actions, id) }
+  }
+
+  last = actions.last() else return []
+  front = ids_except(actions[..actions.size - 1], chosen)
+  if chosen.has(last.id) { front } else { front + [last.id] }
+}
+
 // Whether each action of `whole` is in exactly one of the two parts, and they have no others.
 pub spec fn is_divided<Op: Owned + Copy>(
   whole: [Action<Op>],

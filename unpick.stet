@@ -5,6 +5,7 @@ pub module
 
 import ./callbacks { Applier, Merger, Swapper }
 
+part ids
 part rules
 part recording
 part restoring
@@ -205,7 +206,9 @@ pub fn History.record(edit self, take operation: Op) -> ignorable ActionId fails
   claim Applier.apply.calls.size == if succeeds { 1 } else { 1 + old @actions.size }
 
   @rules.apply_or_roll_back(edit @state, operation, @start, @actions)
+  id = @next_id
   @rules.add_action(edit @actions, edit @withdrawn, edit @next_id, operation)
+  id
 }
 
 // Records each of these operations in turn, as `record` does, and returns their ids. If one doesn't
@@ -270,7 +273,8 @@ pub fn History.record_all(edit self, take operations: List<Op>) -> ignorable Lis
     invariant Merger.merge.calls.size == (old self).cost_of_all((old operations)[..place]).merges
     invariant Swapper.swap.calls.size == (old self).cost_of_all((old operations)[..place]).swaps
 
-    ids.push(@rules.add_action(edit @actions, edit @withdrawn, edit @next_id, operation))
+    ids.push(@next_id)
+    @rules.add_action(edit @actions, edit @withdrawn, edit @next_id, operation)
   }
 
   ids
@@ -322,13 +326,13 @@ pub fn History.dependents(self, id: ActionId) -> List<ActionId> fails Refusal {
 
   at = @position(id) else fail :unknown(id)
   proof if @rules.never_adjusts() { @rules.split_unadjusted(@actions, [id]) }
-  reordered = @reordered_from(at, [id])
+  Reordered { moved, .. } = @reordered_from(at, [id])
+  proof ids_except_first(moved, id)
   prove every other: ActionId {
-    has_id(reordered.moved, other)
-      == (other == id or reordered.moved[1..].map(action => action.id).has(other))
+    has_id(moved, other) == (other == id or moved[1..].map(action => action.id).has(other))
   }
 
-  reordered.dependents()
+  other_ids(moved, [id])
 }
 
 // Withdraws an action that nothing depends on, and adjusts the later ones. Returns its operation as
@@ -407,7 +411,8 @@ pub fn History.withdraw(edit self, id: ActionId) -> ignorable Op fails Refusal {
   proof @split_keeps_meaning([id])
   at = @position(id) else fail :unknown(id)
   reordered = @reordered_from(at, [id])
-  if reordered.moved.size > 1 { fail :blocked(reordered.dependents()) }
+  proof ids_except_first(reordered.moved, id)
+  if reordered.moved.size > 1 { fail :blocked(other_ids(reordered.moved, [id])) }
 
   @replace_from(at, reordered.kept)
   @remember(reordered.moved)
@@ -604,6 +609,7 @@ pub fn History.withdraw_all(edit self, ids: [ActionId]) -> ignorable List<Action
   }
 
   Reordered { kept, moved } = @reordered_from(oldest, ids)
+  proof ids_except_in_order(moved, ids)
   dependents = other_ids(moved, ids)
   prove if dependents.first() is some(id) {
     dependents.count_of(id) > 0 and has_id(moved, id) and not ids.has(id)
@@ -697,7 +703,8 @@ pub fn History.restore(edit self, ids: [ActionId]) fails RestoreRefusal {
 
   proof @rules.gathered_keeps_ids(@withdrawn, ids)
   Gathered { front, rest } = @rules.move_to_front(@withdrawn, ids)
-  needed = other_ids(front, ids)
+  var needed = other_ids(front, ids)
+  needed.sort()
   prove if needed.first() is some(id) {
     needed.count_of(id) > 0 and has_id(front, id) and not ids.has(id)
   }

@@ -134,3 +134,18 @@ proof fn Rules.split_unadjusted(self, actions: [Action<Op>], chosen: [ActionId])
     @passed_unadjusted(before, last)
   }
 }
+
+proof fn ids_except_in_order<Op: Owned + Copy>(actions: [Action<Op>], chosen: [ActionId]) {
+  require in_order(actions)
+  claim ids_except(actions, chosen).is_sorted()
+  claim every id in ids_except(actions, chosen) { id <= actions[actions.size - 1].id }
+
+  if actions.size > 0 { ids_except_in_order(actions[..actions.size - 1], chosen) }
+}
+
+proof fn ids_except_first<Op: Owned + Copy>(actions: [Action<Op>], id: ActionId) {
+  require in_order(actions), actions.size > 0, actions[0].id == id
+  claim ids_except(actions, [id]) == actions[1..].map(action => action.id)
+
+  if actions.size > 1 { ids_except_first(actions[..actions.size - 1], id) }
+}
