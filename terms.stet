@@ -237,6 +237,121 @@ internal spec fn History.has_withdrawn(self, before: History<State, Op>, ids: [A
     and identical(@withdrawn, if @remembers() { split.moved + before.withdrawn } else { [] })
 }
 
+// A request to withdraw some actions from a history. Each of the three calls claims `gives`,
+// `is_refused_with` and `costs` of its own request.
+spec data Withdrawal<State: Owned + Copy, Op: Owned + Copy> {
+  before: History<State, Op>,
+  ids: List<ActionId>,
+  dependents: Dependents,
+}
+
+spec fn Withdrawal.reordered(self) -> Split<Op> { @before.rules.split(@before.actions, @ids) }
+
+spec fn Withdrawal.first_unknown(self) -> ActionId? {
+  @ids.first_where(id => not has_id(@before.actions, id))
+}
+
+spec fn Withdrawal.is_blocked(self) -> Bool {
+  @dependents is :block and not @before.rules.are_free(@before.actions, @ids)
+}
+
+// Whether the actions that would stay all apply.
+spec fn Withdrawal.replays(self) -> Bool {
+  @before.rules.replayed(some(@before.start), @reordered().kept) is not none
+}
+
+// Whether it succeeds, leaves this history, and withdraws these actions.
+spec fn Withdrawal.gives(self, after: History<State, Op>, withdrawn: [Action<Op>]) -> Bool {
+  is_allowed = @first_unknown() is none and not @is_blocked() and @replays()
+
+  // The operations are adjusted just as the rule says.
+  follows_rule =
+    identical(after.actions, @reordered().kept) and identical(withdrawn, @reordered().moved)
+
+  // Whatever the rule, no action is lost or repeated, and those before the oldest are untouched.
+  loses_none = is_divided(@before.actions, after.actions, withdrawn) and in_order(withdrawn)
+  spares_earlier = every id: ActionId {
+    if (every chosen in @ids { id <= chosen }) { keeps_earlier(@before.actions, after.actions, id) }
+  }
+
+  // What's withdrawn is remembered ahead of the rest.
+  is_remembered = not after.remembers() or identical(after.withdrawn, withdrawn + @before.withdrawn)
+
+  is_allowed
+    and follows_rule
+    and loses_none
+    and spares_earlier
+    and is_remembered
+    and @keeps_meaning(after)
+}
+
+// With a sound rule, the state lacks just the effect of what's withdrawn, and restoring that would
+// lead back to the state from before.
+spec fn Withdrawal.keeps_meaning(self, after: History<State, Op>) -> Bool {
+  moved = @reordered().moved
+  every likeness: Likeness {
+    if @before.is_sound(likeness) {
+      are_alike(likeness, after.rules.replayed(some(after.state), moved), some(@before.state))
+        and if after.remembers() {
+          after.leads_to(likeness, moved.map(action => action.id), some(@before.state))
+        }
+    }
+  }
+}
+
+// Whether this is the first reason to refuse it that holds.
+spec fn Withdrawal.is_refused_with(self, refusal: Refusal) -> Bool {
+  Split { kept, moved } = @reordered()
+  if @first_unknown() is some(id) {
+    refusal is :unknown(named) and named == id
+  } else if @is_blocked() {
+    refusal is :blocked(named)
+      and named == ids_except(moved, @ids)
+      and are_the_others(named, moved, @ids)
+  } else {
+    // This never happens with a sound rule.
+    refusal is :replay_failed(named, problem)
+      and not @replays()
+      and @before.rules.stops_at(some(@before.start), kept, named, problem)
+      and every likeness: Likeness { not @before.is_sound(likeness) }
+  }
+}
+
+// Whether it may call `commute` and `apply` this many times.
+spec fn Withdrawal.costs(self, swaps: Int, applies: Int) -> Bool {
+  if @first_unknown() is not none { return swaps == 0 and applies == 0 }
+  oldest = @ids.min() else return swaps == 0 and applies == 0
+  Split { kept, moved } = @reordered()
+
+  // Each later action is swapped at most once with each that's moved. Without dependents, it's
+  // exactly one swap for each chosen action with each later one that stays.
+  if swaps > count_later(@before.actions, oldest) * moved.size { return false }
+  if @before.rules.are_free(@before.actions, @ids)
+      and swaps != count_passings(@before.actions, @ids) {
+    return false
+  }
+
+  // Unless it's blocked, there's one replay of the actions that stay, which may stop short.
+  if @is_blocked() {
+    applies == 0
+  } else if @replays() {
+    applies == kept.size
+  } else {
+    applies <= kept.size
+  }
+}
+
+// Whether these are the ids of the actions that aren't chosen, each once and oldest first.
+spec fn are_the_others<Op: Owned + Copy>(
+  named: [ActionId],
+  actions: [Action<Op>],
+  chosen: [ActionId],
+) -> Bool {
+  named.is_sorted() and every id: ActionId {
+    named.count_of(id) == if has_id(actions, id) and not chosen.has(id) { 1 } else { 0 }
+  }
+}
+
 // Some withdrawn actions and a new operation, each adjusted to run after the other.
 spec data Crossing<Op: Owned + Copy> { withdrawn: List<Action<Op>>, new: Op }
 

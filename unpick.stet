@@ -111,6 +111,16 @@ pub type History<State: Owned + Copy, Op: Owned + Copy> {
   // With the claim on `record`, this says that no id is given out twice.
   claim every method { @next_id >= old @next_id }
 
+  // Only recording uses up an id, or calls the merge rule.
+  claim every method except [record, record_all] {
+    @next_id == old @next_id and Merger.merge.calls.size == 0
+  }
+
+  // A refusal changes nothing.
+  claim every method {
+    if fails { identical(self, old self) }
+  }
+
   // The user's functions never change, and only trimming moves the start.
   claim every method { identical(@rules, old @rules) }
   claim every method except [trim] { identical(@start, old @start) }
@@ -162,7 +172,6 @@ pub fn History.record(edit self, take operation: Op) -> ignorable ActionId fails
     @rules.applier.refuses(some(old @state), old operation, problem)
   }
 
-  claim if fails { identical(self, old self) }
   claim if succeeds {
     result == old @next_id
       and @next_id == result + 1
@@ -225,7 +234,6 @@ pub fn History.record_all(edit self, take operations: List<Op>) -> ignorable Lis
       )
   }
 
-  claim if fails { identical(self, old self) }
   claim if succeeds {
     @has_recorded(old self, old operations)
       and result == @actions[old @actions.size..].map(action => action.id)
@@ -293,8 +301,10 @@ pub fn History.get(self, id: ActionId) -> read Op? {
 // Returns the later actions that block this one, directly or through one another, oldest first.
 pub fn History.dependents(self, id: ActionId) -> List<ActionId> fails Refusal {
   claim if has_id(@actions, id) { succeeds } else { fails :unknown(named) and named == id }
+
+  spec moving = @rules.split(@actions, [id]).moved
   claim if succeeds {
-    result == @rules.split(@actions, [id]).moved[1..].map(action => action.id)
+    result == ids_except(moving, [id]) and result == moving[1..].map(action => action.id)
   }
 
   // Whatever the rule, only later actions are named, each once and in order.
@@ -338,197 +348,53 @@ pub fn History.dependents(self, id: ActionId) -> List<ActionId> fails Refusal {
 // Withdraws an action that nothing depends on, and adjusts the later ones. Returns its operation as
 // it was when it reached the end, so recording that straight away redoes it.
 pub fn History.withdraw(edit self, id: ActionId) -> ignorable Op fails Refusal {
-  claim if fails { identical(self, old self) }
-  claim keeps_earlier(old @actions, @actions, id) and @next_id == old @next_id
-  claim if succeeds {
-    every other: ActionId {
-      has_id(@actions, other) == (has_id(old @actions, other) and other != id)
-    }
-  }
+  spec withdrawal = Withdrawal { before: old self, ids: [id], dependents: :block }
+  claim if succeeds { withdrawal.gives(self, [Action { id, operation: result }]) }
+  claim if fails refusal { withdrawal.is_refused_with(refusal) }
+  claim withdrawal.costs(Swapper.swap.calls.size, Applier.apply.calls.size)
 
-  claim (fails :unknown(_)) == not has_id(old @actions, id)
-  claim if fails :unknown(named) { named == id }
+  // It's blocked by just the actions that `dependents` names.
   claim if fails :blocked(named) { named.size > 0 and named == (old self).dependents(id) }
   claim if succeeds { (old self).dependents(id) == [] }
 
-  // The operations are adjusted just as the rule says.
-  spec split = (old @rules).split(old @actions, [id])
-  claim if succeeds {
-    identical(@actions, split.kept) and identical([Action { id, operation: result }], split.moved)
-  }
+  // For one action, the cost comes to one swap for each later action.
+  claim if succeeds { Swapper.swap.calls.size == count_later(old @actions, id) }
 
-  claim (fails :blocked(_)) == (split.moved.size > 1)
-  claim (fails :replay_failed(_, _))
-    == (split.moved.size == 1 and @rules.replayed(some(@start), split.kept) is none)
-
-  claim if fails :replay_failed(named, problem) {
-    @rules.stops_at(some(@start), split.kept, named, problem)
-  }
-
-  // What's withdrawn is remembered ahead of the rest, with no merging.
-  claim if succeeds and @remembers() { identical(@withdrawn, split.moved + old @withdrawn) }
-
-  claim Merger.merge.calls.size == 0
-
-  // With a sound rule, the state lacks just the effect of the operation that's returned.
-  claim every likeness: Likeness {
-    if (old self).is_sound(likeness) {
-      if succeeds {
-        are_alike(likeness, @rules.applier.applied(some(@state), result), some(old @state))
-      } else {
-        never (fails :replay_failed(_, _))
-      }
-    }
-  }
-
-  claim every likeness: Likeness {
-    if succeeds and @remembers() and (old self).is_sound(likeness) {
-      @leads_to(likeness, [id], some(old @state))
-    }
-  } by {
-    (old self).withdrawal_leads_back(self, likeness, [id], [id])
-  }
-
-  // It costs one swap for each later action, and one replay of the actions that stay.
-  spec later = count_later(old @actions, id)
-  claim if succeeds {
-    Swapper.swap.calls.size == later and Applier.apply.calls.size == @actions.size
-  }
-
-  claim if fails :blocked(named) {
-    Swapper.swap.calls.size <= later * (1 + named.size) and Applier.apply.calls.size == 0
-  }
-
-  claim if fails :unknown(_) {
-    Swapper.swap.calls.size == 0 and Applier.apply.calls.size == 0
-  }
-
-  claim if fails :replay_failed(_, _) {
-    Swapper.swap.calls.size == later and Applier.apply.calls.size <= split.kept.size
-  }
-
-  proof if not has_id(@actions, id) { @rules.split_without(@actions, [id]) }
-  proof @split_keeps_meaning([id])
-  at = @position(id) else fail :unknown(id)
-  reordered = @reordered_from(at, [id])
-  proof ids_except_first(reordered.moved, id)
-  if reordered.moved.size > 1 { fail :blocked(other_ids(reordered.moved, [id])) }
-
-  @replace_from(at, reordered.kept)
-  @remember(reordered.moved)
-  reordered.moved[0].operation
+  proof @choosing_one(id)
+  @withdraw_chosen([id], :block)[0].operation
 }
 
 // Withdraws an action along with the ones that `dependents` names. Returns them oldest first, as
 // they were when they reached the end, so recording their operations straight away redoes them.
 pub fn History.withdraw_with_dependents(edit self, id: ActionId) -> ignorable List<Action<Op>>
     fails Refusal {
-  claim if fails { identical(self, old self) }
-  claim keeps_earlier(old @actions, @actions, id) and @next_id == old @next_id
-  claim if succeeds {
-    is_divided(old @actions, @actions, result) and in_order(result)
-  }
+  spec withdrawal = Withdrawal { before: old self, ids: [id], dependents: :go_too }
+  claim if succeeds { withdrawal.gives(self, result) }
+  claim if fails refusal { withdrawal.is_refused_with(refusal) }
+  claim withdrawal.costs(Swapper.swap.calls.size, Applier.apply.calls.size)
 
+  // The others that go are just those that `dependents` names.
   claim if succeeds {
     result[0].id == id and (old self).dependents(id) == result[1..].map(action => action.id)
   }
 
-  claim (fails :unknown(_)) == not has_id(old @actions, id)
-  claim if fails :unknown(named) { named == id }
-
-  // The operations are adjusted just as the rule says.
-  spec split = (old @rules).split(old @actions, [id])
-  claim if succeeds {
-    identical(@actions, split.kept) and identical(result, split.moved)
-  }
-
-  claim if has_id(old @actions, id) {
-    if @rules.replayed(some(@start), split.kept) is none {
-      fails :replay_failed(_, _)
-    } else {
-      succeeds
-    }
-  }
-
-  claim if fails :replay_failed(named, problem) {
-    @rules.stops_at(some(@start), split.kept, named, problem)
-  }
-
-  // What's withdrawn is remembered ahead of the rest, with no merging.
-  claim if succeeds and @remembers() { identical(@withdrawn, split.moved + old @withdrawn) }
-
-  claim Merger.merge.calls.size == 0
-
-  // With a sound rule, the state lacks just the effect of the actions that are returned.
-  claim every likeness: Likeness {
-    if (old self).is_sound(likeness) and has_id(old @actions, id) {
-      succeeds and are_alike(likeness, @rules.replayed(some(@state), result), some(old @state))
-    }
-  }
-
-  claim every likeness: Likeness {
-    if succeeds and @remembers() and (old self).is_sound(likeness) {
-      @leads_to(likeness, result.map(action => action.id), some(old @state))
-    }
-  } by {
-    (old self).withdrawal_leads_back(self, likeness, [id], result.map(action => action.id))
-  }
-
-  // Without dependents it costs what `withdraw` does, and each adds at most as many swaps again.
-  spec later = count_later(old @actions, id)
-  claim if succeeds {
-    Swapper.swap.calls.size <= later * result.size and Applier.apply.calls.size == @actions.size
-  }
-
-  claim if succeeds and result.size == 1 { Swapper.swap.calls.size == later }
-  claim if fails :unknown(_) {
-    Swapper.swap.calls.size == 0 and Applier.apply.calls.size == 0
-  }
-
-  claim if fails :replay_failed(_, _) {
-    Swapper.swap.calls.size <= later * split.moved.size
-      and Applier.apply.calls.size <= split.kept.size
-  }
-
-  proof @split_keeps_meaning([id])
-  at = @position(id) else fail :unknown(id)
-  Reordered { kept, moved } = @reordered_from(at, [id])
-  @replace_from(at, kept)
-  @remember(moved)
-  moved
+  proof @choosing_one(id)
+  @withdraw_chosen([id], :go_too)
 }
 
 // Withdraws all of these actions with one replay, or none of them. Returns them oldest first, as
 // they were when they reached the end.
 pub fn History.withdraw_all(edit self, ids: [ActionId]) -> ignorable List<Action<Op>>
     fails Refusal {
-  claim if fails or ids.is_empty() { identical(self, old self) }
-  claim @next_id == old @next_id
-  claim every id: ActionId {
-    if (every chosen in ids { id <= chosen }) { keeps_earlier(old @actions, @actions, id) }
-  }
+  spec withdrawal = Withdrawal { before: old self, ids, dependents: :block }
+  claim if succeeds { withdrawal.gives(self, result) }
+  claim if fails refusal { withdrawal.is_refused_with(refusal) }
+  claim withdrawal.costs(Swapper.swap.calls.size, Applier.apply.calls.size)
 
-  // Just these actions go, and each is returned once.
+  // Just these actions go.
+  claim if ids.is_empty() { identical(self, old self) }
   claim if succeeds {
-    is_divided(old @actions, @actions, result)
-      and in_order(result)
-      and every id: ActionId { has_id(result, id) == ids.has(id) }
-  }
-
-  // It's refused for the first reason that holds.
-  spec split = (old @rules).split(old @actions, ids)
-  spec are_known = every id in ids { has_id(old @actions, id) }
-  spec are_enough = (old @rules).are_free(old @actions, ids)
-  claim (fails :unknown(_)) == not are_known
-  claim if fails :unknown(named) {
-    ids.first_where(id => not has_id(old @actions, id)) == some(named)
-  }
-
-  claim (fails :blocked(_)) == (are_known and not are_enough)
-  claim if fails :blocked(named) {
-    named.is_sorted() and every id: ActionId {
-      named.count_of(id) == if has_id(split.moved, id) and not ids.has(id) { 1 } else { 0 }
-    }
+    every id: ActionId { has_id(result, id) == ids.has(id) }
   }
 
   // If the rule never adjusts anything, another action is named exactly when the rule won't swap it
@@ -544,85 +410,8 @@ pub fn History.withdraw_all(edit self, ids: [ActionId]) -> ignorable List<Action
     @rules.split_unadjusted(@actions, ids)
   }
 
-  // Otherwise the operations are adjusted just as the rule says.
-  claim if are_known and are_enough {
-    if @rules.replayed(some(@start), split.kept) is none {
-      fails :replay_failed(named, problem)
-        and @rules.stops_at(some(@start), split.kept, named, problem)
-    } else {
-      succeeds and identical(@actions, split.kept) and identical(result, split.moved)
-    }
-  }
-
-  // What's withdrawn is remembered ahead of the rest, with no merging.
-  claim if succeeds and @remembers() { identical(@withdrawn, split.moved + old @withdrawn) }
-
-  claim Merger.merge.calls.size == 0
-
-  // With a sound rule, the state lacks just the effect of the actions that are returned.
-  claim every likeness: Likeness {
-    if (old self).is_sound(likeness) and are_known and are_enough {
-      succeeds and are_alike(likeness, @rules.replayed(some(@state), result), some(old @state))
-    }
-  }
-
-  claim every likeness: Likeness {
-    if succeeds and @remembers() and (old self).is_sound(likeness) {
-      @leads_to(likeness, result.map(action => action.id), some(old @state))
-    }
-  } by {
-    (old self).withdrawal_leads_back(self, likeness, ids, result.map(action => action.id))
-  }
-
-  // It costs one replay, and one swap for each of these actions with each later one that stays.
-  claim if succeeds and ids.size > 0 { Applier.apply.calls.size == @actions.size }
-  claim if succeeds { Swapper.swap.calls.size == count_passings(old @actions, ids) }
-  claim if fails :unknown(_) {
-    Swapper.swap.calls.size == 0 and Applier.apply.calls.size == 0
-  }
-
-  claim if fails :blocked(_) {
-    Swapper.swap.calls.size <= @actions.size * split.moved.size and Applier.apply.calls.size == 0
-  }
-
-  claim if fails :replay_failed(_, _) {
-    Swapper.swap.calls.size == count_passings(old @actions, ids)
-      and Applier.apply.calls.size <= split.kept.size
-  }
-
-  proof @split_keeps_meaning(ids)
   proof @rules.split_keeps_ids(@actions, ids)
-  proof @rules.swaps_without_dependents(@actions, ids)
-  proof distinct_if_in_order(@actions)
-  proof if ids.is_empty() { @rules.split_without(@actions, ids) }
-  if ids.is_empty() { return [] }
-
-  var oldest = @actions.size
-  for count, id in ids {
-    // The ids so far are in the history, and `oldest` is the position of the least.
-    invariant 0 <= oldest <= @actions.size
-    invariant if count > 0 { oldest < @actions.size and ids.has(@actions[oldest].id) }
-    invariant every seen in ids[..count] { has_id(@actions, seen) and @actions[oldest].id <= seen }
-
-    at = @position(id) else fail :unknown(id)
-    oldest = min(oldest, at)
-  }
-
-  Reordered { kept, moved } = @reordered_from(oldest, ids)
-  proof ids_except_in_order(moved, ids)
-  dependents = other_ids(moved, ids)
-  prove if dependents.first() is some(id) {
-    dependents.count_of(id) > 0 and has_id(moved, id) and not ids.has(id)
-  }
-
-  prove every id: ActionId { dependents.has(id) == (dependents.count_of(id) > 0) }
-  prove every id: ActionId { has_id(moved, id) == (ids.has(id) or dependents.has(id)) }
-  if not dependents.is_empty() { fail :blocked(dependents) }
-
-  prove every id: ActionId { has_id(moved, id) == ids.has(id) }
-  @replace_from(oldest, kept)
-  @remember(moved)
-  moved
+  @withdraw_chosen(ids, :block)
 }
 
 // Returns the ids of the withdrawn actions that are still remembered, oldest first.
@@ -636,8 +425,7 @@ pub fn History.restorable(self) -> List<ActionId> {
 // Brings back all of these withdrawn actions, or none. Each keeps its id, and is swapped back to
 // its place in the order of ids.
 pub fn History.restore(edit self, ids: [ActionId]) fails RestoreRefusal {
-  claim if fails or ids.is_empty() { identical(self, old self) }
-  claim @next_id == old @next_id
+  claim if ids.is_empty() { identical(self, old self) }
 
   // Just these actions come back, and all the others stay restorable.
   claim if succeeds {
@@ -657,11 +445,7 @@ pub fn History.restore(edit self, ids: [ActionId]) fails RestoreRefusal {
   }
 
   claim (fails :needs(_)) == (are_known and not are_enough)
-  claim if fails :needs(named) {
-    named.is_sorted() and every id: ActionId {
-      named.count_of(id) == if has_id(gathered.front, id) and not ids.has(id) { 1 } else { 0 }
-    }
-  }
+  claim if fails :needs(named) { are_the_others(named, gathered.front, ids) }
 
   // Otherwise the operations are adjusted just as the rule says.
   claim if are_known and are_enough {
@@ -691,7 +475,6 @@ pub fn History.restore(edit self, ids: [ActionId]) fails RestoreRefusal {
   // restorable action, and each later action.
   claim Applier.apply.calls.size <= old @actions.size + gathered.front.size
   claim if succeeds and ids.size > 0 { Applier.apply.calls.size == @actions.size }
-  claim Merger.merge.calls.size == 0
   claim if gathered.front is [only] {
     Swapper.swap.calls.size <= old @withdrawn.size - 1 + count_later(old @actions, only.id)
   }
@@ -735,7 +518,7 @@ pub fn History.restore(edit self, ids: [ActionId]) fails RestoreRefusal {
 
 // Forgets every restorable action, for good.
 pub fn History.forget_restorable(edit self) {
-  claim @withdrawn.is_empty() and identical(@actions, old @actions) and @next_id == old @next_id
+  claim @withdrawn.is_empty() and identical(@actions, old @actions)
 
   @withdrawn = []
 }
@@ -749,7 +532,7 @@ pub fn History.trim(edit self, keep: Size) {
     @rules.replayed(some(old @start), (old @actions)[..old @actions.size - @actions.size]),
   )
 
-  claim @next_id == old @next_id and identical(@withdrawn, old @withdrawn)
+  claim identical(@withdrawn, old @withdrawn)
   claim Swapper.swap.calls.size == 0
     and Applier.apply.calls.size == old @actions.size - @actions.size
 
@@ -757,6 +540,49 @@ pub fn History.trim(edit self, keep: Size) {
   proof @rules.replay_in_two(some(@start), @actions[..count], @actions[count..])
   @rules.replay_again(edit @start, @actions[..count])
   @actions.remove_range(0, count)
+}
+
+// What the actions that depend on the chosen ones do in a withdrawal.
+type Dependents = block | go_too
+
+// Carries out all three kinds of withdrawal. `Withdrawal` defines what they promise.
+fn History.withdraw_chosen(edit self, ids: [ActionId], dependents: Dependents) -> List<Action<Op>>
+    fails Refusal {
+  spec withdrawal = Withdrawal { before: old self, ids, dependents }
+  claim if succeeds { withdrawal.gives(self, result) }
+  claim if fails refusal { withdrawal.is_refused_with(refusal) }
+  claim withdrawal.costs(Swapper.swap.calls.size, Applier.apply.calls.size)
+  claim if ids.is_empty() { identical(self, old self) }
+
+  proof @split_keeps_meaning(ids)
+  proof @rules.split_keeps_ids(@actions, ids)
+  proof @rules.swaps_without_dependents(@actions, ids)
+  proof distinct_if_in_order(@actions)
+  if ids.is_empty() {
+    proof @rules.split_without(@actions, ids)
+    proof withdrawal.meaning_is_kept(self)
+    return []
+  }
+
+  oldest = @oldest_position(ids)
+  Reordered { kept, moved } = @reordered_from(oldest, ids)
+
+  // An action that was moved alone is a chosen one, so there's nothing to look for.
+  if dependents is :block and moved.size > 1 {
+    proof ids_except_in_order(moved, ids)
+    others = other_ids(moved, ids)
+    prove if others.first() is some(id) {
+      others.count_of(id) > 0 and has_id(moved, id) and not ids.has(id)
+    }
+
+    if not others.is_empty() { fail :blocked(others) }
+  }
+
+  prove not withdrawal.is_blocked()
+  @replace_from(oldest, kept)
+  @remember(moved)
+  proof withdrawal.meaning_is_kept(self)
+  moved
 }
 
 // Works out the order that would bring some actions to the end, given the oldest's position.
@@ -776,7 +602,6 @@ fn History.reordered_from(self, at: Int, ids: [ActionId]) -> Reordered<Op> {
     Swapper.swap.calls.size == @rules.swaps_to_split(@actions, ids)
   }
 
-  claim Swapper.swap.calls.size <= @actions.size * result.moved.size
   claim Swapper.swap.calls.size <= count_later(@actions, @actions[at].id) * result.moved.size
 
   proof count_after_position(@actions, at)
@@ -791,19 +616,14 @@ fn History.replace_from(edit self, at: Int, take later: List<Action<Op>>) fails 
   proved require in_order(later)
   proved require every action in later { @actions[at].id < action.id < @next_id }
   proved require every action in later { has_id(@actions, action.id) }
-  claim if fails {
-    identical(self, old self)
-  } else {
-    identical(@actions, (old @actions)[..at] + old later)
-  }
-
+  claim if succeeds { identical(@actions, (old @actions)[..at] + old later) }
   claim fails == (@rules.replayed(some(@start), (old @actions)[..at] + old later) is none)
   claim if fails {
     fails :replay_failed(id, problem)
       and @rules.stops_at(some(@start), (old @actions)[..at] + old later, id, problem)
   }
 
-  claim @next_id == old @next_id and identical(@withdrawn, old @withdrawn)
+  claim identical(@withdrawn, old @withdrawn)
 
   proof @rules.replay_in_two(some(@start), @actions[..at], later)
   proof @rules.nothing_from_nothing(later)
@@ -834,6 +654,29 @@ fn History.remember(edit self, latest: [Action<Op>]) {
   claim if @remembers() { identical(@withdrawn, latest + old @withdrawn) }
 
   if @rules.merger is not none { @withdrawn.replace_range(0, 0, latest) }
+}
+
+// Fails with the first of these ids that isn't in the history.
+fn History.oldest_position(self, ids: [ActionId]) -> Int fails Refusal {
+  proved require ids.size > 0
+  claim if ids.first_where(id => not has_id(@actions, id)) is some(first) {
+    fails :unknown(named) and named == first
+  } else {
+    succeeds and 0 <= result < @actions.size and ids.min() == some(@actions[result].id)
+  }
+
+  var oldest = @actions.size
+  for count, id in ids {
+    // The ids so far are in the history, and `oldest` is the position of the least.
+    invariant 0 <= oldest <= @actions.size
+    invariant if count > 0 { oldest < @actions.size and ids.has(@actions[oldest].id) }
+    invariant every seen in ids[..count] { has_id(@actions, seen) and @actions[oldest].id <= seen }
+
+    at = @position(id) else fail :unknown(id)
+    oldest = min(oldest, at)
+  }
+
+  oldest
 }
 
 fn History.position(self, id: ActionId) -> Int? {

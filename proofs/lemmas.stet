@@ -136,9 +136,13 @@ proof fn Rules.split_unadjusted(self, actions: [Action<Op>], chosen: [ActionId])
 }
 
 proof fn ids_except_in_order<Op: Owned + Copy>(actions: [Action<Op>], chosen: [ActionId]) {
+  spec others = ids_except(actions, chosen)
+
   require in_order(actions)
-  claim ids_except(actions, chosen).is_sorted()
-  claim every id in ids_except(actions, chosen) { id <= actions[actions.size - 1].id }
+
+  claim every j, id in others {
+    id <= actions[actions.size - 1].id and every i in 0..j { others[i] < id }
+  }
 
   if actions.size > 0 { ids_except_in_order(actions[..actions.size - 1], chosen) }
 }
@@ -148,4 +152,53 @@ proof fn ids_except_first<Op: Owned + Copy>(actions: [Action<Op>], id: ActionId)
   claim ids_except(actions, [id]) == actions[1..].map(action => action.id)
 
   if actions.size > 1 { ids_except_first(actions[..actions.size - 1], id) }
+}
+
+// If just one action is chosen, it's the first to be moved, and any others are its dependents.
+proof fn Rules.split_one(self, actions: [Action<Op>], id: ActionId) {
+  spec moved = @split(actions, [id]).moved
+
+  require in_order(actions), has_id(actions, id)
+
+  claim moved.size > 0 and moved[0].id == id
+  claim @are_free(actions, [id]) == (moved.size == 1)
+
+  last = actions[actions.size - 1]
+  front = actions[..actions.size - 1]
+  @front_is_free(actions, [id])
+  @passed_keeps_first(@split(front, [id]).moved, last)
+  if last.id == id { @split_without(front, [id]) } else { @split_one(front, id) }
+}
+
+proof fn Rules.passed_keeps_first(self, group: [Action<Op>], action: Action<Op>) {
+  claim if group.size > 0 and @passed(group, action) is some(passage) {
+    passage.group[0].id == group[0].id
+  }
+
+  last = group.last() else return
+  swapped = @swapper.swapped(last.operation, action.operation) else return
+  @passed_keeps_first(group[..group.size - 1], Action { id: action.id, operation: swapped.later })
+}
+
+proof fn passings_of_one<Op: Owned + Copy>(actions: [Action<Op>], id: ActionId) {
+  require in_order(actions)
+  claim count_chosen(actions, [id]) == if has_id(actions, id) { 1 } else { 0 }
+  claim count_passings(actions, [id])
+    == if has_id(actions, id) { count_later(actions, id) } else { 0 }
+
+  if actions.size > 0 { passings_of_one(actions[..actions.size - 1], id) }
+}
+
+proof fn History.choosing_one(self, id: ActionId) {
+  spec moved = @rules.split(@actions, [id]).moved
+
+  claim if has_id(@actions, id) {
+    moved.size > 0
+      and moved[0].id == id
+      and @rules.are_free(@actions, [id]) == (moved.size == 1)
+      and count_passings(@actions, [id]) == count_later(@actions, id)
+  }
+
+  if has_id(@actions, id) { @rules.split_one(@actions, id) }
+  passings_of_one(@actions, id)
 }

@@ -246,3 +246,22 @@ proof fn History.restore_meets_goal(
   @rules.gathered_in_front(before.withdrawn, ids, latest.size)
   @all_placed_keeps_state(likeness, before.actions, front)
 }
+
+proof fn Withdrawal.meaning_is_kept(self, after: History<State, Op>) {
+  spec moved = @reordered().moved
+
+  require identical(after.start, @before.start), identical(after.rules, @before.rules)
+  require identical(after.actions, @reordered().kept)
+  require if after.remembers() { identical(after.withdrawn, moved + @before.withdrawn) }
+
+  claim @keeps_meaning(after)
+
+  @before.split_keeps_meaning(@ids)
+  latest = moved.map(action => action.id)
+  if not after.remembers() { return }
+  if @before.is_sound(:identical) {
+    @before.withdrawal_leads_back(after, :identical, @ids, latest)
+  }
+
+  if @before.is_sound(:equal) { @before.withdrawal_leads_back(after, :equal, @ids, latest) }
+}
