@@ -1,23 +1,16 @@
 // What the checks and a history can't notice. The README warns of each, and strict_check.tests
 // shows that `check_swaps_strictly` gets the first three right.
 import unpick { Action, History, Merged, Swapped, check_swapping_back, check_swaps }
-import ./totals { merge_freely }
-
-fn add(edit total: Int, amount: Int) { total += amount }
-fn add_to_last(edit readings: [F64; 2], amount: Int) { readings[1] += F64(amount) }
-fn join(edit queue: Set<Int>, member: Int) { queue.add(member) }
-
-fn swap_freely(earlier: Int, later: Int) -> Swapped<Int>? { Swapped { earlier, later } }
-
-fn exchange(earlier: Int, later: Int) -> Swapped<Int>? {
-  Swapped { earlier: later, later: earlier }
+import ./numbers {
+  add, add_to_last, are_equal, join, merge_freely, merge_nothing, swap_exchanging, swap_freely,
+  swap_nothing,
 }
 
 test "a rule that exchanges the fields passes the check, and withdraws the wrong effect" {
   amounts = [1, 10, 100]
-  expect check_swaps([0], amounts, add, exchange) == 9
+  expect check_swaps([0], amounts, add, swap_exchanging) == 9
 
-  var history = History<Int, Int>.new(0, add, exchange)
+  var history = History<Int, Int>.new(0, add, swap_exchanging)
   for amount in amounts { history.record(amount) }
   expect history.withdraw(1) == 100
   expect history.actions == [Action { id: 2, operation: 1 }, Action { id: 3, operation: 10 }]
@@ -47,10 +40,8 @@ test "an id from a copy of a history names whichever action has its number" {
   expect history.withdraw(drafted) == 10
 }
 
-fn merge_nothing<Op: Owned + Copy>(_withdrawn: Op, _new: Op) -> Merged<Op>? { none }
-
 test "a rule that exchanges the fields swaps back exactly" {
-  expect check_swapping_back([0], [1, 10], add, exchange, merge_nothing, (a, b) => a == b) == 4
+  expect check_swapping_back([0], [1, 10], add, swap_exchanging, merge_nothing, are_equal) == 4
 }
 
 // Passing a 0 changes the sign of a 1, and a 1 can't pass a 2 in either direction. A -1 can.
@@ -66,21 +57,13 @@ fn swap_by_route(earlier: Int, later: Int) -> Swapped<Int>? {
 fn add_size(edit total: Int, amount: Int) { total += amount.abs() }
 
 test "every pair can swap back, and a restore that takes another route still be stuck" {
-  expect check_swapping_back(
-    [0],
-    [-1, 0, 1, 2],
-    add_size,
-    swap_by_route,
-    merge_nothing,
-    (a, b) => a == b,
-  ) == 14
+  expect check_swapping_back([0], [-1, 0, 1, 2], add_size, swap_by_route, merge_nothing, are_equal)
+    == 14
 
   var history = History<Int, Int>.remembering(0, add_size, swap_by_route, merge_nothing)
   for id in history.record_all([1, 0, 2])[..2] { history.withdraw(id) }
   expect history.restore([1]) fails :stuck(1, 3)
 }
-
-fn swap_nothing(_earlier: Int, _later: Int) -> Swapped<Int>? { none }
 
 fn merge_if_different(withdrawn: Int, new: Int) -> Merged<Int>? {
   if withdrawn == new { none } else { merge_freely(withdrawn, new) }

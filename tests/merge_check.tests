@@ -1,19 +1,15 @@
 import random
 import unpick { BadMerge, Inapplicable, MergeFault, Merged, check_merges }
-import ./totals { add, merge_freely }
-
-fn are_equal(a: Int, b: Int) -> Bool { a == b }
+import ./numbers { add, are_equal, keep_highest, merge_exchanging, merge_freely }
 
 fn check_totals(totals: [Int], amounts: [Int], merge: fn(Int, Int) -> Merged<Int>?) -> Int {
   check_merges(totals, amounts, add, merge, are_equal, are_equal)
 }
 
-fn exchange(withdrawn: Int, new: Int) -> Merged<Int>? { Merged { withdrawn: new, new: withdrawn } }
-
 // Unlike in a swap, exchanging the fields runs one operation twice, so the effect changes too.
 test "a rule that exchanges the fields is caught, and the effect wins as the reason" {
   expect check_totals([0], [1, 10, 100], merge_freely) == 9
-  expect check_totals([0], [1, 10, 100], exchange) fails :effect_changed(bad)
+  expect check_totals([0], [1, 10, 100], merge_exchanging) fails :effect_changed(bad)
     and bad == BadMerge {
       state: 0,
       withdrawn: 1,
@@ -23,8 +19,6 @@ test "a rule that exchanges the fields is caught, and the effect wins as the rea
       new_first: 20,
     }
 }
-
-fn keep_highest(edit highest: Int, number: Int) { highest = max(highest, number) }
 
 fn check_highest(merge: fn(Int, Int) -> Merged<Int>?) -> Int {
   check_merges([0], [1, 10], keep_highest, merge, are_equal, are_equal)

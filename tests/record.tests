@@ -1,5 +1,6 @@
-import unpick { History, Inapplicable, ListRefusal, Swapped }
+import unpick { History, Inapplicable, ListRefusal }
 import ./letters { history_of, ids }
+import ./numbers { swap_nothing }
 
 test "each recorded operation is applied, and gets the next id" {
   var history = history_of("at")
@@ -19,10 +20,8 @@ fn spend(edit balance: Int, amount: Int) fails Inapplicable {
   if balance < 0 { fail Inapplicable { reason: "overdrawn" } }
 }
 
-fn never_swap(_earlier: Int, _later: Int) -> Swapped<Int>? { none }
-
 test "an operation that fails halfway leaves no trace" {
-  var history = History<Int, Int>.new(10, spend, never_swap)
+  var history = History<Int, Int>.new(10, spend, swap_nothing)
   history.record(3)
   expect history.record(8) fails Inapplicable { reason: "overdrawn" }
   expect history.state == 7 and history.actions.size == 1
@@ -30,7 +29,7 @@ test "an operation that fails halfway leaves no trace" {
 }
 
 test "a list that fails halfway leaves no trace, even of the operations that applied" {
-  var history = History<Int, Int>.new(10, spend, never_swap)
+  var history = History<Int, Int>.new(10, spend, swap_nothing)
   history.record(3)
   expect history.record_all([1, 2, 5, 9]) fails ListRefusal {
     place: 2,
@@ -42,7 +41,7 @@ test "a list that fails halfway leaves no trace, even of the operations that app
 }
 
 test "the operations before a refusal's place can be recorded by themselves" {
-  var history = History<Int, Int>.new(10, spend, never_swap)
+  var history = History<Int, Int>.new(10, spend, swap_nothing)
   amounts = [1, 2, 8, 3]
   kept = history.record_all(amounts) catch refusal { history.record_all(amounts[..refusal.place]) }
   expect kept == [1, 2] and history.state == 7
@@ -54,7 +53,7 @@ fn spend_unless_zero(edit balance: Int, amount: Int) fails Inapplicable {
 }
 
 test "the rest of a list isn't tried once it's refused" {
-  var history = History<Int, Int>.new(10, spend_unless_zero, never_swap)
+  var history = History<Int, Int>.new(10, spend_unless_zero, swap_nothing)
   expect history.record_all([11, 0]) fails ListRefusal { place: 0, .. }
 }
 

@@ -1,5 +1,5 @@
 import unpick { Action, ActionId, History, Inapplicable }
-import ./totals { add, history_of, merge_freely, swap_freely }
+import ./numbers { add, history_of, merge_freely, swap_freely }
 
 test "withdrawn actions and their dependents are listed oldest first" {
   var history = history_of([1, 10, 2, 20, 30])

@@ -1,5 +1,5 @@
 import unpick { ActionId, History, Inapplicable, RestoreRefusal, Swapped }
-import ./totals { add, history_of, merge_freely, swap_freely }
+import ./numbers { add, history_of, merge_freely, swap_freely }
 
 test "restored actions keep their ids and places, and can be withdrawn again" {
   var history = history_of([1, 10, 2, 20])

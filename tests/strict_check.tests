@@ -1,16 +1,6 @@
-import unpick { BadSwap, Swapped, check_swaps_strictly }
+import unpick { BadSwap, Inapplicable, Swapped, check_swaps_strictly }
 import ./letters { Edit }
-
-fn are_equal<T: Equal>(a: T, b: T) -> Bool { a == b }
-
-fn add(edit total: Int, amount: Int) { total += amount }
-fn keep_highest(edit highest: Int, number: Int) { highest = max(highest, number) }
-
-fn swap_freely(earlier: Int, later: Int) -> Swapped<Int>? { Swapped { earlier, later } }
-
-fn exchange(earlier: Int, later: Int) -> Swapped<Int>? {
-  Swapped { earlier: later, later: earlier }
-}
+import ./numbers { add, add_to_last, are_equal, join, keep_highest, swap_exchanging, swap_freely }
 
 fn add_one_to_later(earlier: Int, later: Int) -> Swapped<Int>? {
   Swapped { earlier, later: later + 1 }
@@ -19,7 +9,7 @@ fn add_one_to_later(earlier: Int, later: Int) -> Swapped<Int>? {
 // Checks a rule from 0, with `==` for both of the user's functions.
 fn check_numbers(
   numbers: [Int],
-  apply: fn(edit Int, Int),
+  apply: fn(edit Int, Int) fails Inapplicable,
   commute: fn(Int, Int) -> Swapped<Int>?,
 ) -> Int {
   check_swaps_strictly([0], numbers, apply, commute, are_equal, are_equal)
@@ -27,7 +17,7 @@ fn check_numbers(
 
 test "a rule that exchanges the fields is caught, though the pair's effect is the same" {
   expect check_numbers([1, 10, 100], add, swap_freely) == 9
-  expect check_numbers([1, 10, 100], add, exchange) fails :action_changed(bad)
+  expect check_numbers([1, 10, 100], add, swap_exchanging) fails :action_changed(bad)
     and bad == BadSwap {
       state: 0,
       earlier: 1,
@@ -102,7 +92,6 @@ test "each of the user's functions is given the original first" {
   ) fails :action_changed(_)
 }
 
-fn join(edit queue: Set<Int>, member: Int) { queue.add(member) }
 fn is_same_queue(a: Set<Int>, b: Set<Int>) -> Bool { a.keys() == b.keys() }
 
 test "a change in the order of a Set is caught, if that matters to the user" {
@@ -121,8 +110,6 @@ test "a change in the order of a Set is caught, if that matters to the user" {
 
   expect check_swaps_strictly([Set<Int>()], [1, 2], join, swap_freely, are_equal, are_equal) == 4
 }
-
-fn add_to_last(edit readings: [F64; 2], amount: Int) { readings[1] += F64(amount) }
 
 fn has_same_bits(a: [F64; 2], b: [F64; 2]) -> Bool { a.map(x => x.bits()) == b.map(x => x.bits()) }
 
@@ -144,7 +131,7 @@ test "the state's type needs no ==" {
     == 9
 
   expect check_swaps_strictly(
-    states, amounts, add_to_tally, exchange, is_same_total, are_equal,
+    states, amounts, add_to_tally, swap_exchanging, is_same_total, are_equal,
   ) fails :action_changed(bad)
     and (bad.earlier, bad.later) == (1, 10)
     and bad.expected.total() == 11

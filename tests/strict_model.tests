@@ -1,6 +1,7 @@
 // Tries `check_swaps_strictly` on many rules, against a plain version and against real withdrawals.
 import random
 import unpick { BadSwap, History, Inapplicable, SwapFault, Swapped, check_swaps_strictly }
+import ./numbers { add, are_equal }
 
 // Three states and three operations, with a table for each of the user's four functions.
 data World {
@@ -87,8 +88,6 @@ test "the check agrees with a plain version" {
 
 const amounts = [1, 10]
 
-fn add(edit total: Int, amount: Int) { total += amount }
-
 // Each of the four pairs has a digit of the number, in base 5. It declines the pair, or chooses one
 // of the amounts for each field.
 fn numbered_rule(earlier: Int, later: Int, number: Int) -> Swapped<Int>? {
@@ -124,8 +123,8 @@ fn passes_check(number: Int) -> Bool {
     amounts,
     add,
     (earlier, later) => numbered_rule(earlier, later, number),
-    (a, b) => a == b,
-    (a, b) => a == b,
+    are_equal,
+    are_equal,
   ) catch _ {
     return false
   }

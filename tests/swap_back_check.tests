@@ -2,7 +2,7 @@ import unpick {
   BadSwapBack, History, Merged, Swapped, check_merges, check_swapping_back, check_swaps_strictly,
 }
 import ./letters { Edit }
-import ./totals { add, merge_freely, swap_freely }
+import ./numbers { add, are_equal, merge_freely, swap_freely }
 
 // Sets one letter of a word. No rule has to adjust it.
 data Retype { at: Int, letter: u8 }
@@ -32,7 +32,7 @@ fn swap_if_rising(earlier: Retype, later: Retype) -> Swapped<Retype>? {
 }
 
 fn check_retypes(commute: fn(Retype, Retype) -> Swapped<Retype>?) -> Int {
-  check_swapping_back(words, retypes, retype, commute, merge_others, (a, b) => a == b)
+  check_swapping_back(words, retypes, retype, commute, merge_others, are_equal)
 }
 
 test "rules that allow the same pairs pass, and both swaps and merges are counted" {
@@ -52,15 +52,8 @@ test "a merge that the commutation rule won't swap back is caught" {
 }
 
 test "those rules pass the other checks, and leave a restore stuck" {
-  expect check_swaps_strictly(
-    words,
-    retypes,
-    retype,
-    swap_distant,
-    (a, b) => a == b,
-    (a, b) => a == b,
-  ) == 2
-  expect check_merges(words, retypes, retype, merge_others, (a, b) => a == b, (a, b) => a == b) == 6
+  expect check_swaps_strictly(words, retypes, retype, swap_distant, are_equal, are_equal) == 2
+  expect check_merges(words, retypes, retype, merge_others, are_equal, are_equal) == 6
 
   var history = History<List<u8>, Retype>.remembering(words[0], retype, swap_distant, merge_others)
   history.withdraw(history.record(to_a))
@@ -84,7 +77,7 @@ test "a swap back that gives another pair is caught, and that pair is shown" {
     letters.apply,
     letters.commute,
     (_, _) => none,
-    (a, b) => a == b,
+    are_equal,
   ) fails :after_swap(bad)
     and bad == BadSwapBack {
       state: rows[0],
@@ -98,15 +91,14 @@ test "a swap back that gives another pair is caught, and that pair is shown" {
 
 test "a swap has to apply in turn, and a merge from the same state, or its rule isn't asked" {
   // From 1, taking 2 away only applies second, and taking 1 away twice doesn't apply in turn.
-  expect check_swapping_back([1], [-2, 5], add, swap_freely, merge_freely, (a, b) => a == b)
-    == 2 + 1
-  expect check_swapping_back([1], [-1], add, swap_freely, merge_freely, (a, b) => a == b) == 0 + 1
+  expect check_swapping_back([1], [-2, 5], add, swap_freely, merge_freely, are_equal) == 2 + 1
+  expect check_swapping_back([1], [-1], add, swap_freely, merge_freely, are_equal) == 0 + 1
   expect check_swapping_back(
     [1],
     [-2],
     add,
     (_, _) => panic("this doesn't apply"),
     (_, _) => panic("this doesn't apply"),
-    (a, b) => a == b,
+    are_equal,
   ) == 0
 }

@@ -1,6 +1,6 @@
 import unpick { Action, History, Inapplicable }
 import ./letters { Edit }
-import ./totals { add, history_of, merge_freely, swap_freely }
+import ./numbers { add, history_of, merge_freely, swap_freely }
 
 test "the actions are returned oldest first, as they were when they reached the end" {
   var history = letters.history_of("t", [:insert(0, 'a'), :insert(2, 's'), :insert(0, 'c')])
