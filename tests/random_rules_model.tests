@@ -1,6 +1,6 @@
-// Compares remembering, restoring, recording lists and withdrawing several actions with a plain
-// version, which swaps neighbors in one list. The rules are random tables, so they adjust almost
-// everything and needn't be right.
+// Compares a history that has both rules with a plain version, which swaps neighbors in one list.
+// The rules are random tables, so they adjust almost everything, needn't be right, and lead to
+// every kind of refusal.
 import random
 import unpick {
   Action, ActionId, History, Inapplicable, ListRefusal, Merged, Refusal, RestoreRefusal, Swapped,
@@ -152,100 +152,144 @@ fn replayed(start: Int, actions: [Action<Int>]) -> Int fails RestoreRefusal {
 
 fn ids_of(actions: [Action<Int>]) -> List<ActionId> { actions.map(action => action.id) }
 
-// Takes one random step in both, and says how it went.
-fn step(edit history: History<Int, Int>, edit model: Model, edit rng: random.Rng) -> Text {
+// The ways that a step can go. The sessions have to reach every one.
+type Outcome =
+  | recorded
+  | record_lost_several
+  | record_refused
+  | list_recorded
+  | list_lost_some
+  | list_refused_at_once
+  | list_refused_partway
+  | withdrawn
+  | withdrawal_did_not_replay
+  | several_withdrawn
+  | several_unknown
+  | several_blocked
+  | several_did_not_replay
+  | restored
+  | several_restored
+  | not_restorable
+  | restore_needed_others
+  | restore_stuck
+  | restore_did_not_replay
+  | trimmed
+
+// A history and its plain version, which take the same random steps.
+data Session { history: History<Int, Int>, model: Model }
+
+fn Session.new(seed: Int) -> Session {
+  history = History<Int, Int>.remembering(1, apply, commute(_, _, seed), merge(_, _, seed))
+  Session { history, model: Model { seed } }
+}
+
+fn Session.step(edit self, edit rng: random.Rng) -> Outcome {
   match rng.below(25) {
-    0..=6 => {
-      operation = rng.below(8)
-      id = history.record(operation) catch _ { return "not recorded" }
-      before = model.withdrawn.size
-      model.record(Action { id, operation })
-      if model.withdrawn.size < before - 1 { "lost several" } else { "recorded" }
-    }
-    7..=11 if model.actions.size > 0 => {
-      at = rng.below(model.actions.size)
-      (staying, going) = model.split(model.actions, at)
-      {
-        id = going[0].id
-        if going.size == 1 {
-          _ = history.withdraw(id)
-        } else {
-          _ = history.withdraw_with_dependents(id)
-        }
-      } catch :replay_failed(_, _) {
-        return "not withdrawn"
-      }
-
-      model = Model { ..model, actions: staying, withdrawn: going + model.withdrawn }
-      "withdrawn"
-    }
-    12 => {
-      history.trim(2)
-      while model.actions.size > 2 {
-        model.start = replayed(model.start, [model.actions.remove(0)])
-      }
-
-      "trimmed"
-    }
-    13 | 14 => {
-      operations = List.filled_by(rng.below(5), _ => rng.below(8))
-      before = copy model
-      model = model.with_list(operations) catch expected {
-        expect history.record_all(operations) fails refusal and refusal == expected
-        return if expected.place > 0 { "list refused partway" } else { "list refused" }
-      }
-
-      expect history.record_all(operations) == ids_of(model.actions[before.actions.size..])
-      if model.withdrawn.size < before.withdrawn.size { "lost to a list" } else { "list recorded" }
-    }
-    15..=17 => {
-      choices = ids_of(model.actions) + [ActionId(rng.below(30))]
-      ids = List.filled_by(rng.below(4), _ => choices[rng.below(choices.size)])
-      model = model.without(ids) catch expected {
-        expect history.withdraw_all(ids) fails refusal and refusal == expected
-        return match expected {
-          :unknown(_) => "some unknown"
-          :blocked(_) => "some blocked"
-          :replay_failed(_, _) => "none withdrawn"
-        }
-      }
-
-      expect history.withdraw_all(ids) == model.withdrawn[..Set.of(ids).size]
-      if Set.of(ids).size > 1 { "withdrawn together" } else { "withdrawn" }
-    }
-    else => {
-      choices = ids_of(model.withdrawn) + [ActionId(rng.below(30))]
-      ids = List.filled_by(rng.below(4), _ => choices[rng.below(choices.size)])
-      model = model.restored(ids) catch expected {
-        expect history.restore(ids) fails refusal and refusal == expected
-        return match expected {
-          :not_restorable(_) => "not restorable"
-          :needs(_) => "needs"
-          :stuck(_, _) => "stuck"
-          :replay_failed(_, _) => "replay failed"
-        }
-      }
-
-      history.restore(ids)
-      if Set.of(ids).size > 1 { "restored several" } else { "restored" }
-    }
+    0..=6 => @record(rng.below(8))
+    7..=11 if @model.actions.size > 0 => @withdraw(rng.below(@model.actions.size))
+    12 => @trim(2)
+    13 | 14 => @record_all(List.filled_by(rng.below(5), _ => rng.below(8)))
+    15..=17 => @withdraw_all(random_ids(@model.actions, edit rng))
+    else => @restore(random_ids(@model.withdrawn, edit rng))
   }
 }
 
-test "a remembering history agrees with the plain version" {
-  var rng = random.new(1), outcomes = Set<Text>()
-  for seed in 0..200 {
-    var history = History<Int, Int>.remembering(1, apply, commute(_, _, seed), merge(_, _, seed))
-    var model = Model { seed }
-    for _ in 0..125 {
-      outcomes.add(step(edit history, edit model, edit rng))
-      expect history.start == model.start and history.actions == model.actions
-      expect history.state == replayed(model.start, model.actions)
-      expect history.restorable() == ids_of(model.withdrawn).sorted()
+// The ids may repeat, and one may not be among these actions.
+fn random_ids(actions: [Action<Int>], edit rng: random.Rng) -> List<ActionId> {
+  choices = ids_of(actions) + [ActionId(rng.below(30))]
+  List.filled_by(rng.below(4), _ => choices[rng.below(choices.size)])
+}
+
+fn Session.record(edit self, operation: Int) -> Outcome {
+  id = @history.record(operation) catch _ { return :record_refused }
+  before = @model.withdrawn.size
+  @model.record(Action { id, operation })
+  if @model.withdrawn.size < before - 1 { :record_lost_several } else { :recorded }
+}
+
+fn Session.record_all(edit self, operations: [Int]) -> Outcome {
+  before = copy @model
+  @model = @model.with_list(operations) catch expected {
+    expect @history.record_all(operations) fails refusal and refusal == expected
+    return if expected.place > 0 { :list_refused_partway } else { :list_refused_at_once }
+  }
+
+  expect @history.record_all(operations) == ids_of(@model.actions[before.actions.size..])
+  if @model.withdrawn.size < before.withdrawn.size { :list_lost_some } else { :list_recorded }
+}
+
+fn Session.withdraw(edit self, at: Int) -> Outcome {
+  (staying, going) = @model.split(@model.actions, at)
+  {
+    id = going[0].id
+    if going.size == 1 {
+      _ = @history.withdraw(id)
+    } else {
+      _ = @history.withdraw_with_dependents(id)
+    }
+  } catch :replay_failed(_, _) {
+    return :withdrawal_did_not_replay
+  }
+
+  @model = Model { ..@model, actions: staying, withdrawn: going + @model.withdrawn }
+  :withdrawn
+}
+
+fn Session.withdraw_all(edit self, ids: [ActionId]) -> Outcome {
+  @model = @model.without(ids) catch expected {
+    expect @history.withdraw_all(ids) fails refusal and refusal == expected
+    return match expected {
+      :unknown(_) => :several_unknown
+      :blocked(_) => :several_blocked
+      :replay_failed(_, _) => :several_did_not_replay
     }
   }
 
-  expect outcomes.size == 20
+  expect @history.withdraw_all(ids) == @model.withdrawn[..Set.of(ids).size]
+  if Set.of(ids).size > 1 { :several_withdrawn } else { :withdrawn }
+}
+
+fn Session.restore(edit self, ids: [ActionId]) -> Outcome {
+  @model = @model.restored(ids) catch expected {
+    expect @history.restore(ids) fails refusal and refusal == expected
+    return match expected {
+      :not_restorable(_) => :not_restorable
+      :needs(_) => :restore_needed_others
+      :stuck(_, _) => :restore_stuck
+      :replay_failed(_, _) => :restore_did_not_replay
+    }
+  }
+
+  @history.restore(ids)
+  if Set.of(ids).size > 1 { :several_restored } else { :restored }
+}
+
+fn Session.trim(edit self, keep: Size) -> Outcome {
+  @history.trim(keep)
+  while @model.actions.size > keep {
+    @model.start = replayed(@model.start, [@model.actions.remove(0)])
+  }
+
+  :trimmed
+}
+
+fn Session.expect_agreement(self) {
+  expect @history.start == @model.start and @history.actions == @model.actions
+  expect @history.state == replayed(@model.start, @model.actions)
+  expect @history.restorable() == ids_of(@model.withdrawn).sorted()
+}
+
+test "a remembering history agrees with the plain version" {
+  var rng = random.new(1), reached = Set<Outcome>()
+  for seed in 0..200 {
+    var session = Session(seed)
+    for _ in 0..125 {
+      reached.add(session.step(edit rng))
+      session.expect_agreement()
+    }
+  }
+
+  expect Outcome.all.filter(outcome => not reached.has(outcome)) == []
 }
 
 // Returns the history after withdrawing each alone, newest first, or none if one is refused.
@@ -260,10 +304,10 @@ fn withdrawn_singly(take history: History<Int, Int>, ids: [ActionId]) -> History
 test "withdrawing together does what withdrawing each alone does, newest first" {
   var rng = random.new(1), compared = 0
   for seed in 0..1500 {
-    var history = History<Int, Int>.remembering(1, apply, commute(_, _, seed), merge(_, _, seed))
-    var model = Model { seed }
-    for _ in 0..20 { _ = step(edit history, edit model, edit rng) }
+    var session = Session(seed)
+    for _ in 0..20 { _ = session.step(edit rng) }
 
+    edit history = session.history
     var ids = ids_of(history.actions).filter(_ => rng.below(2) == 0)
     rng.shuffle(edit ids)
     var apart = withdrawn_singly(history, ids) else continue

@@ -1,4 +1,5 @@
-// Compares the package with a plain version, which swaps neighbors in one list as the spec says.
+// Compares a history of letters with a plain version, which swaps neighbors in one list as the spec
+// says. Its rule is sound, so each withdrawal also has to keep the history's meaning.
 import random
 import unpick { Action, ActionId, History, Inapplicable, Swapped }
 import ./letters { Edit }
