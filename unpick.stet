@@ -5,13 +5,8 @@ pub module
 
 import ./callbacks { Applier, Merger, Swapper }
 
-part ids
-part rules
-part recording
-part restoring
-part rule_check
-part merge_check
-part swap_back_check
+part ids, rules, recording, withdrawing, restoring
+part checks/applying, checks/swaps, checks/merges, checks/swapping_back
 part terms
 part proofs/lemmas
 part proofs/restoring

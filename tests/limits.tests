@@ -1,5 +1,5 @@
-// What the checks and a history can't notice. The README warns of each, and strict_check.tests
-// shows that `check_swaps_strictly` gets the first three right.
+// What the checks and a history can't notice. The README warns of each.
+// check_swaps_strictly.tests shows that the stricter check gets the first three right.
 import unpick { Action, History, Merged, Swapped, check_swapping_back, check_swaps }
 import ./numbers {
   add, add_to_last, are_equal, join, merge_freely, merge_nothing, swap_exchanging, swap_freely,

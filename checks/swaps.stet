@@ -167,15 +167,3 @@ pub fn check_swaps<State: Owned + Copy + Equal, Op: Owned + Copy>(
     }
   }
 }
-
-fn after_pair<State: Owned + Copy, Op: Owned + Copy>(
-  start: State,
-  first: Op,
-  second: Op,
-  apply: fn(edit State, Op) fails Inapplicable,
-) -> State? {
-  var state = copy start
-  apply(edit state, first) catch _ { return none }
-  apply(edit state, second) catch _ { return none }
-  some(state)
-}

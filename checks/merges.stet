@@ -115,13 +115,3 @@ pub fn check_merges<State: Owned + Copy, Op: Owned + Copy>(
 
   checked
 }
-
-fn applies<State: Owned + Copy, Op: Owned + Copy>(
-  start: State,
-  operation: Op,
-  apply: fn(edit State, Op) fails Inapplicable,
-) -> Bool {
-  var state = copy start
-  apply(edit state, operation) catch _ { return false }
-  true
-}
