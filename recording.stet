@@ -33,7 +33,7 @@ inline fn Rules.add_action(
   proved require are_distinct(withdrawn)
   proved require @merger is not none or withdrawn.is_empty()
 
-  proof @survivors_gain_no_ids(withdrawn, operation)
+  proof @merge_into_adds_no_ids(withdrawn, operation)
   @merge_into(edit withdrawn, operation)
   actions.push(Action { id: next_id, operation })
   next_id += 1
@@ -44,16 +44,16 @@ inline fn Rules.add_action(
 fn Rules.merge_into(self, edit withdrawn: List<Action<Op>>, operation: Op) {
   proved require are_distinct(withdrawn)
   proved require @merger is not none or withdrawn.is_empty()
-  claim identical(withdrawn, @survivors(old withdrawn, operation))
+  claim identical(withdrawn, @merged_into(old withdrawn, operation))
 
   // Without a conflict nothing is lost, and it costs one merge for each action.
-  claim if @crossed(old withdrawn, operation) is some(crossing) {
-    identical(withdrawn, crossing.withdrawn)
+  claim if @merged_cleanly(old withdrawn, operation) is some(clean) {
+    identical(withdrawn, clean.withdrawn)
       and Merger.merge.calls.size == withdrawn.size
       and Swapper.swap.calls.size == 0
   }
 
-  spec cost = @cost_of(old withdrawn, operation)
+  spec cost = @cost_of_merge_into(old withdrawn, operation)
   claim if succeeds {
     Merger.merge.calls.size == cost.merges and Swapper.swap.calls.size == cost.swaps
   }
@@ -64,27 +64,29 @@ fn Rules.merge_into(self, edit withdrawn: List<Action<Op>>, operation: Op) {
     // The actions before `at` are done, and `passing` starts where the others do.
     invariant 0 <= at <= withdrawn.size
     invariant identical(
-      withdrawn[..at] + @survivors(withdrawn[at..], passing),
-      @survivors(old withdrawn, operation),
+      withdrawn[..at] + @merged_into(withdrawn[at..], passing),
+      @merged_into(old withdrawn, operation),
     )
 
     invariant are_distinct(withdrawn[at..])
-    invariant if @crossed(old withdrawn, operation) is not none {
+    invariant if @merged_cleanly(old withdrawn, operation) is not none {
       withdrawn.size == old withdrawn.size
         and identical(withdrawn[at..], (old withdrawn)[at..])
         and identical(
-          @crossed((old withdrawn)[..at], operation),
-          some(Crossing { withdrawn: withdrawn[..at], new: passing }),
+          @merged_cleanly((old withdrawn)[..at], operation),
+          some(CleanMerge { withdrawn: withdrawn[..at], new: passing }),
         )
         and Merger.merge.calls.size == at
         and Swapper.swap.calls.size == 0
     }
 
-    invariant Merger.merge.calls.size + @cost_of(withdrawn[at..], passing).merges == cost.merges
-    invariant Swapper.swap.calls.size + @cost_of(withdrawn[at..], passing).swaps == cost.swaps
+    invariant Merger.merge.calls.size + @cost_of_merge_into(withdrawn[at..], passing).merges
+      == cost.merges
+    invariant Swapper.swap.calls.size + @cost_of_merge_into(withdrawn[at..], passing).swaps
+      == cost.swaps
 
-    proof if @crossed(old withdrawn, operation) is not none {
-      @crosses_front(old withdrawn, operation, at + 1)
+    proof if @merged_cleanly(old withdrawn, operation) is not none {
+      @front_merges_cleanly(old withdrawn, operation, at + 1)
     }
 
     if merger.merge(withdrawn[at].operation, passing) is some(merged) {
@@ -92,7 +94,7 @@ fn Rules.merge_into(self, edit withdrawn: List<Action<Op>>, operation: Op) {
       passing = merged.new
       at += 1
     } else {
-      proof @split_keeps_ids(withdrawn[at..], [withdrawn[at].id])
+      proof @move_to_end_keeps_ids(withdrawn[at..], [withdrawn[at].id])
       Reordered { kept, .. } = @move_to_end(withdrawn[at..], [withdrawn[at].id])
       withdrawn.truncate(at)
       withdrawn.append(kept)

@@ -9,7 +9,11 @@ data Gathered<Op: Owned + Copy> { front: List<Action<Op>>, rest: List<Action<Op>
 // Brings the wanted actions ahead of the others. It's the mirror image of `move_to_end`: an
 // action that can't get behind all of those being moved joins them, so it can need others too.
 fn Rules.move_to_front(self, actions: [Action<Op>], ids: [ActionId]) -> Gathered<Op> {
-  claim identical(@gathered(actions, ids), Gathering { front: result.front, rest: result.rest })
+  claim identical(@moved_to_front(actions, ids), SpecGathered {
+    front: result.front,
+    rest: result.rest,
+  })
+
   claim if result.front.size == 1 { Swapper.swap.calls.size <= result.rest.size }
 
   wanted = ChosenIds.of(ids)
@@ -18,7 +22,7 @@ fn Rules.move_to_front(self, actions: [Action<Op>], ids: [ActionId]) -> Gathered
   var front = List<Action<Op>>(), rest = List<Action<Op>>()
   for at, action in reverse actions {
     // The two lists are just what the definition gives for the actions so far.
-    invariant identical(@gathered(actions[at..], ids), Gathering {
+    invariant identical(@moved_to_front(actions[at..], ids), SpecGathered {
       front: front.reversed(),
       rest: rest.reversed(),
     })
@@ -43,11 +47,11 @@ fn Rules.move_to_front(self, actions: [Action<Op>], ids: [ActionId]) -> Gathered
 fn Rules.swap_behind(self, action: Action<Op>, edit group: List<Action<Op>>) -> Action<Op>? {
   claim if result is some(adjusted) {
     identical(
-      @overtaken(action, (old group).reversed()),
+      @swapped_behind(action, (old group).reversed()),
       some(Passage { action: adjusted, group: group.reversed() }),
     )
   } else {
-    @overtaken(action, group.reversed()) is none and identical(group, old group)
+    @swapped_behind(action, group.reversed()) is none and identical(group, old group)
   }
 
   claim Swapper.swap.calls.size <= group.size and group.size == old group.size
@@ -55,13 +59,13 @@ fn Rules.swap_behind(self, action: Action<Op>, edit group: List<Action<Op>>) -> 
   var passing = copy action, passed = List<Action<Op>>()
   for at, member in reverse group {
     // The action has got as far as `at`, and the members that it passed run before it.
-    invariant if @overtaken(passing, group[..at].reversed()) is some(rest) {
+    invariant if @swapped_behind(passing, group[..at].reversed()) is some(rest) {
       identical(
-        @overtaken(action, group.reversed()),
+        @swapped_behind(action, group.reversed()),
         some(Passage { ..rest, group: passed + rest.group }),
       )
     } else {
-      @overtaken(action, group.reversed()) is none
+      @swapped_behind(action, group.reversed()) is none
     }
 
     Swapped { earlier, later } = try @swapper.swap(passing.operation, member.operation)
@@ -75,12 +79,12 @@ fn Rules.swap_behind(self, action: Action<Op>, edit group: List<Action<Op>>) -> 
 }
 
 // Returns a history's actions with some restored ones, which run after them, each in its place.
-fn Rules.with_restored(
+fn Rules.swap_all_into_place(
   self,
   take actions: List<Action<Op>>,
   restored: [Action<Op>],
 ) -> List<Action<Op>> fails RestoreRefusal {
-  claim match @all_placed(old actions, restored) {
+  claim match @swapped_all_into_place(old actions, restored) {
     :placed(all) => succeeds and identical(result, all)
     :stuck(id, later) => fails :stuck(named, other) and named == id and other == later
   }
@@ -88,7 +92,7 @@ fn Rules.with_restored(
   claim if restored is [only] { Swapper.swap.calls.size <= count_later(old actions, only.id) }
 
   for at, action in restored {
-    invariant identical(@all_placed(old actions, restored[..at]), :placed(actions))
+    invariant identical(@swapped_all_into_place(old actions, restored[..at]), :placed(actions))
     invariant if at == 0 { Swapper.swap.calls.size == 0 }
 
     proof @stays_stuck(old actions, restored, at + 1)
@@ -102,7 +106,7 @@ fn Rules.with_restored(
 // leaves the list half changed.
 fn Rules.swap_into_place(self, edit actions: List<Action<Op>>, action: Action<Op>)
     fails RestoreRefusal {
-  claim match @placed(old actions, action) {
+  claim match @swapped_into_place(old actions, action) {
     :placed(all) => succeeds and identical(actions, all)
     :stuck(id, later) => fails :stuck(named, other) and named == id and other == later
   }
@@ -113,9 +117,10 @@ fn Rules.swap_into_place(self, edit actions: List<Action<Op>>, action: Action<Op
   while actions.last() is some(last) and last.id > action.id {
     // The action has got as far as the end of the list, and those that it passed follow it.
     invariant passing.id == action.id
-    invariant match @placed(actions, passing) {
-      :placed(front) => identical(@placed(old actions, action), :placed(front + passed.reversed()))
-      :stuck(id, later) => identical(@placed(old actions, action), :stuck(id, later))
+    invariant match @swapped_into_place(actions, passing) {
+      :placed(front) =>
+        identical(@swapped_into_place(old actions, action), :placed(front + passed.reversed()))
+      :stuck(id, later) => identical(@swapped_into_place(old actions, action), :stuck(id, later))
     }
 
     invariant Swapper.swap.calls.size + count_later(actions, action.id)

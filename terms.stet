@@ -100,27 +100,27 @@ spec fn Rules.stops_at(
 }
 
 // A history in a new order, in which all of `kept` run before all of `moved`.
-spec data Split<Op: Owned + Copy> { kept: List<Action<Op>>, moved: List<Action<Op>> }
+spec data SpecReordered<Op: Owned + Copy> { kept: List<Action<Op>>, moved: List<Action<Op>> }
 
 // What it means to swap some actions to the end. Each other action stays if the rule lets it past
 // all that are being moved, and otherwise is moved too.
-spec fn Rules.split(self, actions: [Action<Op>], chosen: [ActionId]) -> Split<Op> {
+spec fn Rules.moved_to_end(self, actions: [Action<Op>], chosen: [ActionId]) -> SpecReordered<Op> {
   claim result.kept.size + result.moved.size == actions.size
   claim if actions.size > 0 and chosen.has(actions[0].id) { result.moved.size > 0 }
 
-  last = actions.last() else return Split { kept: [], moved: [] }
-  Split { kept, moved } = @split(actions[..actions.size - 1], chosen)
-  if not chosen.has(last.id) and @passed(moved, last) is some(passage) {
-    Split { kept: kept + [passage.action], moved: passage.group }
+  last = actions.last() else return SpecReordered { kept: [], moved: [] }
+  SpecReordered { kept, moved } = @moved_to_end(actions[..actions.size - 1], chosen)
+  if not chosen.has(last.id) and @swapped_past(moved, last) is some(passage) {
+    SpecReordered { kept: kept + [passage.action], moved: passage.group }
   } else {
-    Split { kept, moved: moved + [last] }
+    SpecReordered { kept, moved: moved + [last] }
   }
 }
 
 // Whether no other action depends on the chosen ones.
 spec fn Rules.are_free(self, actions: [Action<Op>], chosen: [ActionId]) -> Bool {
   every id: ActionId {
-    if has_id(@split(actions, chosen).moved, id) { chosen.has(id) }
+    if has_id(@moved_to_end(actions, chosen).moved, id) { chosen.has(id) }
   }
 }
 
@@ -128,12 +128,13 @@ spec fn Rules.are_free(self, actions: [Action<Op>], chosen: [ActionId]) -> Bool 
 spec data Passage<Op: Owned + Copy> { action: Action<Op>, group: List<Action<Op>> }
 
 // Swaps an action with each of the group before it. It's none if the rule declines any of them.
-spec fn Rules.passed(self, group: [Action<Op>], action: Action<Op>) -> Passage<Op>? {
+spec fn Rules.swapped_past(self, group: [Action<Op>], action: Action<Op>) -> Passage<Op>? {
   claim if result is some(passage) { passage.group.size == group.size }
 
   last = group.last() else return Passage { action, group: [] }
   swapped = try @swapper.swapped(last.operation, action.operation)
-  rest = try @passed(group[..group.size - 1], Action { id: action.id, operation: swapped.later })
+  rest =
+    try @swapped_past(group[..group.size - 1], Action { id: action.id, operation: swapped.later })
   Passage { ..rest, group: rest.group + [Action { id: last.id, operation: swapped.earlier }] }
 }
 
@@ -143,60 +144,71 @@ spec fn Rules.merged(self, withdrawn: Op, new: Op) -> Merged<Op>? {
 
 // What's restorable after new work. It's merged with each action in turn, and one that conflicts is
 // dropped along with all that would be withdrawn with it.
-spec fn Rules.survivors(self, withdrawn: [Action<Op>], new: Op) -> [Action<Op>] {
+spec fn Rules.merged_into(self, withdrawn: [Action<Op>], new: Op) -> [Action<Op>] {
   decreases withdrawn.size
 
   first = withdrawn.first() else return []
   if @merged(first.operation, new) is some(merged) {
-    [Action { id: first.id, operation: merged.withdrawn }] + @survivors(withdrawn[1..], merged.new)
+    [Action { id: first.id, operation: merged.withdrawn }]
+      + @merged_into(withdrawn[1..], merged.new)
   } else {
-    @survivors(@split(withdrawn, [first.id]).kept, new)
+    @merged_into(@moved_to_end(withdrawn, [first.id]).kept, new)
   }
 }
 
 // The same for several new operations, in turn.
-spec fn Rules.survivors_of_all(self, withdrawn: [Action<Op>], operations: [Op]) -> [Action<Op>] {
+spec fn Rules.all_merged_into(self, withdrawn: [Action<Op>], operations: [Op]) -> [Action<Op>] {
   last = operations.last() else return withdrawn
-  @survivors(@survivors_of_all(withdrawn, operations[..operations.size - 1]), last)
+  @merged_into(@all_merged_into(withdrawn, operations[..operations.size - 1]), last)
 }
 
-// How many times the rule is asked, in `passed` and in `split`.
-spec fn Rules.swaps_to_pass(self, group: [Action<Op>], action: Action<Op>) -> Int {
+// How many times the rule is asked, by `swap_past` and by `move_to_end`.
+spec fn Rules.cost_of_swap_past(self, group: [Action<Op>], action: Action<Op>) -> Int {
   last = group.last() else return 0
   swapped = @swapper.swapped(last.operation, action.operation) else return 1
-  1 + @swaps_to_pass(group[..group.size - 1], Action { id: action.id, operation: swapped.later })
+  1 + @cost_of_swap_past(group[..group.size - 1], Action {
+    id: action.id,
+    operation: swapped.later,
+  })
 }
 
-spec fn Rules.swaps_to_split(self, actions: [Action<Op>], chosen: [ActionId]) -> Int {
+spec fn Rules.cost_of_move_to_end(self, actions: [Action<Op>], chosen: [ActionId]) -> Int {
   last = actions.last() else return 0
   front = actions[..actions.size - 1]
-  @swaps_to_split(front, chosen)
-    + if chosen.has(last.id) { 0 } else { @swaps_to_pass(@split(front, chosen).moved, last) }
+  @cost_of_move_to_end(front, chosen)
+    + if chosen.has(last.id) {
+      0
+    } else {
+      @cost_of_swap_past(@moved_to_end(front, chosen).moved, last)
+    }
 }
 
 // How many times each of the two rules is asked.
 internal spec data Cost { merges: Int, swaps: Int }
 
-// What it costs to find the `survivors` of new work, conflicts included.
-spec fn Rules.cost_of(self, withdrawn: [Action<Op>], new: Op) -> Cost {
+// What it costs to merge new work with the restorable actions, conflicts included.
+spec fn Rules.cost_of_merge_into(self, withdrawn: [Action<Op>], new: Op) -> Cost {
   decreases withdrawn.size
 
   first = withdrawn.first() else return Cost { merges: 0, swaps: 0 }
   if @merged(first.operation, new) is some(merged) {
-    rest = @cost_of(withdrawn[1..], merged.new)
+    rest = @cost_of_merge_into(withdrawn[1..], merged.new)
     Cost { ..rest, merges: 1 + rest.merges }
   } else {
-    rest = @cost_of(@split(withdrawn, [first.id]).kept, new)
-    Cost { merges: 1 + rest.merges, swaps: @swaps_to_split(withdrawn, [first.id]) + rest.swaps }
+    rest = @cost_of_merge_into(@moved_to_end(withdrawn, [first.id]).kept, new)
+    Cost {
+      merges: 1 + rest.merges,
+      swaps: @cost_of_move_to_end(withdrawn, [first.id]) + rest.swaps,
+    }
   }
 }
 
 // What it costs to record each of these operations in turn.
-internal spec fn History.cost_of_all(self, operations: [Op]) -> Cost {
+internal spec fn History.cost_of_record_all(self, operations: [Op]) -> Cost {
   last = operations.last() else return Cost { merges: 0, swaps: 0 }
   front = operations[..operations.size - 1]
-  so_far = @cost_of_all(front)
-  next = @rules.cost_of(@rules.survivors_of_all(@withdrawn, front), last)
+  so_far = @cost_of_record_all(front)
+  next = @rules.cost_of_merge_into(@rules.all_merged_into(@withdrawn, front), last)
   Cost { merges: so_far.merges + next.merges, swaps: so_far.swaps + next.swaps }
 }
 
@@ -221,20 +233,20 @@ internal spec fn History.has_recorded(self, before: History<State, Op>, operatio
     and identical(@rules, before.rules)
     and identical(some(@state), @rules.all_applied(some(before.state), operations))
     and adds_actions(before.actions, @actions, before.next_id, operations)
-    and identical(@withdrawn, @rules.survivors_of_all(before.withdrawn, operations))
+    and identical(@withdrawn, @rules.all_merged_into(before.withdrawn, operations))
     and Int(@next_id) == Int(before.next_id) + operations.size
 }
 
 // Whether this is what a history becomes when these actions are withdrawn, and nothing else.
 internal spec fn History.has_withdrawn(self, before: History<State, Op>, ids: [ActionId]) -> Bool {
-  split = @rules.split(before.actions, ids)
+  reordered = @rules.moved_to_end(before.actions, ids)
   identical(@start, before.start)
     and identical(@rules, before.rules)
     and @next_id == before.next_id
     and (every id in ids { has_id(before.actions, id) })
     and @rules.are_free(before.actions, ids)
-    and identical(@actions, split.kept)
-    and identical(@withdrawn, if @remembers() { split.moved + before.withdrawn } else { [] })
+    and identical(@actions, reordered.kept)
+    and identical(@withdrawn, if @remembers() { reordered.moved + before.withdrawn } else { [] })
 }
 
 // A request to withdraw some actions from a history. Each of the three calls claims `gives`,
@@ -245,7 +257,9 @@ spec data Withdrawal<State: Owned + Copy, Op: Owned + Copy> {
   dependents: Dependents,
 }
 
-spec fn Withdrawal.reordered(self) -> Split<Op> { @before.rules.split(@before.actions, @ids) }
+spec fn Withdrawal.reordered(self) -> SpecReordered<Op> {
+  @before.rules.moved_to_end(@before.actions, @ids)
+}
 
 spec fn Withdrawal.first_unknown(self) -> ActionId? {
   @ids.first_where(id => not has_id(@before.actions, id))
@@ -301,7 +315,7 @@ spec fn Withdrawal.keeps_meaning(self, after: History<State, Op>) -> Bool {
 
 // Whether this is the first reason to refuse it that holds.
 spec fn Withdrawal.is_refused_with(self, refusal: Refusal) -> Bool {
-  Split { kept, moved } = @reordered()
+  SpecReordered { kept, moved } = @reordered()
   if @first_unknown() is some(id) {
     refusal is :unknown(named) and named == id
   } else if @is_blocked() {
@@ -321,7 +335,7 @@ spec fn Withdrawal.is_refused_with(self, refusal: Refusal) -> Bool {
 spec fn Withdrawal.costs(self, swaps: Int, applies: Int) -> Bool {
   if @first_unknown() is not none { return swaps == 0 and applies == 0 }
   oldest = @ids.min() else return swaps == 0 and applies == 0
-  Split { kept, moved } = @reordered()
+  SpecReordered { kept, moved } = @reordered()
 
   // Each later action is swapped at most once with each that's moved. Without dependents, it's
   // exactly one swap for each chosen action with each later one that stays.
@@ -353,74 +367,81 @@ spec fn are_the_others<Op: Owned + Copy>(
 }
 
 // Some withdrawn actions and a new operation, each adjusted to run after the other.
-spec data Crossing<Op: Owned + Copy> { withdrawn: List<Action<Op>>, new: Op }
+spec data CleanMerge<Op: Owned + Copy> { withdrawn: List<Action<Op>>, new: Op }
 
 // Merges new work with each of the actions. It's none if any of them conflicts.
-spec fn Rules.crossed(self, withdrawn: [Action<Op>], new: Op) -> Crossing<Op>? {
-  claim if result is some(crossing) {
-    crossing.withdrawn.size == withdrawn.size
-      and every at, action in withdrawn { crossing.withdrawn[at].id == action.id }
+spec fn Rules.merged_cleanly(self, withdrawn: [Action<Op>], new: Op) -> CleanMerge<Op>? {
+  claim if result is some(clean) {
+    clean.withdrawn.size == withdrawn.size
+      and every at, action in withdrawn { clean.withdrawn[at].id == action.id }
   }
 
-  last = withdrawn.last() else return Crossing { withdrawn: [], new }
-  front = try @crossed(withdrawn[..withdrawn.size - 1], new)
+  last = withdrawn.last() else return CleanMerge { withdrawn: [], new }
+  front = try @merged_cleanly(withdrawn[..withdrawn.size - 1], new)
   merged = try @merged(last.operation, front.new)
-  Crossing {
+  CleanMerge {
     withdrawn: front.withdrawn + [Action { id: last.id, operation: merged.withdrawn }],
     new: merged.new,
   }
 }
 
 // Restorable actions in a new order, in which all of `front` run before all of `rest`.
-spec data Gathering<Op: Owned + Copy> { front: List<Action<Op>>, rest: List<Action<Op>> }
+spec data SpecGathered<Op: Owned + Copy> { front: List<Action<Op>>, rest: List<Action<Op>> }
 
 // What it means to bring some actions to the front. Each other action is left behind if the rule
 // lets all that are being moved ahead of it, and otherwise is moved too, since they need it.
-spec fn Rules.gathered(self, actions: [Action<Op>], wanted: [ActionId]) -> Gathering<Op> {
+spec fn Rules.moved_to_front(self, actions: [Action<Op>], wanted: [ActionId]) -> SpecGathered<Op> {
   claim result.front.size + result.rest.size == actions.size
 
-  first = actions.first() else return Gathering { front: [], rest: [] }
-  Gathering { front, rest } = @gathered(actions[1..], wanted)
-  if not wanted.has(first.id) and @overtaken(first, front) is some(passage) {
-    Gathering { front: passage.group, rest: [passage.action] + rest }
+  first = actions.first() else return SpecGathered { front: [], rest: [] }
+  SpecGathered { front, rest } = @moved_to_front(actions[1..], wanted)
+  if not wanted.has(first.id) and @swapped_behind(first, front) is some(passage) {
+    SpecGathered { front: passage.group, rest: [passage.action] + rest }
   } else {
-    Gathering { front: [first] + front, rest }
+    SpecGathered { front: [first] + front, rest }
   }
 }
 
 // Swaps an action with each of the group after it. It's none if the rule declines any of them.
-spec fn Rules.overtaken(self, action: Action<Op>, group: [Action<Op>]) -> Passage<Op>? {
+spec fn Rules.swapped_behind(self, action: Action<Op>, group: [Action<Op>]) -> Passage<Op>? {
   claim if result is some(passage) { passage.group.size == group.size }
 
   first = group.first() else return Passage { action, group: [] }
   swapped = try @swapper.swapped(action.operation, first.operation)
-  rest = try @overtaken(Action { id: action.id, operation: swapped.earlier }, group[1..])
+  rest = try @swapped_behind(Action { id: action.id, operation: swapped.earlier }, group[1..])
   Passage { ..rest, group: [Action { id: first.id, operation: swapped.later }] + rest.group }
 }
 
 spec type Placement<Op: Owned + Copy> = placed(List<Action<Op>>) | stuck(ActionId, ActionId)
 
 // What it means to swap an action that runs after some others back to its place among them.
-spec fn Rules.placed(self, actions: [Action<Op>], action: Action<Op>) -> Placement<Op> {
+spec fn Rules.swapped_into_place(self, actions: [Action<Op>], action: Action<Op>) -> Placement<Op> {
   claim if result is :placed(all) { all.size == actions.size + 1 }
 
   last = actions.last() else return :placed([action])
   if last.id <= action.id { return :placed(actions + [action]) }
   swapped =
     @swapper.swapped(last.operation, action.operation) else return :stuck(action.id, last.id)
-  match @placed(actions[..actions.size - 1], Action { id: action.id, operation: swapped.later }) {
+  match @swapped_into_place(actions[..actions.size - 1], Action {
+    id: action.id,
+    operation: swapped.later,
+  }) {
     :placed(front) => :placed(front + [Action { id: last.id, operation: swapped.earlier }])
     :stuck(id, later) => :stuck(id, later)
   }
 }
 
 // The same for several actions, in turn.
-spec fn Rules.all_placed(self, actions: [Action<Op>], restored: [Action<Op>]) -> Placement<Op> {
+spec fn Rules.swapped_all_into_place(
+  self,
+  actions: [Action<Op>],
+  restored: [Action<Op>],
+) -> Placement<Op> {
   claim if result is :placed(all) { all.size == actions.size + restored.size }
 
   last = restored.last() else return :placed(actions)
-  match @all_placed(actions, restored[..restored.size - 1]) {
-    :placed(so_far) => @placed(so_far, last)
+  match @swapped_all_into_place(actions, restored[..restored.size - 1]) {
+    :placed(so_far) => @swapped_into_place(so_far, last)
     :stuck(id, later) => :stuck(id, later)
   }
 }
@@ -547,7 +568,7 @@ pub spec fn History.leads_to(self, likeness: Likeness, latest: [ActionId], goal:
 // New work as it would run after this many of the restorable actions, or none if one conflicts.
 pub spec fn History.as_merged(self, count: Int, new: Op) -> Op? {
   if not (0 <= count <= @withdrawn.size) { return none }
-  some((try @rules.crossed(@withdrawn[..count], new)).new)
+  some((try @rules.merged_cleanly(@withdrawn[..count], new)).new)
 }
 
 // Whether a pair applies from a state, and the rule swaps it.

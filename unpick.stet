@@ -174,7 +174,7 @@ pub fn History.record(edit self, take operation: Op) -> ignorable ActionId fails
   }
 
   claim if succeeds {
-    identical(@withdrawn, @rules.survivors(old @withdrawn, old operation))
+    identical(@withdrawn, @rules.merged_into(old @withdrawn, old operation))
   }
 
   // With a sound merge rule, a withdrawal that doesn't conflict leads where it did, but with the
@@ -192,13 +192,13 @@ pub fn History.record(edit self, take operation: Op) -> ignorable ActionId fails
 
   // Without a conflict, every action stays restorable and costs one merge. That covers a history
   // with nothing to restore.
-  claim if succeeds and @rules.crossed(old @withdrawn, old operation) is some(crossing) {
-    identical(@withdrawn, crossing.withdrawn)
+  claim if succeeds and @rules.merged_cleanly(old @withdrawn, old operation) is some(clean) {
+    identical(@withdrawn, clean.withdrawn)
       and Merger.merge.calls.size == @withdrawn.size
       and Swapper.swap.calls.size == 0
   }
 
-  spec cost = (old @rules).cost_of(old @withdrawn, old operation)
+  spec cost = (old @rules).cost_of_merge_into(old @withdrawn, old operation)
   claim if succeeds {
     Merger.merge.calls.size == cost.merges and Swapper.swap.calls.size == cost.swaps
   }
@@ -235,7 +235,7 @@ pub fn History.record_all(edit self, take operations: List<Op>) -> ignorable Lis
   }
 
   // A list that's accepted costs what its separate records would, and no replay.
-  spec cost = (old self).cost_of_all(old operations)
+  spec cost = (old self).cost_of_record_all(old operations)
   claim if succeeds {
     Applier.apply.calls.size == old operations.size
       and Merger.merge.calls.size == cost.merges
@@ -265,7 +265,7 @@ pub fn History.record_all(edit self, take operations: List<Op>) -> ignorable Lis
     invariant adds_actions(old @actions, @actions, old @next_id, (old operations)[..place])
     invariant identical(
       @withdrawn,
-      @rules.survivors_of_all(old @withdrawn, (old operations)[..place]),
+      @rules.all_merged_into(old @withdrawn, (old operations)[..place]),
     )
     invariant identical(
       @rules.replayed(some(@start), @actions),
@@ -273,8 +273,10 @@ pub fn History.record_all(edit self, take operations: List<Op>) -> ignorable Lis
     )
 
     // They've cost what their separate records would.
-    invariant Merger.merge.calls.size == (old self).cost_of_all((old operations)[..place]).merges
-    invariant Swapper.swap.calls.size == (old self).cost_of_all((old operations)[..place]).swaps
+    invariant Merger.merge.calls.size
+      == (old self).cost_of_record_all((old operations)[..place]).merges
+    invariant Swapper.swap.calls.size
+      == (old self).cost_of_record_all((old operations)[..place]).swaps
 
     ids.push(@next_id)
     @rules.add_action(edit @actions, edit @withdrawn, edit @next_id, operation)
@@ -297,7 +299,7 @@ pub fn History.get(self, id: ActionId) -> read Op? {
 pub fn History.dependents(self, id: ActionId) -> List<ActionId> fails Refusal {
   claim if has_id(@actions, id) { succeeds } else { fails :unknown(named) and named == id }
 
-  spec moving = @rules.split(@actions, [id]).moved
+  spec moving = @rules.moved_to_end(@actions, [id]).moved
   claim if succeeds {
     result == ids_except(moving, [id]) and result == moving[1..].map(action => action.id)
   }
@@ -330,7 +332,7 @@ pub fn History.dependents(self, id: ActionId) -> List<ActionId> fails Refusal {
   claim Applier.apply.calls.size == 0
 
   at = @position(id) else fail :unknown(id)
-  proof if @rules.never_adjusts() { @rules.split_unadjusted(@actions, [id]) }
+  proof if @rules.never_adjusts() { @rules.move_to_end_unadjusted(@actions, [id]) }
   Reordered { moved, .. } = @reordered_from(at, [id])
   proof ids_except_first(moved, id)
   prove every other: ActionId {
@@ -402,10 +404,10 @@ pub fn History.withdraw_all(edit self, ids: [ActionId]) -> ignorable List<Action
         })
     }
   } by {
-    @rules.split_unadjusted(@actions, ids)
+    @rules.move_to_end_unadjusted(@actions, ids)
   }
 
-  proof @rules.split_keeps_ids(@actions, ids)
+  proof @rules.move_to_end_keeps_ids(@actions, ids)
   @withdraw_chosen(ids, :block)
 }
 
@@ -431,7 +433,7 @@ pub fn History.restore(edit self, ids: [ActionId]) fails RestoreRefusal {
   }
 
   // It's refused for the first reason that holds.
-  spec gathered = (old @rules).gathered(old @withdrawn, ids)
+  spec gathered = (old @rules).moved_to_front(old @withdrawn, ids)
   spec are_known = every id in ids { has_id(old @withdrawn, id) }
   spec are_enough = every action in gathered.front { ids.has(action.id) }
   claim (fails :not_restorable(_)) == not are_known
@@ -444,7 +446,7 @@ pub fn History.restore(edit self, ids: [ActionId]) fails RestoreRefusal {
 
   // Otherwise the operations are adjusted just as the rule says.
   claim if are_known and are_enough {
-    match @rules.all_placed(old @actions, gathered.front) {
+    match @rules.swapped_all_into_place(old @actions, gathered.front) {
       :stuck(id, later) => fails :stuck(named, other) and named == id and other == later
       :placed(all) => if @rules.replayed(some(@start), all) is none {
         fails :replay_failed(named, problem) and @rules.stops_at(some(@start), all, named, problem)
@@ -474,12 +476,12 @@ pub fn History.restore(edit self, ids: [ActionId]) fails RestoreRefusal {
     Swapper.swap.calls.size <= old @withdrawn.size - 1 + count_later(old @actions, only.id)
   }
 
-  proof @rules.gathered_without(@withdrawn, ids)
+  proof @rules.move_to_front_of_none(@withdrawn, ids)
   if ids.is_empty() { return }
   known = Set.of(@withdrawn.map(action => action.id))
   if ids.first_where(id => not known.has(id)) is some(id) { fail :not_restorable(id) }
 
-  proof @rules.gathered_keeps_ids(@withdrawn, ids)
+  proof @rules.move_to_front_keeps_ids(@withdrawn, ids)
   Gathered { front, rest } = @rules.move_to_front(@withdrawn, ids)
   var needed = other_ids(front, ids)
   needed.sort()
@@ -494,8 +496,8 @@ pub fn History.restore(edit self, ids: [ActionId]) fails RestoreRefusal {
     has_id(rest, id) == (has_id(@withdrawn, id) and not ids.has(id))
   }
 
-  proof @rules.all_placed_in_order(@actions, front)
-  actions = @rules.with_restored(@actions, front)
+  proof @rules.swap_all_into_place_keeps_order(@actions, front)
+  actions = @rules.swap_all_into_place(@actions, front)
   prove every id: ActionId { has_id(actions, id) == (has_id(@actions, id) or ids.has(id)) }
   prove every id: ActionId {
     if has_id(actions, id) { id < @next_id }
@@ -549,12 +551,12 @@ fn History.withdraw_chosen(edit self, ids: [ActionId], dependents: Dependents) -
   claim withdrawal.costs(Swapper.swap.calls.size, Applier.apply.calls.size)
   claim if ids.is_empty() { identical(self, old self) }
 
-  proof @split_keeps_meaning(ids)
-  proof @rules.split_keeps_ids(@actions, ids)
+  proof @move_to_end_keeps_meaning(ids)
+  proof @rules.move_to_end_keeps_ids(@actions, ids)
   proof @rules.swaps_without_dependents(@actions, ids)
   proof distinct_if_in_order(@actions)
   if ids.is_empty() {
-    proof @rules.split_without(@actions, ids)
+    proof @rules.move_to_end_of_none(@actions, ids)
     proof withdrawal.meaning_is_kept(self)
     return []
   }
@@ -584,7 +586,7 @@ fn History.withdraw_chosen(edit self, ids: [ActionId], dependents: Dependents) -
 fn History.reordered_from(self, at: Int, ids: [ActionId]) -> Reordered<Op> {
   proved require 0 <= at < @actions.size
   proved require ids.has(@actions[at].id) and every id in ids { @actions[at].id <= id }
-  claim identical(@rules.split(@actions, ids), Split {
+  claim identical(@rules.moved_to_end(@actions, ids), SpecReordered {
     kept: @actions[..at] + result.kept,
     moved: result.moved,
   })
@@ -594,13 +596,13 @@ fn History.reordered_from(self, at: Int, ids: [ActionId]) -> Reordered<Op> {
   claim every action in result.kept { @actions[at].id < action.id < @next_id }
   claim every action in result.kept { has_id(@actions, action.id) }
   claim if succeeds {
-    Swapper.swap.calls.size == @rules.swaps_to_split(@actions, ids)
+    Swapper.swap.calls.size == @rules.cost_of_move_to_end(@actions, ids)
   }
 
   claim Swapper.swap.calls.size <= count_later(@actions, @actions[at].id) * result.moved.size
 
   proof count_after_position(@actions, at)
-  proof @rules.split_from(@actions, ids, at)
+  proof @rules.move_to_end_skips_earlier(@actions, ids, at)
   proof distinct_if_in_order(@actions[at..])
   @rules.move_to_end(@actions[at..], ids)
 }

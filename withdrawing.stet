@@ -19,14 +19,19 @@ fn Rules.move_to_end(self, actions: [Action<Op>], ids: [ActionId]) -> Reordered<
       and every action in result.kept { actions[0].id < action.id <= actions[actions.size - 1].id }
   }
 
-  claim identical(@split(actions, ids), Split { kept: result.kept, moved: result.moved })
+  claim identical(@moved_to_end(actions, ids), SpecReordered {
+    kept: result.kept,
+    moved: result.moved,
+  })
 
   // An action without dependents costs one swap for each later action. At worst, it's quadratic.
   claim if result.moved.size == 1 { Swapper.swap.calls.size == actions.size - 1 }
   claim Swapper.swap.calls.size <= (actions.size - 1) * result.moved.size
-  claim if succeeds { Swapper.swap.calls.size == @swaps_to_split(actions, ids) }
+  claim if succeeds {
+    Swapper.swap.calls.size == @cost_of_move_to_end(actions, ids)
+  }
 
-  proof @split_keeps_ids(actions, ids)
+  proof @move_to_end_keeps_ids(actions, ids)
   chosen = ChosenIds.of(ids)
   var kept = List<Action<Op>>(), moved = List<Action<Op>>()
   for at, action in actions {
@@ -41,10 +46,10 @@ fn Rules.move_to_end(self, actions: [Action<Op>], ids: [ActionId]) -> Reordered<
     }
 
     // The two lists are just what the definition gives for the actions so far.
-    invariant identical(@split(actions[..at], ids), Split { kept, moved })
+    invariant identical(@moved_to_end(actions[..at], ids), SpecReordered { kept, moved })
     invariant Swapper.swap.calls.size <= (at - 1) * moved.size
     invariant if moved.size == 1 { Swapper.swap.calls.size == at - 1 }
-    invariant Swapper.swap.calls.size == @swaps_to_split(actions[..at], ids)
+    invariant Swapper.swap.calls.size == @cost_of_move_to_end(actions[..at], ids)
 
     if not chosen.has(action.id) and @swap_past(edit moved, action) is some(passed) {
       kept.push(passed)
@@ -69,30 +74,32 @@ fn Rules.swap_past(self, edit group: List<Action<Op>>, action: Action<Op>) -> Ac
   }
 
   claim if result is some(adjusted) {
-    identical(@passed(old group, action), some(Passage { action: adjusted, group }))
+    identical(@swapped_past(old group, action), some(Passage { action: adjusted, group }))
   } else {
-    @passed(old group, action) is none
+    @swapped_past(old group, action) is none
   }
 
   claim Swapper.swap.calls.size <= group.size
   claim if result is not none { Swapper.swap.calls.size == group.size }
-  claim if succeeds { Swapper.swap.calls.size == @swaps_to_pass(old group, action) }
+  claim if succeeds {
+    Swapper.swap.calls.size == @cost_of_swap_past(old group, action)
+  }
 
   var passing = copy action, passed = List<Action<Op>>()
   for at, member in reverse group {
     // The action has got as far as `at`, and the members that it passed follow it.
     invariant passing.id == action.id
-    invariant if @passed(group[..at], passing) is some(rest) {
+    invariant if @swapped_past(group[..at], passing) is some(rest) {
       identical(
-        @passed(group, action),
+        @swapped_past(group, action),
         some(Passage { ..rest, group: rest.group + passed.reversed() }),
       )
     } else {
-      @passed(group, action) is none
+      @swapped_past(group, action) is none
     }
 
-    invariant Swapper.swap.calls.size + @swaps_to_pass(group[..at], passing)
-      == @swaps_to_pass(group, action)
+    invariant Swapper.swap.calls.size + @cost_of_swap_past(group[..at], passing)
+      == @cost_of_swap_past(group, action)
 
     Swapped { earlier, later } = try @swapper.swap(member.operation, passing.operation)
     passed.push(Action { id: member.id, operation: earlier })

@@ -2,10 +2,16 @@
 
 part of unpick
 
-proof fn Rules.passed_in_two(self, older: [Action<Op>], newer: [Action<Op>], action: Action<Op>) {
-  claim if @passed(newer, action) is some(first) and @passed(older, first.action) is some(second) {
+proof fn Rules.swap_past_in_two(
+  self,
+  older: [Action<Op>],
+  newer: [Action<Op>],
+  action: Action<Op>,
+) {
+  claim if @swapped_past(newer, action) is some(first)
+      and @swapped_past(older, first.action) is some(second) {
     identical(
-      @passed(older + newer, action),
+      @swapped_past(older + newer, action),
       some(Passage { action: second.action, group: second.group + first.group }),
     )
   }
@@ -13,37 +19,41 @@ proof fn Rules.passed_in_two(self, older: [Action<Op>], newer: [Action<Op>], act
   last = newer.last() else return
   swapped = @swapper.swapped(last.operation, action.operation) else return
   passing = Action { id: action.id, operation: swapped.later }
-  @passed_in_two(older, newer[..newer.size - 1], passing)
+  @swap_past_in_two(older, newer[..newer.size - 1], passing)
 }
 
-proof fn Rules.split_in_turn(
+proof fn Rules.move_to_end_in_turn(
   self,
   actions: [Action<Op>],
   newer: [ActionId],
   oldest: ActionId,
   all: [ActionId],
 ) {
-  spec first = @split(actions, newer)
-  spec second = @split(first.kept, [oldest])
+  spec first = @moved_to_end(actions, newer)
+  spec second = @moved_to_end(first.kept, [oldest])
 
   require in_order(actions), every id in newer { oldest < id }
   require every id: ActionId { all.has(id) == (id == oldest or newer.has(id)) }
   require @are_free(actions, newer), @are_free(first.kept, [oldest])
 
-  claim identical(@split(actions, all), Split { ..second, moved: second.moved + first.moved })
+  claim identical(@moved_to_end(actions, all), SpecReordered {
+    ..second,
+    moved: second.moved + first.moved,
+  })
+
   claim @are_free(actions, all)
 
   last = actions.last() else return
   front = actions[..actions.size - 1]
-  before = @split(front, newer)
+  before = @moved_to_end(front, newer)
   @front_is_free(actions, newer)
   if not newer.has(last.id) { @front_is_free(first.kept, [oldest]) }
-  @passed_keeps_ids(before.moved, last)
-  @split_in_turn(front, newer, oldest, all)
+  @swap_past_keeps_ids(before.moved, last)
+  @move_to_end_in_turn(front, newer, oldest, all)
 
   // None of the newer actions comes before the oldest, and any other action passes them all.
-  if last.id == oldest { @split_without(front, newer) }
-  @passed_in_two(@split(before.kept, [oldest]).moved, before.moved, last)
+  if last.id == oldest { @move_to_end_of_none(front, newer) }
+  @swap_past_in_two(@moved_to_end(before.kept, [oldest]).moved, before.moved, last)
 }
 
 proof fn Rules.passings_in_turn(
@@ -61,15 +71,20 @@ proof fn Rules.passings_in_turn(
     == count_chosen(actions, newer) + if has_id(actions, oldest) { 1 } else { 0 }
   claim count_passings(actions, all)
     == count_passings(actions, newer)
-      + if has_id(actions, oldest) { count_later(@split(actions, newer).kept, oldest) } else { 0 }
+      + if has_id(actions, oldest) {
+        count_later(@moved_to_end(actions, newer).kept, oldest)
+      } else {
+        0
+      }
+
   claim if (every action in actions { action.id <= oldest }) {
-    count_later(@split(actions, newer).kept, oldest) == 0
+    count_later(@moved_to_end(actions, newer).kept, oldest) == 0
   }
 
   last = actions.last() else return
   front = actions[..actions.size - 1]
   @front_is_free(actions, newer)
-  @passed_keeps_ids(@split(front, newer).moved, last)
+  @swap_past_keeps_ids(@moved_to_end(front, newer).moved, last)
   @passings_in_turn(front, newer, oldest, all)
 }
 
@@ -88,7 +103,7 @@ internal proof fn History.has_withdrawn_in_any_order(
 internal proof fn History.has_withdrawn_none(self) {
   claim @has_withdrawn(self, []) and count_passings(@actions, []) == 0
 
-  @rules.split_without(@actions, [])
+  @rules.move_to_end_of_none(@actions, [])
   @rules.swaps_without_dependents(@actions, [])
 }
 
@@ -104,8 +119,8 @@ internal proof fn History.has_withdrawn_one_more(
   claim count_passings(before.actions, ids)
     == count_passings(before.actions, ids[1..]) + count_later(middle.actions, ids[0])
 
-  @rules.split_keeps_ids(before.actions, ids[1..])
+  @rules.move_to_end_keeps_ids(before.actions, ids[1..])
   prove has_id(before.actions, ids[0])
-  @rules.split_in_turn(before.actions, ids[1..], ids[0], ids)
+  @rules.move_to_end_in_turn(before.actions, ids[1..], ids[0], ids)
   @rules.passings_in_turn(before.actions, ids[1..], ids[0], ids)
 }

@@ -47,50 +47,56 @@ proof fn count_after_position<Op: Owned + Copy>(actions: [Action<Op>], at: Int) 
   claim count_later(actions, actions[at].id) == actions.size - 1 - at
 }
 
-proof fn Rules.split_without(self, actions: [Action<Op>], chosen: [ActionId]) {
+proof fn Rules.move_to_end_of_none(self, actions: [Action<Op>], chosen: [ActionId]) {
   require every action in actions { not chosen.has(action.id) }
-  claim identical(@split(actions, chosen), Split { kept: actions, moved: [] })
-  claim @swaps_to_split(actions, chosen) == 0
+  claim identical(@moved_to_end(actions, chosen), SpecReordered { kept: actions, moved: [] })
+  claim @cost_of_move_to_end(actions, chosen) == 0
 
-  if actions.size > 0 { @split_without(actions[..actions.size - 1], chosen) }
+  if actions.size > 0 { @move_to_end_of_none(actions[..actions.size - 1], chosen) }
 }
 
 // The actions before the first chosen one play no part.
-proof fn Rules.split_from(self, actions: [Action<Op>], chosen: [ActionId], at: Int) {
-  spec later = @split(actions[at..], chosen)
+proof fn Rules.move_to_end_skips_earlier(self, actions: [Action<Op>], chosen: [ActionId], at: Int) {
+  spec later = @moved_to_end(actions[at..], chosen)
 
   require 0 <= at <= actions.size, every action in actions[..at] { not chosen.has(action.id) }
 
-  claim identical(@split(actions, chosen), Split { ..later, kept: actions[..at] + later.kept })
-  claim @swaps_to_split(actions, chosen) == @swaps_to_split(actions[at..], chosen)
+  claim identical(@moved_to_end(actions, chosen), SpecReordered {
+    ..later,
+    kept: actions[..at] + later.kept,
+  })
+
+  claim @cost_of_move_to_end(actions, chosen) == @cost_of_move_to_end(actions[at..], chosen)
 
   // None of the actions before `at` is moved, and each later one does the same in both.
   if at == actions.size {
-    @split_without(actions, chosen)
+    @move_to_end_of_none(actions, chosen)
   } else {
-    @split_from(actions[..actions.size - 1], chosen, at)
+    @move_to_end_skips_earlier(actions[..actions.size - 1], chosen, at)
   }
 }
 
-proof fn Rules.swaps_to_pass_all(self, group: [Action<Op>], action: Action<Op>) {
-  claim if @passed(group, action) is not none { @swaps_to_pass(group, action) == group.size }
+proof fn Rules.swap_past_asks_each(self, group: [Action<Op>], action: Action<Op>) {
+  claim if @swapped_past(group, action) is not none {
+    @cost_of_swap_past(group, action) == group.size
+  }
 
   last = group.last() else return
   swapped = @swapper.swapped(last.operation, action.operation) else return
-  @swaps_to_pass_all(group[..group.size - 1], Action { id: action.id, operation: swapped.later })
+  @swap_past_asks_each(group[..group.size - 1], Action { id: action.id, operation: swapped.later })
 }
 
 proof fn Rules.swaps_without_dependents(self, actions: [Action<Op>], chosen: [ActionId]) {
   claim if @are_free(actions, chosen) {
-    @split(actions, chosen).moved.size == count_chosen(actions, chosen)
-      and @swaps_to_split(actions, chosen) == count_passings(actions, chosen)
+    @moved_to_end(actions, chosen).moved.size == count_chosen(actions, chosen)
+      and @cost_of_move_to_end(actions, chosen) == count_passings(actions, chosen)
   }
 
   last = actions.last() else return
   front = actions[..actions.size - 1]
   @front_is_free(actions, chosen)
   @swaps_without_dependents(front, chosen)
-  @swaps_to_pass_all(@split(front, chosen).moved, last)
+  @swap_past_asks_each(@moved_to_end(front, chosen).moved, last)
 }
 
 proof fn Rules.front_is_free(self, actions: [Action<Op>], chosen: [ActionId]) {
@@ -100,22 +106,26 @@ proof fn Rules.front_is_free(self, actions: [Action<Op>], chosen: [ActionId]) {
   spec last = actions[actions.size - 1]
   claim @are_free(actions, chosen)
     == (@are_free(front, chosen)
-      and (chosen.has(last.id) or @passed(@split(front, chosen).moved, last) is not none))
+      and (chosen.has(last.id)
+        or @swapped_past(@moved_to_end(front, chosen).moved, last) is not none))
 
-  @passed_keeps_ids(@split(front, chosen).moved, last)
+  @swap_past_keeps_ids(@moved_to_end(front, chosen).moved, last)
 }
 
-proof fn Rules.passed_unadjusted(self, group: [Action<Op>], action: Action<Op>) {
+proof fn Rules.swap_past_unadjusted(self, group: [Action<Op>], action: Action<Op>) {
   require @never_adjusts()
-  claim if @passed(group, action) is some(passage) { identical(passage, Passage { action, group }) }
-  claim (@passed(group, action) is none)
+  claim if @swapped_past(group, action) is some(passage) {
+    identical(passage, Passage { action, group })
+  }
+
+  claim (@swapped_past(group, action) is none)
     == any member in group { @swapper.swapped(member.operation, action.operation) is none }
 
-  if group.size > 0 { @passed_unadjusted(group[..group.size - 1], action) }
+  if group.size > 0 { @swap_past_unadjusted(group[..group.size - 1], action) }
 }
 
-proof fn Rules.split_unadjusted(self, actions: [Action<Op>], chosen: [ActionId]) {
-  spec moved = @split(actions, chosen).moved
+proof fn Rules.move_to_end_unadjusted(self, actions: [Action<Op>], chosen: [ActionId]) {
+  spec moved = @moved_to_end(actions, chosen).moved
 
   require @never_adjusts(), in_order(actions)
 
@@ -129,9 +139,9 @@ proof fn Rules.split_unadjusted(self, actions: [Action<Op>], chosen: [ActionId])
   }
 
   if actions.last() is some(last) {
-    before = @split(actions[..actions.size - 1], chosen).moved
-    @split_unadjusted(actions[..actions.size - 1], chosen)
-    @passed_unadjusted(before, last)
+    before = @moved_to_end(actions[..actions.size - 1], chosen).moved
+    @move_to_end_unadjusted(actions[..actions.size - 1], chosen)
+    @swap_past_unadjusted(before, last)
   }
 }
 
@@ -155,8 +165,8 @@ proof fn ids_except_first<Op: Owned + Copy>(actions: [Action<Op>], id: ActionId)
 }
 
 // If just one action is chosen, it's the first to be moved, and any others are its dependents.
-proof fn Rules.split_one(self, actions: [Action<Op>], id: ActionId) {
-  spec moved = @split(actions, [id]).moved
+proof fn Rules.move_to_end_of_one(self, actions: [Action<Op>], id: ActionId) {
+  spec moved = @moved_to_end(actions, [id]).moved
 
   require in_order(actions), has_id(actions, id)
 
@@ -166,18 +176,21 @@ proof fn Rules.split_one(self, actions: [Action<Op>], id: ActionId) {
   last = actions[actions.size - 1]
   front = actions[..actions.size - 1]
   @front_is_free(actions, [id])
-  @passed_keeps_first(@split(front, [id]).moved, last)
-  if last.id == id { @split_without(front, [id]) } else { @split_one(front, id) }
+  @swap_past_keeps_first(@moved_to_end(front, [id]).moved, last)
+  if last.id == id { @move_to_end_of_none(front, [id]) } else { @move_to_end_of_one(front, id) }
 }
 
-proof fn Rules.passed_keeps_first(self, group: [Action<Op>], action: Action<Op>) {
-  claim if group.size > 0 and @passed(group, action) is some(passage) {
+proof fn Rules.swap_past_keeps_first(self, group: [Action<Op>], action: Action<Op>) {
+  claim if group.size > 0 and @swapped_past(group, action) is some(passage) {
     passage.group[0].id == group[0].id
   }
 
   last = group.last() else return
   swapped = @swapper.swapped(last.operation, action.operation) else return
-  @passed_keeps_first(group[..group.size - 1], Action { id: action.id, operation: swapped.later })
+  @swap_past_keeps_first(group[..group.size - 1], Action {
+    id: action.id,
+    operation: swapped.later,
+  })
 }
 
 proof fn passings_of_one<Op: Owned + Copy>(actions: [Action<Op>], id: ActionId) {
@@ -190,7 +203,7 @@ proof fn passings_of_one<Op: Owned + Copy>(actions: [Action<Op>], id: ActionId) 
 }
 
 proof fn History.choosing_one(self, id: ActionId) {
-  spec moved = @rules.split(@actions, [id]).moved
+  spec moved = @rules.moved_to_end(@actions, [id]).moved
 
   claim if has_id(@actions, id) {
     moved.size > 0
@@ -199,6 +212,6 @@ proof fn History.choosing_one(self, id: ActionId) {
       and count_passings(@actions, [id]) == count_later(@actions, id)
   }
 
-  if has_id(@actions, id) { @rules.split_one(@actions, id) }
+  if has_id(@actions, id) { @rules.move_to_end_of_one(@actions, id) }
   passings_of_one(@actions, id)
 }

@@ -50,7 +50,7 @@ proof fn History.alike_in_turn(self, likeness: Likeness, a: State?, b: State?, c
   claim are_alike(likeness, a, c)
 }
 
-proof fn History.passed_keeps_state(
+proof fn History.swap_past_keeps_state(
   self,
   likeness: Likeness,
   steps: Int,
@@ -63,7 +63,7 @@ proof fn History.passed_keeps_state(
   require @is_sound(likeness), @can_end(steps, start), steps + group.size < @actions.size
   require expected is not none
 
-  claim if @rules.passed(group, action) is some(passage) {
+  claim if @rules.swapped_past(group, action) is some(passage) {
     are_alike(
       likeness,
       @rules.replayed(@applied(start, passage.action.operation), passage.group),
@@ -75,7 +75,7 @@ proof fn History.passed_keeps_state(
   swapped = @rules.swapper.swapped(last.operation, action.operation) else return
   front = group[..group.size - 1]
   passing = Action { id: action.id, operation: swapped.later }
-  rest = @rules.passed(front, passing) else return
+  rest = @rules.swapped_past(front, passing) else return
 
   // The first swap is sound.
   after_front = @rules.replayed(start, front)
@@ -91,7 +91,7 @@ proof fn History.passed_keeps_state(
   @replayed_can_end(steps + 1, after_action, rest.group)
 
   // The other swaps keep the state, and the member that was passed first runs after them.
-  @passed_keeps_state(likeness, steps, start, front, passing)
+  @swap_past_keeps_state(likeness, steps, start, front, passing)
   @applied_alike(
     likeness,
     steps + group.size,
@@ -102,15 +102,15 @@ proof fn History.passed_keeps_state(
   )
 }
 
-proof fn History.split_keeps_state(
+proof fn History.move_to_end_keeps_state(
   self,
   likeness: Likeness,
   actions: [Action<Op>],
   chosen: [ActionId],
 ) {
-  spec split = @rules.split(actions, chosen)
+  spec reordered = @rules.moved_to_end(actions, chosen)
   spec expected = @rules.replayed(some(@start), actions)
-  spec actual = @rules.replayed(@rules.replayed(some(@start), split.kept), split.moved)
+  spec actual = @rules.replayed(@rules.replayed(some(@start), reordered.kept), reordered.moved)
 
   require @is_sound(likeness), actions.size <= @actions.size, expected is not none
 
@@ -118,7 +118,7 @@ proof fn History.split_keeps_state(
 
   last = actions.last() else return
   front = actions[..actions.size - 1]
-  before = @rules.split(front, chosen)
+  before = @rules.moved_to_end(front, chosen)
   after_kept = @rules.replayed(some(@start), before.kept)
   after_moved = @rules.replayed(after_kept, before.moved)
 
@@ -128,7 +128,7 @@ proof fn History.split_keeps_state(
   @replayed_can_end(before.kept.size, after_kept, before.moved)
 
   // The last action still means the same after the others have been reordered.
-  @split_keeps_state(likeness, front, chosen)
+  @move_to_end_keeps_state(likeness, front, chosen)
   @applied_alike(
     likeness,
     front.size,
@@ -139,24 +139,24 @@ proof fn History.split_keeps_state(
   )
 
   // It either stays there, or passes those that are being moved.
-  @passed_keeps_state(likeness, before.kept.size, after_kept, before.moved, last)
+  @swap_past_keeps_state(likeness, before.kept.size, after_kept, before.moved, last)
 
   // This is where `==` has to be transitive.
   @alike_in_turn(likeness, actual, @applied(after_moved, last.operation), expected)
 }
 
-proof fn History.split_keeps_meaning(self, chosen: [ActionId]) {
-  spec split = @rules.split(@actions, chosen)
-  spec after_kept = @rules.replayed(some(@start), split.kept)
+proof fn History.move_to_end_keeps_meaning(self, chosen: [ActionId]) {
+  spec reordered = @rules.moved_to_end(@actions, chosen)
+  spec after_kept = @rules.replayed(some(@start), reordered.kept)
 
   claim every likeness: Likeness {
     if @is_sound(likeness) {
       after_kept is not none
-        and are_alike(likeness, @rules.replayed(after_kept, split.moved), some(@state))
+        and are_alike(likeness, @rules.replayed(after_kept, reordered.moved), some(@state))
     }
   }
 
-  if @is_sound(:identical) { @split_keeps_state(:identical, @actions, chosen) }
-  if @is_sound(:equal) { @split_keeps_state(:equal, @actions, chosen) }
-  @rules.nothing_from_nothing(split.moved)
+  if @is_sound(:identical) { @move_to_end_keeps_state(:identical, @actions, chosen) }
+  if @is_sound(:equal) { @move_to_end_keeps_state(:equal, @actions, chosen) }
+  @rules.nothing_from_nothing(reordered.moved)
 }

@@ -28,7 +28,7 @@ pub fn list_is_like_separate_records(
 
 // Separate records make just the calls that `record_all` claims for a list that's accepted.
 pub fn record_separately(edit history: History<Int, Int>, operations: [Int]) {
-  spec cost = (old history).cost_of_all(operations)
+  spec cost = (old history).cost_of_record_all(operations)
   claim if succeeds {
     Applier.apply.calls.size == operations.size
       and Merger.merge.calls.size == cost.merges
@@ -39,8 +39,8 @@ pub fn record_separately(edit history: History<Int, Int>, operations: [Int]) {
     // The records so far have cost what the front of the list does.
     invariant history.has_recorded(old history, operations[..at])
     invariant Applier.apply.calls.size == at
-    invariant Merger.merge.calls.size == (old history).cost_of_all(operations[..at]).merges
-    invariant Swapper.swap.calls.size == (old history).cost_of_all(operations[..at]).swaps
+    invariant Merger.merge.calls.size == (old history).cost_of_record_all(operations[..at]).merges
+    invariant Swapper.swap.calls.size == (old history).cost_of_record_all(operations[..at]).swaps
 
     history.record(operation)
   }

@@ -23,47 +23,49 @@ proof fn History.withdrawal_leads_back(
   chosen: [ActionId],
   latest: [ActionId],
 ) {
-  spec split = @rules.split(@actions, chosen)
+  spec reordered = @rules.moved_to_end(@actions, chosen)
 
   require @is_sound(likeness), identical(@start, after.start), identical(@rules, after.rules)
-  require identical(after.actions, split.kept), identical(after.withdrawn, split.moved + @withdrawn)
-  require latest.size == split.moved.size, every at, id in latest { split.moved[at].id == id }
+  require identical(after.actions, reordered.kept),
+    identical(after.withdrawn, reordered.moved + @withdrawn)
+  require latest.size == reordered.moved.size,
+    every at, id in latest { reordered.moved[at].id == id }
 
   claim after.leads_to(likeness, latest, some(@state))
 
-  @split_keeps_meaning(chosen)
+  @move_to_end_keeps_meaning(chosen)
   @replayed_can_end(0, some(@start), @actions)
   @reaches_the_same(after, @actions.size, @state)
-  prove identical(after.withdrawn[..latest.size], split.moved)
+  prove identical(after.withdrawn[..latest.size], reordered.moved)
 }
 
-proof fn Rules.crossed_ones_survive(self, withdrawn: [Action<Op>], new: Op, count: Int) {
+proof fn Rules.clean_merge_loses_none(self, withdrawn: [Action<Op>], new: Op, count: Int) {
   require 0 <= count <= withdrawn.size
-  claim if @crossed(withdrawn[..count], new) is some(crossing) {
+  claim if @merged_cleanly(withdrawn[..count], new) is some(clean) {
     identical(
-      @survivors(withdrawn, new),
-      crossing.withdrawn + @survivors(withdrawn[count..], crossing.new),
+      @merged_into(withdrawn, new),
+      clean.withdrawn + @merged_into(withdrawn[count..], clean.new),
     )
   }
 
-  if count > 0 { @crossed_ones_survive(withdrawn, new, count - 1) }
+  if count > 0 { @clean_merge_loses_none(withdrawn, new, count - 1) }
 }
 
-proof fn History.crossed_keeps_state(self, likeness: Likeness, group: [Action<Op>], new: Op) {
+proof fn History.clean_merge_keeps_state(self, likeness: Likeness, group: [Action<Op>], new: Op) {
   spec after_group = @rules.replayed(some(@state), group)
   spec after_new = @applied(some(@state), new)
 
   require @merges_soundly(likeness), group.size <= @withdrawn.size
   require after_group is not none, after_new is not none
 
-  claim if @rules.crossed(group, new) is some(crossing) {
-    @applied(after_group, crossing.new) is some(expected)
-      and are_alike(likeness, @rules.replayed(after_new, crossing.withdrawn), some(expected))
+  claim if @rules.merged_cleanly(group, new) is some(clean) {
+    @applied(after_group, clean.new) is some(expected)
+      and are_alike(likeness, @rules.replayed(after_new, clean.withdrawn), some(expected))
   }
 
   last = group.last() else return
   front = group[..group.size - 1]
-  so_far = @rules.crossed(front, new) else return
+  so_far = @rules.merged_cleanly(front, new) else return
   merged = @rules.merged(last.operation, so_far.new) else return
   after_front = @rules.replayed(some(@state), front)
   new_last = @applied(after_front, so_far.new)
@@ -81,7 +83,7 @@ proof fn History.crossed_keeps_state(self, likeness: Likeness, group: [Action<Op
     and @merge_keeps_effect(likeness, state, last.operation, so_far.new)
 
   // The other merges keep the state, and the last action runs after them.
-  @crossed_keeps_state(likeness, front, new)
+  @clean_merge_keeps_state(likeness, front, new)
   @merged_alike(likeness, @actions.size + group.size, new_first, new_last, merged.withdrawn)
 }
 
@@ -110,39 +112,39 @@ proof fn History.record_keeps_goal(
   require identical(@start, after.start), identical(@rules, after.rules)
   require after.actions.size == @actions.size + 1
   require identical(some(after.state), @applied(some(@state), new))
-  require identical(after.withdrawn, @rules.survivors(@withdrawn, new))
+  require identical(after.withdrawn, @rules.merged_into(@withdrawn, new))
   claim if @as_merged(latest.size, new) is some(merged) {
     after.leads_to(likeness, latest, @applied(goal, merged))
   }
 
   group = @withdrawn[..latest.size]
-  crossing = @rules.crossed(group, new) else return
+  clean = @rules.merged_cleanly(group, new) else return
   steps = @actions.size + latest.size
   after_group = @rules.replayed(some(@state), group)
 
   // The withdrawal is still at the front, and ends where the new work would after it.
-  @rules.crossed_ones_survive(@withdrawn, new, latest.size)
-  @crossed_keeps_state(likeness, group, new)
+  @rules.clean_merge_loses_none(@withdrawn, new, latest.size)
+  @clean_merge_keeps_state(likeness, group, new)
 
   // The new work does the same to the goal, which is alike.
   @replayed_can_end(0, some(@start), @actions)
   @replayed_can_end(@actions.size, some(@state), group)
-  @merged_alike(likeness, steps, after_group, goal, crossing.new)
+  @merged_alike(likeness, steps, after_group, goal, clean.new)
 
   // The new goal is reachable too.
-  @applied_can_end(steps, goal, crossing.new)
-  if @applied(goal, crossing.new) is some(next) { @reaches_the_same(after, steps + 1, next) }
+  @applied_can_end(steps, goal, clean.new)
+  if @applied(goal, clean.new) is some(next) { @reaches_the_same(after, steps + 1, next) }
 }
 
-proof fn Rules.gathered_in_front(self, actions: [Action<Op>], wanted: [ActionId], count: Int) {
+proof fn Rules.move_to_front_of_first(self, actions: [Action<Op>], wanted: [ActionId], count: Int) {
   require 0 <= count <= actions.size
   require every at, action in actions { wanted.has(action.id) == (at < count) }
-  claim identical(@gathered(actions, wanted).front, actions[..count])
+  claim identical(@moved_to_front(actions, wanted).front, actions[..count])
 
-  if count > 0 { @gathered_in_front(actions[1..], wanted, count - 1) }
+  if count > 0 { @move_to_front_of_first(actions[1..], wanted, count - 1) }
 }
 
-proof fn History.placed_keeps_state(
+proof fn History.swap_into_place_keeps_state(
   self,
   likeness: Likeness,
   actions: [Action<Op>],
@@ -152,7 +154,7 @@ proof fn History.placed_keeps_state(
 
   require @is_sound(likeness), actions.size < @actions.size, expected is not none
 
-  claim if @rules.placed(actions, action) is :placed(all) {
+  claim if @rules.swapped_into_place(actions, action) is :placed(all) {
     are_alike(likeness, @rules.replayed(some(@start), all), expected)
   }
 
@@ -161,7 +163,7 @@ proof fn History.placed_keeps_state(
   swapped = @rules.swapper.swapped(last.operation, action.operation) else return
   front = actions[..actions.size - 1]
   passing = Action { id: action.id, operation: swapped.later }
-  :placed(rest) = @rules.placed(front, passing) else return
+  :placed(rest) = @rules.swapped_into_place(front, passing) else return
 
   // The first swap is sound.
   after_front = @rules.replayed(some(@start), front)
@@ -171,7 +173,7 @@ proof fn History.placed_keeps_state(
 
   // The other swaps keep the state, and the action that was passed first runs after them.
   @applied_can_end(front.size, after_front, swapped.later)
-  @placed_keeps_state(likeness, front, passing)
+  @swap_into_place_keeps_state(likeness, front, passing)
   @applied_alike(
     likeness,
     actions.size,
@@ -182,7 +184,7 @@ proof fn History.placed_keeps_state(
   )
 }
 
-proof fn History.all_placed_keeps_state(
+proof fn History.swap_all_into_place_keeps_state(
   self,
   likeness: Likeness,
   actions: [Action<Op>],
@@ -193,13 +195,13 @@ proof fn History.all_placed_keeps_state(
 
   require @is_sound(likeness), actions.size + restored.size <= @actions.size, expected is not none
 
-  claim if @rules.all_placed(actions, restored) is :placed(all) {
+  claim if @rules.swapped_all_into_place(actions, restored) is :placed(all) {
     are_alike(likeness, @rules.replayed(some(@start), all), expected)
   }
 
   last = restored.last() else return
   front = restored[..restored.size - 1]
-  :placed(so_far) = @rules.all_placed(actions, front) else return
+  :placed(so_far) = @rules.swapped_all_into_place(actions, front) else return
   reordered = @rules.replayed(some(@start), so_far)
 
   // Each of those states is reachable.
@@ -207,7 +209,7 @@ proof fn History.all_placed_keeps_state(
   @replayed_can_end(0, some(@start), actions)
 
   // The last action still means the same once the others are in place, and then goes to its own.
-  @all_placed_keeps_state(likeness, actions, front)
+  @swap_all_into_place_keeps_state(likeness, actions, front)
   @applied_alike(
     likeness,
     so_far.size,
@@ -216,7 +218,7 @@ proof fn History.all_placed_keeps_state(
     last.operation,
     expected,
   )
-  @placed_keeps_state(likeness, so_far, last)
+  @swap_into_place_keeps_state(likeness, so_far, last)
 }
 
 proof fn History.restore_meets_goal(
@@ -227,12 +229,12 @@ proof fn History.restore_meets_goal(
   goal: State?,
   ids: [ActionId],
 ) {
-  spec front = @rules.gathered(before.withdrawn, ids).front
+  spec front = @rules.moved_to_front(before.withdrawn, ids).front
 
   require @is_sound(likeness), before.leads_to(likeness, latest, goal)
   require identical(@start, before.start), identical(@rules, before.rules)
   require every id: ActionId { ids.has(id) == latest.has(id) }
-  require identical(@rules.all_placed(before.actions, front), :placed(@actions))
+  require identical(@rules.swapped_all_into_place(before.actions, front), :placed(@actions))
 
   claim are_alike(likeness, some(@state), goal)
 
@@ -243,8 +245,8 @@ proof fn History.restore_meets_goal(
         + count_id(before.withdrawn[latest.size..], action.id)
   }
 
-  @rules.gathered_in_front(before.withdrawn, ids, latest.size)
-  @all_placed_keeps_state(likeness, before.actions, front)
+  @rules.move_to_front_of_first(before.withdrawn, ids, latest.size)
+  @swap_all_into_place_keeps_state(likeness, before.actions, front)
 }
 
 proof fn Withdrawal.meaning_is_kept(self, after: History<State, Op>) {
@@ -256,7 +258,7 @@ proof fn Withdrawal.meaning_is_kept(self, after: History<State, Op>) {
 
   claim @keeps_meaning(after)
 
-  @before.split_keeps_meaning(@ids)
+  @before.move_to_end_keeps_meaning(@ids)
   latest = moved.map(action => action.id)
   if not after.remembers() { return }
   if @before.is_sound(:identical) {
