@@ -7,7 +7,12 @@ import ./callbacks { Applier, Merger, Swapper }
 
 part ids, rules, recording, withdrawing, restoring
 part checks/applying, checks/swaps, checks/merges, checks/swapping_back
-part terms
+
+// The terms that the claims are written in. Nothing in them runs in a built program.
+part terms/ids, terms/replaying, terms/recording, terms/withdrawing, terms/restoring
+part terms/costs, terms/soundness, terms/checks
+
+// The lemmas, under the same names as their terms.
 part proofs/lemmas
 part proofs/restoring
 part proofs/in_turn

@@ -2,6 +2,18 @@
 
 part of unpick
 
+// Whether this is what a history becomes when these actions are withdrawn, and nothing else.
+internal spec fn History.has_withdrawn(self, before: History<State, Op>, ids: [ActionId]) -> Bool {
+  reordered = @rules.moved_to_end(before.actions, ids)
+  identical(@start, before.start)
+    and identical(@rules, before.rules)
+    and @next_id == before.next_id
+    and (every id in ids { has_id(before.actions, id) })
+    and @rules.are_free(before.actions, ids)
+    and identical(@actions, reordered.kept)
+    and identical(@withdrawn, if @remembers() { reordered.moved + before.withdrawn } else { [] })
+}
+
 proof fn Rules.swap_past_in_two(
   self,
   older: [Action<Op>],
