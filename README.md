@@ -282,7 +282,7 @@ These are proved with Int as the state and the operation. See [where the proofs 
 
 **Recording:**
 - `record` adds your operation as you gave it, and is refused only if it doesn't apply. It calls `apply` once, and replays the history only if that fails.
-- A list that `record_all` accepts leaves the history, and what's restorable, exactly as separate records would, and returns the same ids. It calls `apply` once for each operation, and `merge` and `commute` exactly as often as those records would, conflicts included. [proofs/one_at_a_time.stet](proofs/one_at_a_time.stet) compares the two.
+- A list that `record_all` accepts leaves the history, and what's restorable, exactly as separate records would, and returns the same ids. It calls `apply` once for each operation, and `merge` and `commute` exactly as often as those records would, conflicts included. [proofs/laws/record_all_matches_record.stet](proofs/laws/record_all_matches_record.stet) compares the two.
 - A list is refused only if one of its operations doesn't apply after those before it, and the refusal gives the first such place. That costs one `apply` for each operation up to and including that one, and one replay. Neither rule is called.
 
 **Withdrawing and trimming:**
@@ -292,7 +292,7 @@ These are proved with Int as the state and the operation. See [where the proofs 
 - A withdrawal that succeeds calls `apply` once for each action that stays. It calls `commute` exactly once for each later action if there are no dependents, and at most that many times again for each dependent. One whose replay fails costs no more.
 - `dependents` and a blocked `withdraw` keep to that limit on `commute`, and never call `apply`. An unknown id calls neither.
 - `withdraw_all` removes and returns just the actions that you chose, and leaves `start` and the actions before the oldest as they were. Giving no ids changes nothing. It's refused exactly when one of its [three reasons](#withdrawing-several-actions) holds, and gives the first that does. Its dependents and its operations are those of `Rules.split` too, with all of your actions being moved.
-- Where withdrawing each alone, newest first, succeeds, so does `withdraw_all`. It leaves exactly the same history and restorable actions, and calls `commute` exactly as often. [proofs/newest_first.stet](proofs/newest_first.stet) compares the two.
+- Where withdrawing each alone, newest first, succeeds, so does `withdraw_all`. It leaves exactly the same history and restorable actions, and calls `commute` exactly as often. [proofs/laws/withdraw_all_matches_withdraw.stet](proofs/laws/withdraw_all_matches_withdraw.stet) compares the two.
 - A `withdraw_all` that withdraws something calls `apply` once for each action that stays, and `commute` once for each withdrawn action with each later one that stays. One whose replay fails costs no more, and one that's blocked never calls `apply`.
 - Trimming keeps the state, the newest actions and the restorable ones as they were, and applies each of the others to `start` once.
 
@@ -310,7 +310,7 @@ A commutation rule is *sound* if each swapped pair ends in the same state as the
 "The same state" can mean identical, or only `==`, as for Maps with their keys in different orders. If it's only `==`, so are the states promised below. That also takes an `apply` that does the same to equal states, and an `==` that's transitive.
 
 - **With a sound commutation rule,** running what was withdrawn after the actions that stay gives the state from before the withdrawal. A withdrawal never fails with `:replay_failed`.
-- **With both rules sound,** restoring the whole of a withdrawal straight away, when that succeeds, gives the state from before it. If you've only recorded work in between, and none of it conflicts with that withdrawal, it gives that state with the new work applied, as merged. [proofs/round_trip.stet](proofs/round_trip.stet) states this.
+- **With both rules sound,** restoring the whole of a withdrawal straight away, when that succeeds, gives the state from before it. If you've only recorded work in between, and none of it conflicts with that withdrawal, it gives that state with the new work applied, as merged. [proofs/laws/restore_undoes_withdrawal.stet](proofs/laws/restore_undoes_withdrawal.stet) states this.
 
 **Soundness is only about where a pair ends, so it leaves three things open:**
 - Which action has which effect. A rule that exchanges the fields of `Swapped` can be sound, and withdraw the wrong effect. So run `check_swaps_strictly` as well.

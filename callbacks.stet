@@ -1,6 +1,6 @@
 // Holds the user's functions. They're private to this module, so every call of them goes through
 // `Applier.apply`, `Swapper.swap` or `Merger.merge`, where the claims about cost count it.
-// proofs/single_calls.stet shows that each of those makes just one call.
+// proofs/laws/callbacks_call_once.stet shows that each of those makes just one call.
 import ./unpick { Inapplicable, Merged, Swapped }
 
 pub type Applier<State: Owned + Copy, Op: Owned + Copy> {

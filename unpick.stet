@@ -13,10 +13,11 @@ part terms/ids, terms/replaying, terms/recording, terms/withdrawing, terms/resto
 part terms/costs, terms/soundness, terms/checks
 
 // The lemmas, under the same names as their terms.
-part proofs/lemmas
-part proofs/restoring
-part proofs/in_turn
-part proofs/meaning, proofs/restored_meaning
+part proofs/ids, proofs/replaying, proofs/recording, proofs/withdrawing, proofs/restoring
+part proofs/costs, proofs/soundness
+
+// The longer arguments.
+part proofs/withdrawing_in_turn, proofs/withdrawing_soundly, proofs/restoring_soundly
 
 // Names an action for as long as it's in its history, however its operation is adjusted. Each
 // history counts from 1, so use an id only with the history that it came from.

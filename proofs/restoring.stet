@@ -1,61 +1,6 @@
-// Lemmas about merging new work, and about which actions a restore moves.
+// Lemmas about which actions a restore moves.
 
 part of unpick
-
-proof fn Rules.front_merges_cleanly(self, withdrawn: [Action<Op>], new: Op, count: Int) {
-  require @merged_cleanly(withdrawn, new) is not none, 0 <= count <= withdrawn.size
-  claim @merged_cleanly(withdrawn[..count], new) is not none
-
-  if count < withdrawn.size {
-    @front_merges_cleanly(withdrawn[..withdrawn.size - 1], new, count)
-  }
-}
-
-proof fn distinct_if_in_order<Op: Owned + Copy>(actions: [Action<Op>]) {
-  require in_order(actions)
-  claim are_distinct(actions)
-
-  if actions.size > 0 { distinct_if_in_order(actions[..actions.size - 1]) }
-}
-
-proof fn Rules.swap_past_keeps_ids(self, group: [Action<Op>], action: Action<Op>) {
-  claim if @swapped_past(group, action) is some(passage) {
-    passage.action.id == action.id
-      and every id: ActionId { count_id(passage.group, id) == count_id(group, id) }
-  }
-
-  last = group.last() else return
-  swapped = @swapper.swapped(last.operation, action.operation) else return
-  @swap_past_keeps_ids(group[..group.size - 1], Action { id: action.id, operation: swapped.later })
-}
-
-proof fn Rules.move_to_end_keeps_ids(self, actions: [Action<Op>], chosen: [ActionId]) {
-  spec reordered = @moved_to_end(actions, chosen)
-
-  claim every id: ActionId {
-    count_id(reordered.kept, id) + count_id(reordered.moved, id) == count_id(actions, id)
-      and if chosen.has(id) { count_id(reordered.kept, id) == 0 }
-  }
-
-  last = actions.last() else return
-  @move_to_end_keeps_ids(actions[..actions.size - 1], chosen)
-  @swap_past_keeps_ids(@moved_to_end(actions[..actions.size - 1], chosen).moved, last)
-}
-
-proof fn Rules.merge_into_adds_no_ids(self, withdrawn: [Action<Op>], new: Op) {
-  decreases withdrawn.size
-  claim every id: ActionId {
-    count_id(@merged_into(withdrawn, new), id) <= count_id(withdrawn, id)
-  }
-
-  first = withdrawn.first() else return
-  if @merged(first.operation, new) is some(merged) {
-    @merge_into_adds_no_ids(withdrawn[1..], merged.new)
-  } else {
-    @move_to_end_keeps_ids(withdrawn, [first.id])
-    @merge_into_adds_no_ids(@moved_to_end(withdrawn, [first.id]).kept, new)
-  }
-}
 
 proof fn Rules.swap_behind_keeps_ids(self, action: Action<Op>, group: [Action<Op>]) {
   claim if @swapped_behind(action, group) is some(passage) {
@@ -87,6 +32,14 @@ proof fn Rules.move_to_front_of_none(self, actions: [Action<Op>], wanted: [Actio
   }
 
   if actions.size > 0 { @move_to_front_of_none(actions[1..], wanted) }
+}
+
+proof fn Rules.move_to_front_of_first(self, actions: [Action<Op>], wanted: [ActionId], count: Int) {
+  require 0 <= count <= actions.size
+  require every at, action in actions { wanted.has(action.id) == (at < count) }
+  claim identical(@moved_to_front(actions, wanted).front, actions[..count])
+
+  if count > 0 { @move_to_front_of_first(actions[1..], wanted, count - 1) }
 }
 
 proof fn Rules.swap_into_place_keeps_order(self, actions: [Action<Op>], action: Action<Op>) {

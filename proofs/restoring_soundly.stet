@@ -2,55 +2,6 @@
 
 part of unpick
 
-proof fn History.reaches_the_same(self, other: History<State, Op>, steps: Int, state: State) {
-  require identical(@start, other.start), identical(@rules, other.rules), @can_reach(steps, state)
-  claim other.can_reach(steps, state)
-
-  if steps <= 0 { return }
-  prove every before: State, operation: Op {
-    if @can_reach(steps - 1, before) and identical(@applied(some(before), operation), some(state)) {
-      other.can_reach(steps, state)
-    }
-  } by {
-    @reaches_the_same(other, steps - 1, before)
-  }
-}
-
-proof fn History.withdrawal_leads_back(
-  self,
-  after: History<State, Op>,
-  likeness: Likeness,
-  chosen: [ActionId],
-  latest: [ActionId],
-) {
-  spec reordered = @rules.moved_to_end(@actions, chosen)
-
-  require @is_sound(likeness), identical(@start, after.start), identical(@rules, after.rules)
-  require identical(after.actions, reordered.kept),
-    identical(after.withdrawn, reordered.moved + @withdrawn)
-  require latest.size == reordered.moved.size,
-    every at, id in latest { reordered.moved[at].id == id }
-
-  claim after.leads_to(likeness, latest, some(@state))
-
-  @move_to_end_keeps_meaning(chosen)
-  @replayed_can_end(0, some(@start), @actions)
-  @reaches_the_same(after, @actions.size, @state)
-  prove identical(after.withdrawn[..latest.size], reordered.moved)
-}
-
-proof fn Rules.clean_merge_loses_none(self, withdrawn: [Action<Op>], new: Op, count: Int) {
-  require 0 <= count <= withdrawn.size
-  claim if @merged_cleanly(withdrawn[..count], new) is some(clean) {
-    identical(
-      @merged_into(withdrawn, new),
-      clean.withdrawn + @merged_into(withdrawn[count..], clean.new),
-    )
-  }
-
-  if count > 0 { @clean_merge_loses_none(withdrawn, new, count - 1) }
-}
-
 proof fn History.clean_merge_keeps_state(self, likeness: Likeness, group: [Action<Op>], new: Op) {
   spec after_group = @rules.replayed(some(@state), group)
   spec after_new = @applied(some(@state), new)
@@ -87,19 +38,6 @@ proof fn History.clean_merge_keeps_state(self, likeness: Likeness, group: [Actio
   @merged_alike(likeness, @actions.size + group.size, new_first, new_last, merged.withdrawn)
 }
 
-proof fn History.merged_alike(
-  self,
-  likeness: Likeness,
-  steps: Int,
-  a: State?,
-  b: State?,
-  operation: Op,
-) {
-  require @merges_soundly(likeness), steps <= @full_length()
-  require @can_end(steps, a), @can_end(steps, b), are_alike(likeness, a, b)
-  claim are_alike(likeness, @applied(a, operation), @applied(b, operation))
-}
-
 proof fn History.record_keeps_goal(
   self,
   after: History<State, Op>,
@@ -134,14 +72,6 @@ proof fn History.record_keeps_goal(
   // The new goal is reachable too.
   @applied_can_end(steps, goal, clean.new)
   if @applied(goal, clean.new) is some(next) { @reaches_the_same(after, steps + 1, next) }
-}
-
-proof fn Rules.move_to_front_of_first(self, actions: [Action<Op>], wanted: [ActionId], count: Int) {
-  require 0 <= count <= actions.size
-  require every at, action in actions { wanted.has(action.id) == (at < count) }
-  claim identical(@moved_to_front(actions, wanted).front, actions[..count])
-
-  if count > 0 { @move_to_front_of_first(actions[1..], wanted, count - 1) }
 }
 
 proof fn History.swap_into_place_keeps_state(
@@ -247,23 +177,4 @@ proof fn History.restore_meets_goal(
 
   @rules.move_to_front_of_first(before.withdrawn, ids, latest.size)
   @swap_all_into_place_keeps_state(likeness, before.actions, front)
-}
-
-proof fn Withdrawal.meaning_is_kept(self, after: History<State, Op>) {
-  spec moved = @reordered().moved
-
-  require identical(after.start, @before.start), identical(after.rules, @before.rules)
-  require identical(after.actions, @reordered().kept)
-  require if after.remembers() { identical(after.withdrawn, moved + @before.withdrawn) }
-
-  claim @keeps_meaning(after)
-
-  @before.move_to_end_keeps_meaning(@ids)
-  latest = moved.map(action => action.id)
-  if not after.remembers() { return }
-  if @before.is_sound(:identical) {
-    @before.withdrawal_leads_back(after, :identical, @ids, latest)
-  }
-
-  if @before.is_sound(:equal) { @before.withdrawal_leads_back(after, :equal, @ids, latest) }
 }

@@ -2,54 +2,6 @@
 
 part of unpick
 
-// Whether a replay of this many operations could end like this. Any replay might fail.
-spec fn History.can_end(self, steps: Int, outcome: State?) -> Bool {
-  steps >= 0 and if outcome is some(state) { @can_reach(steps, state) }
-}
-
-proof fn History.applied_can_end(self, steps: Int, start: State?, operation: Op) {
-  require @can_end(steps, start)
-  claim @can_end(steps + 1, @applied(start, operation))
-
-  before = start else return
-  after = @applied(some(before), operation) else return
-  prove any earlier: State, step: Op {
-    @can_reach(steps, earlier) and identical(@applied(some(earlier), step), some(after))
-  }
-}
-
-proof fn History.replayed_can_end(self, steps: Int, start: State?, actions: [Action<Op>]) {
-  require @can_end(steps, start)
-  claim @can_end(steps + actions.size, @rules.replayed(start, actions))
-
-  if actions.last() is some(last) {
-    front = actions[..actions.size - 1]
-    @replayed_can_end(steps, start, front)
-  }
-}
-
-// If `a` is like `b`, and an operation takes `b` to something like `goal`, it takes `a` there too.
-proof fn History.applied_alike(
-  self,
-  likeness: Likeness,
-  steps: Int,
-  a: State?,
-  b: State?,
-  operation: Op,
-  goal: State?,
-) {
-  require @is_sound(likeness), steps < @actions.size, @can_end(steps, a), @can_end(steps, b)
-  require are_alike(likeness, a, b), are_alike(likeness, @applied(b, operation), goal)
-  claim are_alike(likeness, @applied(a, operation), goal)
-
-  prove are_alike(likeness, @applied(a, operation), @applied(b, operation))
-}
-
-proof fn History.alike_in_turn(self, likeness: Likeness, a: State?, b: State?, c: State?) {
-  require @is_sound(likeness), are_alike(likeness, a, b), are_alike(likeness, b, c)
-  claim are_alike(likeness, a, c)
-}
-
 proof fn History.swap_past_keeps_state(
   self,
   likeness: Likeness,
@@ -159,4 +111,46 @@ proof fn History.move_to_end_keeps_meaning(self, chosen: [ActionId]) {
   if @is_sound(:identical) { @move_to_end_keeps_state(:identical, @actions, chosen) }
   if @is_sound(:equal) { @move_to_end_keeps_state(:equal, @actions, chosen) }
   @rules.nothing_from_nothing(reordered.moved)
+}
+
+proof fn History.withdrawal_leads_back(
+  self,
+  after: History<State, Op>,
+  likeness: Likeness,
+  chosen: [ActionId],
+  latest: [ActionId],
+) {
+  spec reordered = @rules.moved_to_end(@actions, chosen)
+
+  require @is_sound(likeness), identical(@start, after.start), identical(@rules, after.rules)
+  require identical(after.actions, reordered.kept),
+    identical(after.withdrawn, reordered.moved + @withdrawn)
+  require latest.size == reordered.moved.size,
+    every at, id in latest { reordered.moved[at].id == id }
+
+  claim after.leads_to(likeness, latest, some(@state))
+
+  @move_to_end_keeps_meaning(chosen)
+  @replayed_can_end(0, some(@start), @actions)
+  @reaches_the_same(after, @actions.size, @state)
+  prove identical(after.withdrawn[..latest.size], reordered.moved)
+}
+
+proof fn Withdrawal.meaning_is_kept(self, after: History<State, Op>) {
+  spec moved = @reordered().moved
+
+  require identical(after.start, @before.start), identical(after.rules, @before.rules)
+  require identical(after.actions, @reordered().kept)
+  require if after.remembers() { identical(after.withdrawn, moved + @before.withdrawn) }
+
+  claim @keeps_meaning(after)
+
+  @before.move_to_end_keeps_meaning(@ids)
+  latest = moved.map(action => action.id)
+  if not after.remembers() { return }
+  if @before.is_sound(:identical) {
+    @before.withdrawal_leads_back(after, :identical, @ids, latest)
+  }
+
+  if @before.is_sound(:equal) { @before.withdrawal_leads_back(after, :equal, @ids, latest) }
 }
