@@ -65,7 +65,7 @@ fn merge_blindly(withdrawn: Edit, new: Edit) -> Merged<Edit>? { Merged { withdra
 
 test "a merge rule that adjusts nothing is caught" {
   drawings: List<Drawing> = [[]]
-  edits = [draw(0, "bird"), draw(0, "boat"), Edit { at: 0, change: :erase }]
+  edits = [draw(0, "bird"), draw(0, "boat"), erase(0)]
   expect check_merges(drawings, edits, apply, merge, is_same_drawing, is_same_edit) == 4
   expect check_merges(
     drawings, edits, apply, merge_blindly, is_same_drawing, is_same_edit,
@@ -80,7 +80,7 @@ fn exchange_paints(earlier: Edit, later: Edit) -> Swapped<Edit>? {
 
 test "a rule that exchanges two paints of one stroke is caught" {
   drawings: List<Drawing> = [[Stroke { shape: "sun" }]]
-  edits = [Edit { at: 0, change: :paint("red") }, Edit { at: 0, change: :paint("green") }]
+  edits = [paint(0, "red"), paint(0, "green")]
   expect check_swaps_strictly(
     drawings, edits, apply, exchange_paints, is_same_drawing, is_same_edit,
   ) fails :action_changed(bad) and [bad.earlier, bad.later] == edits
@@ -106,10 +106,6 @@ fn visible_colors(drawing: Drawing) -> Map<Text, Text> {
   Map.of(visible(drawing), stroke => (stroke.shape, stroke.color))
 }
 
-fn visible_positions(drawing: Drawing) -> List<Int> {
-  List.filled_by(drawing.size, at => at).filter(at => is_visible(drawing, at))
-}
-
 fn shapes_also_in(drawing: Drawing, other: Drawing) -> List<Text> {
   drawing.map(stroke => stroke.shape).filter(shape => other.any(stroke => stroke.shape == shape))
 }
@@ -124,32 +120,12 @@ test "each edit that stays still does what it did, to the same stroke" {
       chosen = intents[rng.below(intents.size)]
       history.withdraw_with_dependents(chosen.id)
       intents.retain(intent => intent.id < chosen.id or intent.shape != chosen.shape)
-    } else if rng.below(5) < 3 and rng.choice(visible_positions(before)) is some(at) {
-      change: Change = if rng.below(2) == 0 { :paint("color {turn}") } else { :erase }
-      id = history.record(Edit { at, change })
-      intents.push(Intent { id, shape: before[at].shape, change })
     } else {
-      shape = "shape {turn}"
-      id = history.record(Edit { at: rng.below(before.size + 1), change: :draw(shape) })
-      intents.push(Intent { id, shape, change: :draw(shape) })
+      intents.push(record_at_random(edit history, edit rng, turn, erase_percent: 50))
     }
 
-    expect history.actions.map(action => (action.id, action.operation.change))
-      == intents.map(intent => (intent.id, intent.change))
-    expect visible_colors(history.state) == intended_colors(intents)
-    expect shapes_also_in(history.state, before) == shapes_also_in(before, history.state)
+    expect_as_intended(history, intents, before)
   }
-}
-
-fn record_the_drawing(edit history: History<Drawing, Edit>) {
-  for step in [draw(0, "cloud"), draw(1, "house"), draw(2, "tree")] { history.record(step) }
-  for step in [paint(1, "red"), paint(2, "green")] { history.record(step) }
-}
-
-fn the_drawing() -> History<Drawing, Edit> {
-  var history = History<Drawing, Edit>.remembering([], apply, commute, merge)
-  record_the_drawing(edit history)
-  history
 }
 
 fn listed(drawing: Drawing) -> Text {
@@ -172,7 +148,7 @@ test "restored paint finds its own stroke after later work" {
 
 test "without a merge rule, the paint can't be restored" {
   var history = History<Drawing, Edit>.new([], apply, commute)
-  record_the_drawing(edit history)
+  for step in the_edits() { history.record(step) }
   history.withdraw(4)
   history.record(draw(0, "sun"))
   expect history.restore([4]) fails :not_restorable(4)
@@ -225,9 +201,8 @@ test "an action that's older than the trimmed ones comes back after the start" {
 }
 
 test "a whole drawing is recorded as one list, and its actions aren't tied together" {
-  var history = History<Drawing, Edit>.remembering([], apply, commute, merge)
-  strokes = [draw(0, "cloud"), draw(1, "house"), draw(2, "tree")]
-  expect history.record_all(strokes + [paint(1, "red"), paint(2, "green")]) == [1, 2, 3, 4, 5]
+  var history = history_of([])
+  expect history.record_all(the_edits()) == [1, 2, 3, 4, 5]
   expect listed(history.state) == "black cloud, red house, green tree"
 
   history.withdraw(1)
@@ -296,33 +271,45 @@ test "strokes aren't withdrawn together without their paints, or with an unknown
   expect listed(history.state) == "black cloud"
 }
 
-// Records any edit that applies, and returns what it meant.
+// Each turn has its own shape and color. Of the edits that don't draw, `erase_percent` erase and
+// the rest paint, and those may miss the visible strokes.
+fn random_edit(drawing: Drawing, edit rng: random.Rng, turn: Int, erase_percent: Int) -> Edit {
+  at = rng.below(drawing.size + 1)
+  if rng.below(4) == 0 { return draw(at, "shape {turn}") }
+  if rng.below(100) < erase_percent { erase(at) } else { paint(at, "color {turn}") }
+}
+
+// Tries random edits until one is recorded, and returns what that one meant.
 fn record_at_random(
   edit history: History<Drawing, Edit>,
   edit rng: random.Rng,
   turn: Int,
-) -> Intent {
-  positions = visible_positions(history.state)
-  if positions.is_empty() or rng.below(5) < 2 {
-    shape = "shape {turn}"
-    return Intent {
-      id: history.record(draw(rng.below(history.state.size + 1), shape)),
-      shape,
-      change: :draw(shape),
+  erase_percent: Int = 33,
+) -> ignorable Intent {
+  loop {
+    step = random_edit(history.state, edit rng, turn, erase_percent)
+    if step.change is :draw(_) or is_visible(history.state, step.at) {
+      shape: Text = if step.change is :draw(drawn) { drawn } else { history.state[step.at].shape }
+      return Intent { id: history.record(step), shape, change: step.change }
     }
-  }
 
-  at = positions[rng.below(positions.size)]
-  shape = copy history.state[at].shape
-  change: Change = if rng.below(3) > 0 { :paint("color {turn}") } else { :erase }
-  Intent { id: history.record(Edit { at, change }), shape, change }
+    expect history.record(step) fails Inapplicable { .. }
+  }
+}
+
+// Each action is still its own change, to its own stroke, and no two strokes have changed order.
+fn expect_as_intended(history: History<Drawing, Edit>, intents: [Intent], before: Drawing) {
+  expect history.actions.map(action => (action.id, action.operation.change))
+    == intents.map(intent => (intent.id, intent.change))
+  expect visible_colors(history.state) == intended_colors(intents)
+  expect shapes_also_in(history.state, before) == shapes_also_in(before, history.state)
 }
 
 // This uses no swaps or merges either. An edit needs the earlier edits of its stroke, and new work
 // on a stroke conflicts with its withdrawn edits.
 test "each edit that's restored does what it did, to the same stroke" {
   var rng = random.new(each(0..30))
-  var history = History<Drawing, Edit>.remembering([], apply, commute, merge)
+  var history = history_of([])
   var intents = List<Intent>(), withdrawn = List<Intent>()
   for turn in 0..200 {
     before = copy history.state
@@ -348,16 +335,13 @@ test "each edit that's restored does what it did, to the same stroke" {
     }
 
     expect history.restorable() == withdrawn.map(intent => intent.id)
-    expect history.actions.map(action => (action.id, action.operation.change))
-      == intents.map(intent => (intent.id, intent.change))
-    expect visible_colors(history.state) == intended_colors(intents)
-    expect shapes_also_in(history.state, before) == shapes_also_in(before, history.state)
+    expect_as_intended(history, intents, before)
   }
 }
 
 test "restoring a whole withdrawal straight away gives the drawing from before" {
   var rng = random.new(each(0..30))
-  var history = History<Drawing, Edit>.remembering([], apply, commute, merge)
+  var history = history_of([])
   for turn in 0..100 {
     _ = record_at_random(edit history, edit rng, turn)
     before = copy history.state
@@ -369,6 +353,12 @@ test "restoring a whole withdrawal straight away gives the drawing from before" 
 }
 
 fn erase(at: Int) -> Edit { Edit { at, change: :erase } }
+
+fn the_edits() -> List<Edit> {
+  [draw(0, "cloud"), draw(1, "house"), draw(2, "tree"), paint(1, "red"), paint(2, "green")]
+}
+
+fn the_drawing() -> History<Drawing, Edit> { history_of(the_edits()) }
 
 fn history_of(steps: [Edit]) -> History<Drawing, Edit> {
   var history = History<Drawing, Edit>.remembering([], apply, commute, merge)
@@ -455,14 +445,14 @@ test "rules that close an erased stroke's gap are caught" {
     and bad.actual == (draw(0, "house"), erase(1))
 }
 
-// Takes any step that an editor could. A position that's drawn at random may not apply.
+fn restore_with_needs(edit history: History<Drawing, Edit>, id: ActionId) {
+  history.restore([id]) catch :needs(needed) { history.restore(needed + [id]) }
+}
+
+// Takes any step that an editor could.
 fn act_at_random(edit history: History<Drawing, Edit>, edit rng: random.Rng, turn: Int) {
   match rng.below(20) {
-    0..=3 => history.record(draw(rng.below(history.state.size + 1), "shape {turn}"))
-    4..=8 => {
-      change: Change = if rng.below(4) == 0 { :paint("color {turn}") } else { :erase }
-      _ = history.record(Edit { at: rng.below(history.state.size + 1), change }) catch _ {}
-    }
+    0..=8 => record_at_random(edit history, edit rng, turn, erase_percent: 75)
     9..=12 if rng.choice(ids(history)) is some(id) => history.withdraw_with_dependents(id)
     13 => {
       chosen = ids(history).filter(_ => rng.below(4) == 0)
@@ -470,11 +460,7 @@ fn act_at_random(edit history: History<Drawing, Edit>, edit rng: random.Rng, tur
         history.withdraw_all(chosen + others)
       }
     }
-    14..=18 if rng.choice(history.restorable()) is some(id) => history.restore([
-      id,
-    ]) catch :needs(needed) {
-      history.restore(needed + [id])
-    }
+    14..=18 if rng.choice(history.restorable()) is some(id) => restore_with_needs(edit history, id)
     else => history.trim(rng.below(20))
   }
 }
