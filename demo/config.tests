@@ -1,3 +1,4 @@
+// The configuration manager's tests, by subject. Copy from any section but the last.
 import system { FakeLog, FakeStdout }
 import unpick { ListRefusal, check_merges, check_swapping_back, check_swaps_strictly }
 
@@ -14,14 +15,47 @@ test "the demo withdraws its mistake" {
     """
 }
 
-test "redoing a withdrawal gives an equal configuration, though its keys are in another order" {
-  var history = History<Config, Change>.new(Map(), apply, commute)
-  first = history.record(Change { key: "workers", kind: :define(4) })
-  history.record(Change { key: "port", kind: :define(80) })
-  before = copy history.state
-  history.record(undo(edit history, first))
-  expect history.state == before and history.state.keys() == ["port", "workers"]
+// ---- Checking the rules. Write tests like the first two for your own ----
+
+// The order of the keys doesn't matter here, and this rule has no reason to adjust a change.
+fn is_same_config(expected: Config, actual: Config) -> Bool { expected == actual }
+fn is_same_change(original: Change, adjusted: Change) -> Bool { original == adjusted }
+
+fn on_two_keys(kinds: [Kind]) -> List<Change> {
+  ["a", "b"].flat_map(key => kinds.map(kind => Change { key, kind }))
 }
+
+fn check_rule(rule: fn(Change, Change) -> Swapped<Change>?) -> Int {
+  configs: List<Config> = [Map(), Map.of_pairs([("a", 5)])]
+  changes = on_two_keys([:define(1), :define(2), :raise(3)])
+  check_swaps_strictly(configs, changes, apply, rule, is_same_config, is_same_change)
+}
+
+test "each swap keeps its pair's effect, and leaves each change itself" {
+  expect check_rule(commute) == 21
+}
+
+test "each merge keeps the effect and both changes, and each swap and merge swaps back" {
+  configs: List<Config> = [Map.of_pairs([("a", 5), ("b", 6)])]
+  changes = on_two_keys([:define(1), :raise(2), :raise(3)])
+  expect check_merges(configs, changes, apply, merge, is_same_config, is_same_change) == 26
+  expect check_swapping_back(configs, changes, apply, commute, merge, (a, b) => a == b) == 52
+}
+
+test "only the check of merges catches two raises that overflow together" {
+  configs: List<Config> = [Map.of_pairs([("a", Int.max_value() - 1)])]
+  changes = [Change { key: "a", kind: :raise(1) }]
+  expect check_merges(
+    configs, changes, apply, merge, is_same_config, is_same_change,
+  ) fails :effect_changed(bad)
+    and bad.withdrawn_first is none
+    and bad.new_first is none
+
+  expect check_swaps_strictly(configs, changes, apply, commute, is_same_config, is_same_change) == 0
+  expect check_swapping_back(configs, changes, apply, commute, merge, (a, b) => a == b) == 1
+}
+
+// ---- Recording ----
 
 test "a raise past the largest number is refused" {
   var history = History<Config, Change>.new(Map(), apply, commute)
@@ -31,7 +65,41 @@ test "a raise past the largest number is refused" {
   expect history.record(raise) fails Inapplicable { reason: "too large" }
 }
 
-// The next two tests are the README's.
+test "a list is recorded whole, or not at all" {
+  var history = History<Config, Change>.new(Map(), apply, commute)
+  workers = Change { key: "workers", kind: :define(4) }
+  more = Change { key: "workers", kind: :raise(2) }
+  expect history.record_all([workers, more]) == [1, 2]
+
+  expect history.record_all([more, Change { key: "port", kind: :raise(1) }]) fails refusal
+    and refusal.place == 1
+    and "{refusal}" == "the operation at place 1 doesn't apply: no such key"
+  expect history.state == Map.of_pairs([("workers", 6)])
+}
+
+test "a list is refused at the first change that doesn't apply" {
+  var history = History<Config, Change>.new(Map(), apply, commute)
+  changes = [Change { key: "port", kind: :raise(1) }, Change { key: "port", kind: :define(80) }]
+  expect history.record_all(changes) fails ListRefusal {
+    place: 0,
+    problem: Inapplicable { reason: "no such key" },
+  }
+
+  expect history.state == Config()
+}
+
+test "a change that's listed twice is recorded twice" {
+  var history = History<Config, Change>.new(Map(), apply, commute)
+  raise = Change { key: "workers", kind: :raise(2) }
+  expect history.record_all([Change { key: "workers", kind: :define(4) }, raise, raise])
+    == [1, 2, 3]
+  expect history.state == Map.of_pairs([("workers", 8)])
+  history.withdraw(2)
+  expect history.state == Map.of_pairs([("workers", 6)])
+}
+
+// ---- Withdrawing ----
+
 test "one bad change is withdrawn, and the work since stays" {
   var history = History<Config, Change>.new(Map(), apply, commute)
   defined = history.record(Change { key: "workers", kind: :define(4) })
@@ -47,37 +115,38 @@ test "one bad change is withdrawn, and the work since stays" {
   expect history.state == Map.of_pairs([("port", 80)])
 }
 
-// The order of the keys doesn't matter here, and this rule has no reason to adjust a change.
-fn is_same_config(expected: Config, actual: Config) -> Bool { expected == actual }
-fn is_same_change(original: Change, adjusted: Change) -> Bool { original == adjusted }
-
-fn check_rule(rule: fn(Change, Change) -> Swapped<Change>?) -> Int {
-  configs: List<Config> = [Map(), Map.of_pairs([("a", 5)])]
-  var changes = List<Change>()
-  for key in ["a", "b"] {
-    for kind in [Kind.define(1), :define(2), :raise(3)] { changes.push(Change { key, kind }) }
-  }
-
-  check_swaps_strictly(configs, changes, apply, rule, is_same_config, is_same_change)
+test "redoing a withdrawal gives an equal configuration, though its keys are in another order" {
+  var history = History<Config, Change>.new(Map(), apply, commute)
+  first = history.record(Change { key: "workers", kind: :define(4) })
+  history.record(Change { key: "port", kind: :define(80) })
+  before = copy history.state
+  history.record(undo(edit history, first))
+  expect history.state == before and history.state.keys() == ["port", "workers"]
 }
 
-test "each swap keeps its pair's effect, and leaves each change itself" {
-  expect check_rule(commute) == 21
+test "an import is undone in one call" {
+  var history = History<Config, Change>.new(Map(), apply, commute)
+  imported = history.record_all(["a", "b", "c"].map(key => Change { key, kind: :define(1) }))
+  history.record(Change { key: "port", kind: :define(80) })
+  raised = history.record(Change { key: "b", kind: :raise(2) })
+
+  expect history.withdraw_all(imported) fails :blocked(dependents) and dependents == [raised]
+  history.withdraw_all(imported + [raised])
+  expect history.state == Map.of_pairs([("port", 80)])
 }
 
-// An easy slip, since "earlier" reads as "runs first".
-fn commute_exchanging(earlier: Change, later: Change) -> Swapped<Change>? {
-  commute(earlier, later).map(_ => Swapped { earlier: later, later: earlier })
+// test/large.stet counts its swaps, and times it.
+test "an import of 100,000 keys is undone, and stays restorable" {
+  var history = History<Config, Change>.remembering(Map(), apply, commute, merge)
+  keys = List.filled_by(100_000, at => Change { key: "key {at}", kind: :define(at) })
+  imported = history.record_all(keys)
+  history.record(Change { key: "port", kind: :define(80) })
+  history.withdraw_all(imported)
+  expect history.state == Map.of_pairs([("port", 80)]) and history.restorable() == imported
 }
 
-test "the README's check catches a rule that exchanges the fields" {
-  expect check_rule(commute_exchanging) fails :action_changed(bad)
-    and bad.state == Config()
-    and bad.earlier == Change { key: "a", kind: :define(1) }
-    and bad.later == Change { key: "b", kind: :define(1) }
-}
+// ---- Restoring ----
 
-// The next three tests are the README's too.
 test "a withdrawn change is restored after more work" {
   var history = History<Config, Change>.remembering(Map(), apply, commute, merge)
   history.record(Change { key: "workers", kind: :define(4) })
@@ -90,24 +159,15 @@ test "a withdrawn change is restored after more work" {
   expect history.state == Map.of_pairs([("workers", 7)])
 }
 
-test "each merge ends the same in both orders, and leaves each change itself" {
-  configs: List<Config> = [Map.of_pairs([("a", 5), ("b", 6)])]
-  var changes = List<Change>()
-  for key in ["a", "b"] {
-    for kind in [Kind.define(1), :raise(2), :raise(3)] { changes.push(Change { key, kind }) }
-  }
+test "recording what was withdrawn is new work, and leaves the original restorable" {
+  var history = History<Config, Change>.remembering(Map(), apply, commute, merge)
+  history.record(Change { key: "workers", kind: :define(4) })
+  history.record(Change { key: "workers", kind: :raise(2) })
+  expect history.record(history.withdraw(2)) == 3
+  expect history.state == Map.of_pairs([("workers", 6)]) and history.restorable() == [2]
 
-  expect check_merges(configs, changes, apply, merge, is_same_config, is_same_change) == 26
-}
-
-test "each swap and each merge swaps back exactly" {
-  configs: List<Config> = [Map.of_pairs([("a", 5), ("b", 6)])]
-  var changes = List<Change>()
-  for key in ["a", "b"] {
-    for kind in [Kind.define(1), :raise(2), :raise(3)] { changes.push(Change { key, kind }) }
-  }
-
-  expect check_swapping_back(configs, changes, apply, commute, merge, (a, b) => a == b) == 52
+  history.restore([2])
+  expect history.state == Map.of_pairs([("workers", 8)])
 }
 
 test "a conflicting change loses a withdrawn one and its dependent, but not the others" {
@@ -138,81 +198,16 @@ test "two raises that only overflow together are merged, and the restore is then
   expect history.restore([2]) fails :replay_failed(3, Inapplicable { reason: "too large" })
 }
 
-test "a change that's listed twice is recorded twice" {
-  var history = History<Config, Change>.new(Map(), apply, commute)
-  raise = Change { key: "workers", kind: :raise(2) }
-  expect history.record_all([Change { key: "workers", kind: :define(4) }, raise, raise])
-    == [1, 2, 3]
-  expect history.state == Map.of_pairs([("workers", 8)])
-  history.withdraw(2)
-  expect history.state == Map.of_pairs([("workers", 6)])
+// ---- A rule that's wrong on purpose, for the check to catch. Don't copy it ----
+
+// An easy slip, since "earlier" reads as "runs first".
+fn commute_exchanging(earlier: Change, later: Change) -> Swapped<Change>? {
+  commute(earlier, later).map(_ => Swapped { earlier: later, later: earlier })
 }
 
-test "a list is refused at the first change that doesn't apply" {
-  var history = History<Config, Change>.new(Map(), apply, commute)
-  changes = [Change { key: "port", kind: :raise(1) }, Change { key: "port", kind: :define(80) }]
-  expect history.record_all(changes) fails ListRefusal {
-    place: 0,
-    problem: Inapplicable { reason: "no such key" },
-  }
-
-  expect history.state == Config()
-}
-
-// The next two tests are the README's too.
-test "a list is recorded whole, or not at all" {
-  var history = History<Config, Change>.new(Map(), apply, commute)
-  workers = Change { key: "workers", kind: :define(4) }
-  more = Change { key: "workers", kind: :raise(2) }
-  expect history.record_all([workers, more]) == [1, 2]
-
-  expect history.record_all([more, Change { key: "port", kind: :raise(1) }]) fails refusal
-    and refusal.place == 1
-    and "{refusal}" == "the operation at place 1 doesn't apply: no such key"
-  expect history.state == Map.of_pairs([("workers", 6)])
-}
-
-test "an import is undone in one call" {
-  var history = History<Config, Change>.new(Map(), apply, commute)
-  imported = history.record_all(["a", "b", "c"].map(key => Change { key, kind: :define(1) }))
-  history.record(Change { key: "port", kind: :define(80) })
-  raised = history.record(Change { key: "b", kind: :raise(2) })
-
-  expect history.withdraw_all(imported) fails :blocked(dependents) and dependents == [raised]
-  history.withdraw_all(imported + [raised])
-  expect history.state == Map.of_pairs([("port", 80)])
-}
-
-// test/large.stet counts its swaps, and times it.
-test "an import of 100,000 keys is undone, and stays restorable" {
-  var history = History<Config, Change>.remembering(Map(), apply, commute, merge)
-  keys = List.filled_by(100_000, at => Change { key: "key {at}", kind: :define(at) })
-  imported = history.record_all(keys)
-  history.record(Change { key: "port", kind: :define(80) })
-  history.withdraw_all(imported)
-  expect history.state == Map.of_pairs([("port", 80)]) and history.restorable() == imported
-}
-
-test "recording what was withdrawn is new work, and leaves the original restorable" {
-  var history = History<Config, Change>.remembering(Map(), apply, commute, merge)
-  history.record(Change { key: "workers", kind: :define(4) })
-  history.record(Change { key: "workers", kind: :raise(2) })
-  expect history.record(history.withdraw(2)) == 3
-  expect history.state == Map.of_pairs([("workers", 6)]) and history.restorable() == [2]
-
-  history.restore([2])
-  expect history.state == Map.of_pairs([("workers", 8)])
-}
-
-test "only the check of merges catches two raises that overflow together" {
-  configs: List<Config> = [Map.of_pairs([("a", Int.max_value() - 1)])]
-  changes = [Change { key: "a", kind: :raise(1) }]
-  expect check_merges(
-    configs, changes, apply, merge, is_same_config, is_same_change,
-  ) fails :effect_changed(bad)
-    and bad.withdrawn_first is none
-    and bad.new_first is none
-
-  expect check_swaps_strictly(configs, changes, apply, commute, is_same_config, is_same_change) == 0
-  expect check_swapping_back(configs, changes, apply, commute, merge, (a, b) => a == b) == 1
+test "a rule that exchanges the fields is caught" {
+  expect check_rule(commute_exchanging) fails :action_changed(bad)
+    and bad.state == Config()
+    and bad.earlier == Change { key: "a", kind: :define(1) }
+    and bad.later == Change { key: "b", kind: :define(1) }
 }

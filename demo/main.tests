@@ -1,6 +1,31 @@
+// The drawing editor's tests, by subject. Copy from any section but the last.
 import random
 import system { FakeLog, FakeStdout }
 import unpick { ListRefusal, check_merges, check_swapping_back, check_swaps, check_swaps_strictly }
+
+fn draw(at: Int, shape: Str) -> Edit { Edit { at, change: :draw(shape) } }
+fn paint(at: Int, color: Str) -> Edit { Edit { at, change: :paint(color) } }
+fn erase(at: Int) -> Edit { Edit { at, change: :erase } }
+
+fn history_of(steps: [Edit]) -> History<Drawing, Edit> {
+  var history = History<Drawing, Edit>.remembering([], apply, commute, merge)
+  for step in steps { history.record(step) }
+  history
+}
+
+fn the_edits() -> List<Edit> {
+  [draw(0, "cloud"), draw(1, "house"), draw(2, "tree"), paint(1, "red"), paint(2, "green")]
+}
+
+fn the_drawing() -> History<Drawing, Edit> { history_of(the_edits()) }
+
+fn listed(drawing: Drawing) -> Text {
+  visible(drawing).map(stroke => "{stroke.color} {stroke.shape}").join(", ")
+}
+
+fn ids(history: History<Drawing, Edit>) -> List<ActionId> {
+  history.actions.map(action => action.id)
+}
 
 test "the paint stays on the right strokes" {
   var stdout = FakeStdout.new()
@@ -16,6 +41,8 @@ test "the paint stays on the right strokes" {
 
     """
 }
+
+// ---- Checking the rules. Write tests like these three for your own ----
 
 fn is_same_drawing(expected: Drawing, actual: Drawing) -> Bool { expected == actual }
 
@@ -35,7 +62,6 @@ fn examples() -> (List<Drawing>, List<Edit>) {
   (drawings, edits)
 }
 
-// Write tests like these three for your own rules.
 test "each swap keeps its pair's effect, and leaves each edit itself" {
   (drawings, edits) = examples()
   checked = check_swaps_strictly(drawings, edits, apply, commute, is_same_drawing, is_same_edit)
@@ -58,83 +84,7 @@ test "each swap and each merge swaps back exactly" {
     == swaps + merges
 }
 
-fn draw(at: Int, shape: Str) -> Edit { Edit { at, change: :draw(shape) } }
-fn paint(at: Int, color: Str) -> Edit { Edit { at, change: :paint(color) } }
-
-fn merge_blindly(withdrawn: Edit, new: Edit) -> Merged<Edit>? { Merged { withdrawn, new } }
-
-test "a merge rule that adjusts nothing is caught" {
-  drawings: List<Drawing> = [[]]
-  edits = [draw(0, "bird"), draw(0, "boat"), erase(0)]
-  expect check_merges(drawings, edits, apply, merge, is_same_drawing, is_same_edit) == 4
-  expect check_merges(
-    drawings, edits, apply, merge_blindly, is_same_drawing, is_same_edit,
-  ) fails :effect_changed(bad) and (bad.withdrawn, bad.new) == (edits[0], edits[1])
-}
-
-// A wrong rule. The stroke ends up in the same color, but each paint has become the other.
-fn exchange_paints(earlier: Edit, later: Edit) -> Swapped<Edit>? {
-  is_repaint = earlier.at == later.at and earlier.change is :paint(_) and later.change is :paint(_)
-  if is_repaint { Swapped { earlier: later, later: earlier } } else { commute(earlier, later) }
-}
-
-test "a rule that exchanges two paints of one stroke is caught" {
-  drawings: List<Drawing> = [[Stroke { shape: "sun" }]]
-  edits = [paint(0, "red"), paint(0, "green")]
-  expect check_swaps_strictly(
-    drawings, edits, apply, exchange_paints, is_same_drawing, is_same_edit,
-  ) fails :action_changed(bad) and [bad.earlier, bad.later] == edits
-}
-
-// What the user meant by an action, in terms of a stroke's shape and not its position.
-data Intent { id: ActionId, shape: Text, change: Change }
-
-fn intended_colors(intents: [Intent]) -> Map<Text, Text> {
-  var colors = Map<Text, Text>()
-  for intent in intents {
-    match intent.change {
-      :draw(_) => colors[intent.shape] = "black"
-      :paint(color) => colors[intent.shape] = color
-      :erase => _ = colors.swap_remove(intent.shape)
-    }
-  }
-
-  colors
-}
-
-fn visible_colors(drawing: Drawing) -> Map<Text, Text> {
-  Map.of(visible(drawing), stroke => (stroke.shape, stroke.color))
-}
-
-fn shapes_also_in(drawing: Drawing, other: Drawing) -> List<Text> {
-  drawing.map(stroke => stroke.shape).filter(shape => other.any(stroke => stroke.shape == shape))
-}
-
-// A rule can be sound and still give one action another's effect, so this uses no swaps at all.
-test "each edit that stays still does what it did, to the same stroke" {
-  var rng = random.new(each(0..30))
-  var history = History<Drawing, Edit>.new([], apply, commute), intents = List<Intent>()
-  for turn in 0..200 {
-    before = copy history.state
-    if intents.size > 0 and rng.below(5) == 0 {
-      chosen = intents[rng.below(intents.size)]
-      history.withdraw_with_dependents(chosen.id)
-      intents.retain(intent => intent.id < chosen.id or intent.shape != chosen.shape)
-    } else {
-      intents.push(record_at_random(edit history, edit rng, turn, erase_percent: 50))
-    }
-
-    expect_as_intended(history, intents, before)
-  }
-}
-
-fn listed(drawing: Drawing) -> Text {
-  visible(drawing).map(stroke => "{stroke.color} {stroke.shape}").join(", ")
-}
-
-fn ids(history: History<Drawing, Edit>) -> List<ActionId> {
-  history.actions.map(action => action.id)
-}
+// ---- Restoring ----
 
 test "restored paint finds its own stroke after later work" {
   var history = the_drawing()
@@ -200,6 +150,20 @@ test "an action that's older than the trimmed ones comes back after the start" {
   expect history.record(draw(0, "bird")) == 6
 }
 
+test "a copy of a history forgets and restores apart from the original" {
+  var history = the_drawing()
+  history.withdraw(4)
+  var draft = copy history
+  draft.forget_restorable()
+  expect draft.restore([4]) fails :not_restorable(4)
+
+  history.restore([4])
+  expect listed(history.state) == "black cloud, red house, green tree"
+  expect listed(draft.state) == "black cloud, black house, green tree"
+}
+
+// ---- Recording a list ----
+
 test "a whole drawing is recorded as one list, and its actions aren't tied together" {
   var history = history_of([])
   expect history.record_all(the_edits()) == [1, 2, 3, 4, 5]
@@ -251,6 +215,8 @@ test "a list that's refused neither shifts nor loses a restorable edit" {
   expect history.actions == the_drawing().actions and history.record(draw(0, "sun")) == 6
 }
 
+// ---- Withdrawing several actions ----
+
 test "a stroke and its paint are withdrawn together, and restored as they were" {
   var history = the_drawing()
   expect history.withdraw_all([4, 2, 4]).map(action => action.id) == [2, 4]
@@ -269,6 +235,109 @@ test "strokes aren't withdrawn together without their paints, or with an unknown
 
   history.withdraw_all([3, 2, 4, 5])
   expect listed(history.state) == "black cloud"
+}
+
+test "new paint loses only its own stroke's part of what was withdrawn together" {
+  var history = the_drawing()
+  history.withdraw_all([5, 1, 4])
+  expect listed(history.state) == "black house, black tree"
+  expect history.record(paint(0, "blue")) == 6 and history.restorable() == [1, 5]
+
+  history.restore([1, 5])
+  expect listed(history.state) == "black cloud, blue house, green tree"
+  expect ids(history) == [1, 2, 3, 5, 6] and history.get(6) == paint(1, "blue")
+}
+
+test "one stroke and its paint are restored after the whole drawing was withdrawn" {
+  var history = the_drawing()
+  expect history.withdraw_all([3, 2]) fails blocked
+    and "{blocked}" == "later actions depend on it: 4, 5"
+  history.withdraw_all([1, 2, 3, 4, 5])
+  expect history.state == []
+
+  expect history.restore([5, 4]) fails needs
+    and "{needs}" == "other withdrawn actions are needed: 2, 3"
+  history.restore([5, 3])
+  expect listed(history.state) == "green tree" and history.restorable() == [1, 2, 4]
+}
+
+// ---- Erased strokes ----
+
+test "an erased stroke keeps its position, and can't be painted or erased again" {
+  var history = history_of([draw(0, "hill"), draw(1, "house"), erase(0), paint(1, "red")])
+  expect listed(history.state) == "red house" and history.dependents(1) == [3]
+  expect history.record(each(paint(0, "green"), erase(0))) fails Inapplicable { .. }
+}
+
+test "an erased stroke keeps its position even after a trim" {
+  var history = history_of([draw(0, "hill"), draw(1, "house"), draw(2, "tree"), erase(0)])
+  history.withdraw(2)
+  history.trim(0)
+  history.restore([2])
+  expect listed(history.state) == "black house, black tree"
+  expect ids(history) == [2] and history.get(2) == draw(1, "house")
+  expect history.record(paint(0, "red")) fails Inapplicable { reason: "there's no such position" }
+}
+
+test "a stroke comes back in front of one that was erased while it was withdrawn" {
+  var history = history_of([draw(0, "hill"), draw(1, "house")])
+  history.withdraw(2)
+  history.record(erase(0))
+  history.withdraw(3)
+  history.restore([2])
+  expect listed(history.state) == "black hill, black house"
+}
+
+test "restoring an erase and withdrawing it again leaves its stroke behind a newer one" {
+  var history = history_of([draw(0, "hill"), erase(0)])
+  history.withdraw(2)
+  history.record(draw(1, "house"))
+  history.restore([2])
+  history.withdraw(2)
+  expect listed(history.state) == "black hill, black house"
+}
+
+test "a restored stroke comes back on its own side of an erased neighbor" {
+  var history = history_of([draw(0, "hill"), draw(1, "house"), erase(0)])
+  history.withdraw(2)
+  history.restore([2])
+  expect listed(history.state) == "black house"
+  history.withdraw(3)
+  expect listed(history.state) == "black hill, black house"
+}
+
+// ---- Random sessions ----
+
+// What the user meant by an action, in terms of a stroke's shape and not its position.
+data Intent { id: ActionId, shape: Text, change: Change }
+
+fn intended_colors(intents: [Intent]) -> Map<Text, Text> {
+  var colors = Map<Text, Text>()
+  for intent in intents {
+    match intent.change {
+      :draw(_) => colors[intent.shape] = "black"
+      :paint(color) => colors[intent.shape] = color
+      :erase => _ = colors.swap_remove(intent.shape)
+    }
+  }
+
+  colors
+}
+
+fn visible_colors(drawing: Drawing) -> Map<Text, Text> {
+  Map.of(visible(drawing), stroke => (stroke.shape, stroke.color))
+}
+
+fn shapes_also_in(drawing: Drawing, other: Drawing) -> List<Text> {
+  drawing.map(stroke => stroke.shape).filter(shape => other.any(stroke => stroke.shape == shape))
+}
+
+// Each action is still its own change, to its own stroke, and no two strokes have changed order.
+fn expect_as_intended(history: History<Drawing, Edit>, intents: [Intent], before: Drawing) {
+  expect history.actions.map(action => (action.id, action.operation.change))
+    == intents.map(intent => (intent.id, intent.change))
+  expect visible_colors(history.state) == intended_colors(intents)
+  expect shapes_also_in(history.state, before) == shapes_also_in(before, history.state)
 }
 
 // Each turn has its own shape and color. Of the edits that don't draw, `erase_percent` erase and
@@ -297,12 +366,22 @@ fn record_at_random(
   }
 }
 
-// Each action is still its own change, to its own stroke, and no two strokes have changed order.
-fn expect_as_intended(history: History<Drawing, Edit>, intents: [Intent], before: Drawing) {
-  expect history.actions.map(action => (action.id, action.operation.change))
-    == intents.map(intent => (intent.id, intent.change))
-  expect visible_colors(history.state) == intended_colors(intents)
-  expect shapes_also_in(history.state, before) == shapes_also_in(before, history.state)
+// A rule can be sound and still give one action another's effect, so this uses no swaps at all.
+test "each edit that stays still does what it did, to the same stroke" {
+  var rng = random.new(each(0..30))
+  var history = History<Drawing, Edit>.new([], apply, commute), intents = List<Intent>()
+  for turn in 0..200 {
+    before = copy history.state
+    if intents.size > 0 and rng.below(5) == 0 {
+      chosen = intents[rng.below(intents.size)]
+      history.withdraw_with_dependents(chosen.id)
+      intents.retain(intent => intent.id < chosen.id or intent.shape != chosen.shape)
+    } else {
+      intents.push(record_at_random(edit history, edit rng, turn, erase_percent: 50))
+    }
+
+    expect_as_intended(history, intents, before)
+  }
 }
 
 // This uses no swaps or merges either. An edit needs the earlier edits of its stroke, and new work
@@ -352,51 +431,67 @@ test "restoring a whole withdrawal straight away gives the drawing from before" 
   }
 }
 
-fn erase(at: Int) -> Edit { Edit { at, change: :erase } }
-
-fn the_edits() -> List<Edit> {
-  [draw(0, "cloud"), draw(1, "house"), draw(2, "tree"), paint(1, "red"), paint(2, "green")]
+fn restore_with_needs(edit history: History<Drawing, Edit>, id: ActionId) {
+  history.restore([id]) catch :needs(needed) { history.restore(needed + [id]) }
 }
 
-fn the_drawing() -> History<Drawing, Edit> { history_of(the_edits()) }
-
-fn history_of(steps: [Edit]) -> History<Drawing, Edit> {
-  var history = History<Drawing, Edit>.remembering([], apply, commute, merge)
-  for step in steps { history.record(step) }
-  history
+// Takes any step that an editor could.
+fn act_at_random(edit history: History<Drawing, Edit>, edit rng: random.Rng, turn: Int) {
+  match rng.below(20) {
+    0..=8 => record_at_random(edit history, edit rng, turn, erase_percent: 75)
+    9..=12 if rng.choice(ids(history)) is some(id) => history.withdraw_with_dependents(id)
+    13 => {
+      chosen = ids(history).filter(_ => rng.below(4) == 0)
+      _ = history.withdraw_all(chosen) catch :blocked(others) {
+        history.withdraw_all(chosen + others)
+      }
+    }
+    14..=18 if rng.choice(history.restorable()) is some(id) => restore_with_needs(edit history, id)
+    else => history.trim(rng.below(20))
+  }
 }
 
-test "a stroke comes back in front of one that was erased while it was withdrawn" {
-  var history = history_of([draw(0, "hill"), draw(1, "house")])
-  history.withdraw(2)
-  history.record(erase(0))
-  history.withdraw(3)
-  history.restore([2])
-  expect listed(history.state) == "black hill, black house"
+// This remembers every drawing of a session, since a stroke can move while it's out of sight.
+test "a stroke that was ever seen behind another is never seen in front of it" {
+  var rng = random.new(each(0..200))
+  var history = history_of([]), seen_behind = Set<(Text, Text)>()
+  for turn in 0..80 {
+    act_at_random(edit history, edit rng, turn)
+    shapes = visible(history.state).map(stroke => stroke.shape)
+    for at, front in shapes {
+      for back in shapes[..at] {
+        expect not seen_behind.has((front, back))
+        seen_behind.add((back, front))
+      }
+    }
+  }
 }
 
-test "restoring an erase and withdrawing it again leaves its stroke behind a newer one" {
-  var history = history_of([draw(0, "hill"), erase(0)])
-  history.withdraw(2)
-  history.record(draw(1, "house"))
-  history.restore([2])
-  history.withdraw(2)
-  expect listed(history.state) == "black hill, black house"
+// ---- Rules that are wrong on purpose, for the checks to catch. Don't copy these ----
+
+fn merge_blindly(withdrawn: Edit, new: Edit) -> Merged<Edit>? { Merged { withdrawn, new } }
+
+test "a merge rule that adjusts nothing is caught" {
+  drawings: List<Drawing> = [[]]
+  edits = [draw(0, "bird"), draw(0, "boat"), erase(0)]
+  expect check_merges(drawings, edits, apply, merge, is_same_drawing, is_same_edit) == 4
+  expect check_merges(
+    drawings, edits, apply, merge_blindly, is_same_drawing, is_same_edit,
+  ) fails :effect_changed(bad) and (bad.withdrawn, bad.new) == (edits[0], edits[1])
 }
 
-test "a restored stroke comes back on its own side of an erased neighbor" {
-  var history = history_of([draw(0, "hill"), draw(1, "house"), erase(0)])
-  history.withdraw(2)
-  history.restore([2])
-  expect listed(history.state) == "black house"
-  history.withdraw(3)
-  expect listed(history.state) == "black hill, black house"
+// A wrong rule. The stroke ends up in the same color, but each paint has become the other.
+fn exchange_paints(earlier: Edit, later: Edit) -> Swapped<Edit>? {
+  is_repaint = earlier.at == later.at and earlier.change is :paint(_) and later.change is :paint(_)
+  if is_repaint { Swapped { earlier: later, later: earlier } } else { commute(earlier, later) }
 }
 
-test "an erased stroke keeps its position, and can't be painted or erased again" {
-  var history = history_of([draw(0, "hill"), draw(1, "house"), erase(0), paint(1, "red")])
-  expect listed(history.state) == "red house" and history.dependents(1) == [3]
-  expect history.record(each(paint(0, "green"), erase(0))) fails Inapplicable { .. }
+test "a rule that exchanges two paints of one stroke is caught" {
+  drawings: List<Drawing> = [[Stroke { shape: "sun" }]]
+  edits = [paint(0, "red"), paint(0, "green")]
+  expect check_swaps_strictly(
+    drawings, edits, apply, exchange_paints, is_same_drawing, is_same_edit,
+  ) fails :action_changed(bad) and [bad.earlier, bad.later] == edits
 }
 
 // A wrong design, in which an erase closes the gap.
@@ -443,86 +538,4 @@ test "rules that close an erased stroke's gap are caught" {
   ) fails :after_swap(bad)
     and [bad.first, bad.second] == edits
     and bad.actual == (draw(0, "house"), erase(1))
-}
-
-fn restore_with_needs(edit history: History<Drawing, Edit>, id: ActionId) {
-  history.restore([id]) catch :needs(needed) { history.restore(needed + [id]) }
-}
-
-// Takes any step that an editor could.
-fn act_at_random(edit history: History<Drawing, Edit>, edit rng: random.Rng, turn: Int) {
-  match rng.below(20) {
-    0..=8 => record_at_random(edit history, edit rng, turn, erase_percent: 75)
-    9..=12 if rng.choice(ids(history)) is some(id) => history.withdraw_with_dependents(id)
-    13 => {
-      chosen = ids(history).filter(_ => rng.below(4) == 0)
-      _ = history.withdraw_all(chosen) catch :blocked(others) {
-        history.withdraw_all(chosen + others)
-      }
-    }
-    14..=18 if rng.choice(history.restorable()) is some(id) => restore_with_needs(edit history, id)
-    else => history.trim(rng.below(20))
-  }
-}
-
-// This remembers every drawing of a session, since a stroke can move while it's out of sight.
-test "a stroke that was ever seen behind another is never seen in front of it" {
-  var rng = random.new(each(0..200))
-  var history = history_of([]), seen_behind = Set<(Text, Text)>()
-  for turn in 0..80 {
-    act_at_random(edit history, edit rng, turn)
-    shapes = visible(history.state).map(stroke => stroke.shape)
-    for at, front in shapes {
-      for back in shapes[..at] {
-        expect not seen_behind.has((front, back))
-        seen_behind.add((back, front))
-      }
-    }
-  }
-}
-
-test "new paint loses only its own stroke's part of what was withdrawn together" {
-  var history = the_drawing()
-  history.withdraw_all([5, 1, 4])
-  expect listed(history.state) == "black house, black tree"
-  expect history.record(paint(0, "blue")) == 6 and history.restorable() == [1, 5]
-
-  history.restore([1, 5])
-  expect listed(history.state) == "black cloud, blue house, green tree"
-  expect ids(history) == [1, 2, 3, 5, 6] and history.get(6) == paint(1, "blue")
-}
-
-test "an erased stroke keeps its position even after a trim" {
-  var history = history_of([draw(0, "hill"), draw(1, "house"), draw(2, "tree"), erase(0)])
-  history.withdraw(2)
-  history.trim(0)
-  history.restore([2])
-  expect listed(history.state) == "black house, black tree"
-  expect ids(history) == [2] and history.get(2) == draw(1, "house")
-  expect history.record(paint(0, "red")) fails Inapplicable { reason: "there's no such position" }
-}
-
-test "one stroke and its paint are restored after the whole drawing was withdrawn" {
-  var history = the_drawing()
-  expect history.withdraw_all([3, 2]) fails blocked
-    and "{blocked}" == "later actions depend on it: 4, 5"
-  history.withdraw_all([1, 2, 3, 4, 5])
-  expect history.state == []
-
-  expect history.restore([5, 4]) fails needs
-    and "{needs}" == "other withdrawn actions are needed: 2, 3"
-  history.restore([5, 3])
-  expect listed(history.state) == "green tree" and history.restorable() == [1, 2, 4]
-}
-
-test "a copy of a history forgets and restores apart from the original" {
-  var history = the_drawing()
-  history.withdraw(4)
-  var draft = copy history
-  draft.forget_restorable()
-  expect draft.restore([4]) fails :not_restorable(4)
-
-  history.restore([4])
-  expect listed(history.state) == "black cloud, red house, green tree"
-  expect listed(draft.state) == "black cloud, black house, green tree"
 }
