@@ -24,8 +24,4 @@
 14. In the drawing demo, two strokes never change order, whatever I withdraw or restore. An edit depends on, or conflicts with, only edits of its own stroke.
 
 ## Other rules
-- An operation that's refused doesn't use up an id.
-- Dependents and withdrawn actions are listed oldest first.
-- All four checks also pair each operation with itself, and don't ask the rule about a pair that doesn't apply from a state.
-- `check_swaps` and `check_swaps_strictly` go through the states in order, for each of those the earlier operations, and for each of those the later ones.
 - Actions that are restored together go back to their places one at a time, in the order in which they stood as restorable. If several would be stuck, the refusal names the first.

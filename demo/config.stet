@@ -1,5 +1,5 @@
-// A configuration manager that withdraws one bad change, and restores a good one. It's the README's
-// example, along with a proof that the changes which stay keep their meaning.
+// A configuration manager that withdraws one bad change, and restores a good one. It comes with a
+// proof that the changes which stay keep their meaning.
 import unpick { ActionId, History, Inapplicable, Merged, Swapped, are_alike }
 
 part config_proof
