@@ -103,7 +103,7 @@ Without a merge rule, declining a swap only makes more dependents. **With one, d
 - A withdrawn action that then depends on a conflicting one is lost with it, though it has no conflict of its own. No check looks for that.
 
 ## Checking your rules
-**Always run `check_swaps_strictly` in your tests. If you have a merge rule, run `check_merges` and `check_swapping_back` as well,** since rules can pass any two of these and still be wrong. The fourth check, `check_swaps`, is a weaker form of the first, and you don't need both.
+**Always run `check_swaps_strictly` in your tests. If you have a merge rule, run `check_merges` and `check_swapping_back` as well,** since each looks for faults that the others don't. The fourth check, `check_swaps`, is a weaker form of the first, and you don't need both.
 
 ```stet
 fn is_same<T: Equal>(a: T, b: T) -> Bool { a == b }

@@ -113,9 +113,8 @@ pub type History<State: Owned + Copy, Op: Owned + Copy> {
   claim every method { @next_id >= old @next_id }
 
   // Only recording uses up an id, or calls the merge rule.
-  claim every method except [record, record_all] {
-    @next_id == old @next_id and Merger.merge.calls.size == 0
-  }
+  claim every method except [record, record_all] { @next_id == old @next_id }
+  claim every method except [record, record_all] { Merger.merge.calls.size == 0 }
 
   // A refusal changes nothing.
   claim every method {
