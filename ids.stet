@@ -24,9 +24,7 @@ inline fn other_ids<Op: Owned + Copy>(actions: [Action<Op>], ids: [ActionId]) ->
 
   chosen = ChosenIds.of(ids)
   var others = List<ActionId>()
-  for at, action in actions {
-    invariant others == ids_except(actions[..at], ids)
-
+  for action in actions {
     if not chosen.has(action.id) { others.push(action.id) }
   }
 

@@ -583,6 +583,8 @@ fn History.withdraw_chosen(edit self, ids: [ActionId], dependents: Dependents) -
   prove not withdrawal.is_blocked()
   @replace_from(oldest, kept)
   @remember(moved)
+
+  // A sound rule's swaps have kept the history's meaning.
   proof withdrawal.meaning_is_kept(self)
   moved
 }
@@ -606,6 +608,7 @@ fn History.reordered_from(self, at: Int, ids: [ActionId]) -> Reordered<Op> {
 
   claim Swapper.swap.calls.size <= count_later(@actions, @actions[at].id) * result.moved.size
 
+  // Only the actions from `at` on take part, and none of them is there twice.
   proof count_after_position(@actions, at)
   proof @rules.move_to_end_skips_earlier(@actions, ids, at)
   proof distinct_if_in_order(@actions[at..])
