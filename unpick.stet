@@ -112,9 +112,8 @@ pub type History<State: Owned + Copy, Op: Owned + Copy> {
   // With the claim on `record`, this says that no id is given out twice.
   claim every method { @next_id >= old @next_id }
 
-  // Only recording uses up an id, or calls the merge rule.
+  // Only recording uses up an id.
   claim every method except [record, record_all] { @next_id == old @next_id }
-  claim every method except [record, record_all] { Merger.merge.calls.size == 0 }
 
   // A refusal changes nothing.
   claim every method {
@@ -353,7 +352,7 @@ pub fn History.withdraw(edit self, id: ActionId) -> ignorable Op fails Refusal {
   spec withdrawal = Withdrawal { before: old self, ids: [id], dependents: :block }
   claim if succeeds { withdrawal.gives(self, [Action { id, operation: result }]) }
   claim if fails refusal { withdrawal.is_refused_with(refusal) }
-  claim withdrawal.costs(Swapper.swap.calls.size, Applier.apply.calls.size)
+  claim withdrawal.costs(Swapper.swap.calls.size, Merger.merge.calls.size, Applier.apply.calls.size)
 
   // It's blocked by just the actions that `dependents` names.
   claim if fails :blocked(named) { named.size > 0 and named == (old self).dependents(id) }
@@ -373,7 +372,7 @@ pub fn History.withdraw_with_dependents(edit self, id: ActionId) -> ignorable Li
   spec withdrawal = Withdrawal { before: old self, ids: [id], dependents: :go_too }
   claim if succeeds { withdrawal.gives(self, result) }
   claim if fails refusal { withdrawal.is_refused_with(refusal) }
-  claim withdrawal.costs(Swapper.swap.calls.size, Applier.apply.calls.size)
+  claim withdrawal.costs(Swapper.swap.calls.size, Merger.merge.calls.size, Applier.apply.calls.size)
 
   // The others that go are just those that `dependents` names.
   claim if succeeds {
@@ -391,7 +390,7 @@ pub fn History.withdraw_all(edit self, ids: [ActionId]) -> ignorable List<Action
   spec withdrawal = Withdrawal { before: old self, ids, dependents: :block }
   claim if succeeds { withdrawal.gives(self, result) }
   claim if fails refusal { withdrawal.is_refused_with(refusal) }
-  claim withdrawal.costs(Swapper.swap.calls.size, Applier.apply.calls.size)
+  claim withdrawal.costs(Swapper.swap.calls.size, Merger.merge.calls.size, Applier.apply.calls.size)
 
   // Just these actions go.
   claim if ids.is_empty() { identical(self, old self) }
@@ -477,6 +476,7 @@ pub fn History.restore(edit self, ids: [ActionId]) fails RestoreRefusal {
   // restorable action, and each later action.
   claim Applier.apply.calls.size <= old @actions.size + gathered.front.size
   claim if succeeds and ids.size > 0 { Applier.apply.calls.size == @actions.size }
+  claim Merger.merge.calls.size == 0
   claim if gathered.front is [only] {
     Swapper.swap.calls.size <= old @withdrawn.size - 1 + count_later(old @actions, only.id)
   }
@@ -553,7 +553,7 @@ fn History.withdraw_chosen(edit self, ids: [ActionId], dependents: Dependents) -
   spec withdrawal = Withdrawal { before: old self, ids, dependents }
   claim if succeeds { withdrawal.gives(self, result) }
   claim if fails refusal { withdrawal.is_refused_with(refusal) }
-  claim withdrawal.costs(Swapper.swap.calls.size, Applier.apply.calls.size)
+  claim withdrawal.costs(Swapper.swap.calls.size, Merger.merge.calls.size, Applier.apply.calls.size)
   claim if ids.is_empty() { identical(self, old self) }
 
   proof @move_to_end_keeps_meaning(ids)

@@ -68,8 +68,9 @@ spec fn Withdrawal.is_refused_with(self, refusal: Refusal) -> Bool {
   }
 }
 
-// Whether it may call `commute` and `apply` this many times.
-spec fn Withdrawal.costs(self, swaps: Int, applies: Int) -> Bool {
+// Whether it may call `commute`, `merge` and `apply` this many times.
+spec fn Withdrawal.costs(self, swaps: Int, merges: Int, applies: Int) -> Bool {
+  if merges != 0 { return false }
   if @first_unknown() is not none { return swaps == 0 and applies == 0 }
   oldest = @ids.min() else return swaps == 0 and applies == 0
   SpecReordered { kept, moved } = @reordered()
